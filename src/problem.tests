@@ -1,0 +1,44 @@
+import random
+import ./model { Question, random_question }
+
+// Solves the problem by listing, and maps its sets back to positions among the original amounts.
+fn Problem.explanations(self) -> List<List<Int>> {
+  restated = Question {
+    amounts: (@items + @optional).map(item => Int(item.weight)),
+    total: Int(@target),
+    item_count: @picks,
+  }
+
+  restated.explanations().map(picked => {
+    var positions = List<Int>()
+    for at, item in @items + @optional + @never_picked {
+      if picked.has(at) != item.is_flipped { positions.push(item.position) }
+    }
+
+    positions.sorted()
+  })
+}
+
+test "a restated problem has the same explanations" (seed: u64) {
+  var rng = random.new(seed)
+  question = random_question(edit rng, each(3, 20, 1000))
+  expected = question.explanations()
+  if Problem.of(question.amounts, question.total, question.item_count) is some(problem) {
+    expect problem.explanations().sorted() == expected.sorted()
+    expect problem.items.all(item => 0 <= item.weight <= problem.target)
+    expect problem.items.map(item => item.weight).is_sorted()
+    expect problem.max_sets().shl(problem.optional.size).compare(nat(expected.size)) >= 0
+  } else {
+    expect expected.is_empty()
+  }
+}
+
+test "a total near the sum of all the amounts becomes a small target" {
+  problem =
+    Problem.of([700_00, 3_00, 900_00, 5_00, 2_00], 1605_00, none) else panic("it's possible")
+  expect problem.target == 5 and problem.items.size == 3
+}
+
+test "a total that's off by a centime from whole dirhams is impossible" {
+  expect Problem.of([1_00, 2_00, 3_00, 4_00], 5_01, each(none, 2)) is none
+}
