@@ -49,3 +49,14 @@ pub fn random_question(edit rng: random.Rng, scale: Int) -> Question {
   if rng.below(6) == 0 { item_count = rng.below(12) }
   Question { amounts, total, item_count: if rng.below(2) == 0 { item_count } else { none } }
 }
+
+// Lists the sets of `weights` that reach `target`. Returns how many there are, and how many have
+// each weight, both modulo `modulus`.
+pub fn residues(weights: [i128], target: i128, picks: Int?, modulus: Int) -> (Int, List<Int>) {
+  question = Question { amounts: weights.map(w => Int(w)), total: Int(target), item_count: picks }
+  sets = question.explanations()
+  (
+    sets.size % modulus,
+    List.filled_by(weights.size, at => sets.count(set => set.has(at)) % modulus),
+  )
+}
