@@ -1,7 +1,11 @@
 // Counts sets with a table that has a cell for every sum up to the target. Its cost grows with the
 // target and only slowly with the number of items, so it suits many modest amounts.
+import ./cost { Cost }
 import ./modular { Modulus, Residue }
 import ./problem { Problem, Residues }
+
+const cell_bytes = 8
+const steps_to_allocate_cell = 6
 
 // The sums from `low` to `high`. It's empty if `low` is the greater.
 data Span { low: i128, high: i128 }
@@ -28,6 +32,15 @@ pub fn count(problem: Problem, modulus: Modulus) -> Residues {
   }
 
   Residues { sets: table.cell(spans.size - 1, problem.target), sets_with }
+}
+
+// What one call of `count` takes.
+pub fn cost(problem: Problem) -> Cost {
+  spans = row_spans(problem)
+  cells = spans.sum(span => span.size())
+  var steps = cells * steps_to_allocate_cell
+  for_each_update(problem, spans, update => steps += update.sums.size())
+  Cost { bytes: cells * cell_bytes, steps }
 }
 
 // A row only holds the sums that its number of items can make, and that the rest could top up.

@@ -1,8 +1,12 @@
 // Counts sets by meeting in the middle. The items are split into two halves, each half lists the
 // sums that it can make, and the two lists are matched up. The cost depends on how many different
 // sums there are and not on their size, so it suits a few large amounts, or many equal ones.
+import ./cost { Cost }
 import ./modular { Modulus, Residue }
 import ./problem { Problem, Residues }
+
+const entry_bytes = 48
+const steps_per_entry = 50  // to merge it, and later to undo that
 
 // `size` stays 0 if the sets' size is unknown.
 data Key { sum: i128, size: Int }
@@ -23,14 +27,22 @@ type Half { entries: List<Entry>, added: List<Size> = [] }
 // The sums from which a set of some size can still be topped up to the target.
 data Reach { low: i128, high: i128 }
 
-pub fn count(problem: Problem, modulus: Modulus) -> Residues {
+// Fails with a cost.Shortage just before it would go over the budget. The cost is the same for
+// every modulus.
+pub fn count(problem: Problem, modulus: Modulus, budget: Cost) -> Residues {
   reaches = reaches_by_size(problem)
-  var left = Half.new(), right = Half.new()
+  var left = Half.new(), right = Half.new(), steps: i128 = 0
   for at, item in reverse problem.items {
     // Equal weights make few different sums, as long as they stay in the same half.
     is_repeat = problem.items.get(at + 1)?.weight == item.weight
     if not is_repeat and right.entries.size < left.entries.size { swap(edit left, edit right) }
-    left.add(at, step_of(problem, at), reaches, modulus)
+
+    step = step_of(problem, at)
+    room = left.entries.size + left.entries.count(e => e.key.plus(step).can_reach_target(reaches))
+    steps += room * steps_per_entry
+    bytes = (left.entries.size + right.entries.size + room) * entry_bytes
+    if (Cost { bytes, steps }).shortage(budget) is some(shortage) { fail shortage }
+    left.add(at, step, reaches, room, modulus)
   }
 
   goal = Key { sum: problem.target, size: problem.picks else 0 }
@@ -65,10 +77,11 @@ fn Half.new() -> Half {
   Half { entries: [Entry { key: Key { sum: 0, size: 0 }, first_reached: 0, ways: 1 }] }
 }
 
-// Merges the sets that leave the item out with the sets that pick it.
-fn Half.add(edit self, at: Size, step: Key, reaches: [Reach], modulus: Modulus) {
+// Merges the sets that leave the item out with the sets that pick it, into at most `room` entries.
+fn Half.add(edit self, at: Size, step: Key, reaches: [Reach], room: Size, modulus: Modulus) {
   @added.push(at)
   var merged = List<Entry>(), next = 0
+  merged.reserve(room)
   for source in @entries {
     key = source.key.plus(step)
     if not key.can_reach_target(reaches) { continue }

@@ -1,0 +1,14 @@
+// Counting subsets is hard in general, so some batches are out of reach. Costs are worked out from
+// the problem and never measured, so that the same input always gives the same report.
+
+// A step is the work of updating one cell of a table, which takes about a nanosecond.
+pub data Cost { bytes: i128, steps: i128 }
+
+pub type Shortage = memory | time
+
+// What a count that costs this much would run out of, if anything.
+pub fn Cost.shortage(self, budget: Cost) -> Shortage? {
+  if @bytes > budget.bytes { :memory } else if @steps > budget.steps { :time } else { none }
+}
+
+pub const unlimited = Cost { bytes: i128.max_value(), steps: i128.max_value() }

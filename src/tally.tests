@@ -1,0 +1,76 @@
+import random
+import ./model { Question }
+
+fn expect_agrees_with_listing(question: Question) {
+  sets = question.explanations()
+  tally = count(question.amounts, question.total, question.item_count, cost.unlimited)
+  expect tally.explanations == nat(sets.size)
+  for position, found in tally.uses { expect found == nat(sets.count(set => set.has(position))) }
+}
+
+test "the counts agree with listing every set" (seed: u64) {
+  var rng = random.new(seed)
+  expect_agrees_with_listing(model.random_question(edit rng, each(3, 20, 1000, 1_000_000_000_000)))
+}
+
+test "every small case agrees with listing every set" {
+  for code in 0..5 * 5 * 5 * 5 {
+    amounts: List<Int> = [code % 5 - 2, code / 5 % 5 - 2, code / 25 % 5 - 1, code / 125 - 1]
+    for total in -3..=4 {
+      for item_count in [none, some(1), some(2), some(3)] {
+        expect_agrees_with_listing(Question { amounts, total, item_count })
+      }
+    }
+  }
+}
+
+test "amounts at the ends of the range don't overflow" {
+  most = Int.max_value()
+  expect_agrees_with_listing(Question {
+    amounts: [most, most, -most, Int.min_value(), most - 1, 1, -1, 0],
+    total: each(0, most, Int.min_value()),
+    item_count: each(none, 3, 5, most),
+  })
+}
+
+test "no amounts explain only a total of zero" {
+  expect_agrees_with_listing(Question {
+    amounts: [],
+    total: each(0, 1),
+    item_count: each(none, 0, 1),
+  })
+}
+
+test "200 equal salaries explain half their sum in 200-choose-100 ways" {
+  tally = count(List.filled(200, 8_500_00), 850_000_00, each(none, 100), cost.unlimited)
+  expect tally.explanations.decimal()
+    == "90548514656103281165404177077484163874504589675413336841320"
+  expect tally.uses.all(found => found == tally.explanations.shr(1))
+}
+
+// This is term 100 of OEIS A063865.
+test "the amounts 1 to 100 split evenly in the published number of ways" {
+  tally = count(List.filled_by(100, at => at + 1), 2525, none, cost.unlimited)
+  expect tally.explanations.decimal() == "1731024005948725016633786324"
+}
+
+test "one required amount is found among an astronomical number of explanations" {
+  tally = count(List.filled_by(150, at => 2 * at + 2) + [7], 9001, each(none, 60), cost.unlimited)
+  expect tally.explanations.bit_length() > 128
+  expect tally.uses.find(tally.explanations) == 150
+}
+
+test "a count that doesn't fit the budget says what it lacks" {
+  amounts = List.filled_by(30, at => 1000 + at * at * at)
+  expect count(amounts, 90_000, none, Cost { ..cost.unlimited, bytes: 1000 }) fails :memory
+  expect count(amounts, 90_000, none, Cost { ..cost.unlimited, steps: 1000 }) fails :time
+}
+
+test "the check rejects counts that don't add up" {
+  one = nat(1)
+  expect Tally { explanations: one, uses: [one, nat(0)] }.balances([5, 6], 5, 1)
+  expect not Tally { explanations: one, uses: [nat(0), one] }.balances([5, 6], 5, none)
+  expect not Tally { explanations: one, uses: [one, one] }.balances([5, 0], 5, 1)
+  expect not Tally { explanations: one, uses: [nat(5)] }.balances([1], 5, none)
+  expect not Tally { explanations: one, uses: [one] }.balances([5, 6], 5, none)
+}
