@@ -1,0 +1,138 @@
+// The old records and the migrated batches, and how they're read from CSV.
+import csv
+import time { Date }
+import unicode
+
+pub type Dirhams = Decimal(2)
+
+// A reversal is a record with a negative amount.
+pub data Record { id: Text, date: Date, amount: Dirhams }
+
+// A window with no `first_day` or no `last_day` is open at that end.
+pub data Batch { id: Text, total: Dirhams, first_day: Date?, last_day: Date?, item_count: Size? }
+
+pub data Books { records: List<Record>, batches: List<Batch> }
+
+pub data BadRow { line: Size, message: Text }
+
+// The positions of the records in the batch's window.
+pub fn Batch.candidates(self, records: [Record]) -> List<Size> {
+  claim every at in result { at < records.size and @covers(records[at].date) }
+  claim every at, record in records {
+    if @covers(record.date) { result.has(at) }
+  }
+
+  claim every at in 1..result.size { result[at - 1] < result[at] }
+
+  var found = List<Size>()
+  for at, record in records {
+    if @covers(record.date) { found.push(at) }
+  }
+
+  found
+}
+
+pub fn Batch.covers(self, date: Date) -> Bool {
+  claim result
+    == not (@first_day is some(first) and date < first or @last_day is some(last) and date > last)
+
+  (@first_day else date) <= date <= (@last_day else date)
+}
+
+pub fn read_records(text: Str) -> List<Record> {
+  var records = List<Record>()
+  for_each_row(text, ["id", "date", "amount"], row => {
+    date = row.date("date") else fail row.error("the date is blank")
+    records.push(Record { id: row.cell("id"), date, amount: row.amount("amount") })
+  })
+
+  records
+}
+
+pub fn read_batches(text: Str) -> List<Batch> {
+  var batches = List<Batch>()
+  for_each_row(text, ["id", "total", "from", "to", "items"], row => {
+    first_day = row.date("from")
+    last_day = row.date("to")
+    if first_day is some(first) and last_day is some(last) and first > last {
+      fail row.error("the window ends before it starts")
+    }
+
+    batches.push(Batch {
+      id: row.cell("id"),
+      total: row.amount("total"),
+      first_day,
+      last_day,
+      item_count: row.count("items"),
+    })
+  })
+
+  batches
+}
+
+type Row { reader: csv.Reader }
+
+// Checks the header and the ids. A column is required even if its cells may be blank, so that a
+// misspelled heading can't quietly drop a window or a count.
+fn for_each_row(text: Str, columns: [Str], handle: fn(Row) fails BadRow) {
+  {
+    var row = Row { reader: csv.named_reader(text, csv.guess_separator(text)) }
+    row.reader.rename_columns(name => unicode.trim(name).lower_ascii())
+    for column in columns {
+      if not row.reader.names.has(column) { fail row.error("there's no column named {column}") }
+    }
+
+    var lines_by_id = Map<Text, Size>()
+    while row.reader.next() {
+      if row.reader.row.all(cell => cell.is_blank()) { continue }
+      id = row.cell("id")
+      if id.is_empty() { fail row.error("the id is blank") }
+      if lines_by_id.get(id) is some(line) { fail row.error("the id {id} is on line {line} too") }
+      lines_by_id[id] = row.reader.line
+      handle(row)
+    }
+  } catch csv.ParseError(e) {
+    fail BadRow { line: e.line, message: "{e.kind.message()}" }
+  }
+}
+
+fn Row.error(self, message: Str) -> BadRow { BadRow { line: @reader.line, message } }
+
+fn Row.cell(self, column: Str) -> Str {
+  unicode.trim(@reader.get(column) else panic("the header has been checked"))
+}
+
+fn Row.date(self, column: Str) -> Date? {
+  cell = @cell(column)
+  if cell.is_empty() { return none }
+  Date.read(cell) else fail @error("{column}: \"{cell}\" isn't a date such as 2026-03-31")
+}
+
+fn Row.count(self, column: Str) -> Size? {
+  cell = @cell(column)
+  if cell.is_empty() { return none }
+  if cell.parse_digits(10) is some(number) and Size.of(number) is some(size) { return size }
+  fail @error("{column}: \"{cell}\" isn't a number of items")
+}
+
+fn Row.amount(self, column: Str) -> Dirhams {
+  cell = @cell(column)
+  written = cell.replace(",", ".")
+  if not is_plain_amount(written) {
+    fail @error("{column}: \"{cell}\" isn't an amount such as -1250.50, with at most two decimals")
+  }
+
+  Dirhams.read(written) else fail @error("{column}: \"{cell}\" is too large")
+}
+
+// This is stricter than Dirhams.read. 1.500 could mean 1500, and a spreadsheet that writes 1.2E+11
+// has already lost the centimes.
+fn is_plain_amount(text: Str) -> Bool {
+  unsigned = text.strip_prefix("-") else text.trim_prefix("+")
+  (whole, fraction) = unsigned.cut('.')
+  is_digits(whole) and (fraction is not some(places) or is_digits(places) and places.size <= 2)
+}
+
+fn is_digits(text: Str) -> Bool {
+  not text.is_empty() and text.bytes.all(byte => byte.is_digit())
+}

@@ -1,0 +1,86 @@
+import tasks
+
+fn day(text: Str) -> Date { Date.read(text) else panic("that's a date") }
+
+fn centimes(amount: Str) -> Int {
+  read_records("id;date;amount\nR1;2026-03-01;{amount}\n")[0].amount.units
+}
+
+fn records_error(rows: Str) -> Text {
+  _ = read_records("id,date,amount\n{rows}") catch e { return "{e.line}: {e.message}" }
+  "none"
+}
+
+fn batches_error(rows: Str) -> Text {
+  _ = read_batches("id,total,from,to,items\n{rows}") catch e { return "{e.line}: {e.message}" }
+  "none"
+}
+
+test "columns are found by name, as a spreadsheet writes them" {
+  text = "\u{feff}Amount; Note ;ID;Date\r\n-12,5;\"a;b\"; R1 ;2026-03-01\r\n;;;\r\n"
+  expect read_records(text) == [Record { id: "R1", date: day("2026-03-01"), amount: -12.50 }]
+}
+
+test "a file may have only its header" {
+  expect read_records(["id", "date", "amount"].join(each(",", ";", "\t"))).is_empty()
+}
+
+test "a batch's dates and item count may be blank" {
+  expect read_batches("id,total,from,to,items\nA,1,,,\nB,-2.05,2026-03-01,2026-03-01,0\n") == [
+    Batch { id: "A", total: 1, first_day: none, last_day: none, item_count: none },
+    Batch {
+      id: "B",
+      total: -2.05,
+      first_day: day("2026-03-01"),
+      last_day: day("2026-03-01"),
+      item_count: 0,
+    },
+  ]
+}
+
+test "every amount is read to the centime" (amount: Dirhams) {
+  expect centimes(amount.text()) == amount.units
+  expect centimes(amount.text().replace(".", ",")) == amount.units
+}
+
+test "an amount that would have to be guessed or rounded is refused" {
+  amount =
+    each("", "-", "1.005", "1.500", "1,500", "1,234.50", "1 234", "1.2E+11", "1.", "--1", "5 DH")
+  expect centimes(amount) fails BadRow { line: 2, .. }
+}
+
+test "a mistake is reported with its line" {
+  expect records_error("R1,2026-03-01,1\nR1,2026-03-02,2") == "3: the id R1 is on line 2 too"
+  expect records_error(" ,2026-03-01,1") == "2: the id is blank"
+  expect records_error("R1,,1") == "2: the date is blank"
+  expect records_error("R1,2026-02-30,1") == `2: date: "2026-02-30" isn't a date such as 2026-03-31`
+  expect records_error("R1,2026-03-01,99999999999999999")
+    == `2: amount: "99999999999999999" is too large`
+  expect records_error("R1,2026-03-01,1,50").starts_with("2: ")
+  expect batches_error("A,1,2026-03-02,2026-03-01,") == "2: the window ends before it starts"
+  expect batches_error("A,1,,,-1") == `2: items: "-1" isn't a number of items`
+  expect read_batches("id,total,from,to,count\n") fails BadRow {
+    line: 1,
+    message: "there's no column named items",
+  }
+
+  expect read_records("") fails BadRow { line: 1, .. }
+}
+
+test "a window includes both of its days" {
+  records =
+    read_records("id,date,amount\na,2026-03-04,1\nb,2026-03-01,1\nc,2026-03-02,1\nd,2026-02-28,1")
+  batches = read_batches(
+    "id,total,from,to,items\nA,1,2026-03-01,2026-03-02,\nB,1,,2026-03-01,\nC,1,2026-03-02,,"
+  )
+  expect batches.map(batch => batch.candidates(records)) == [[1, 2], [1, 3], [0, 2]]
+}
+
+test "damaged input is read or refused, and never hangs or crashes" (position: u16, new_byte: u8?) {
+  var input = copy "id,total,from,to,items\n\"A\",-1.50,2026-03-01,2026-03-02,3\nB,2,,,\n".bytes
+  index = Int(position) % input.size
+  if new_byte is some(byte) { input[index] = byte } else { input.truncate(index) }
+  _ = tasks.isolated(limits: tasks.Limits { cpu: :total(1s), memory: 1 << 28 }, () => {
+    read_batches(input.utf8_lossy()).size catch _ { 0 }
+  })
+}
