@@ -60,3 +60,93 @@ pub fn residues(weights: [i128], target: i128, picks: Int?, modulus: Int) -> (In
     List.filled_by(weights.size, at => sets.count(set => set.has(at)) % modulus),
   )
 }
+
+// Days count from 0, and amounts are in centimes.
+pub data PlainRecord { day: Int, amount: Int }
+pub data PlainBatch { total: Int, first_day: Int, last_day: Int, item_count: Int? }
+
+// `truth` has the batch that each record really came from, if any.
+pub data World { records: List<PlainRecord>, batches: List<PlainBatch>, truth: List<Int?> }
+
+// Makes up to 9 records and deals most of them to up to 5 batches. If `is_damaged`, some totals are
+// then taken from any records, so that the batches may contradict each other.
+pub fn random_world(edit rng: random.Rng, is_damaged: Bool) -> World {
+  scale = [4, 12, 40][rng.below(3)]
+  var world = World { records: [], batches: [], truth: [] }
+  for _ in 0..rng.below(10) {
+    amount = rng.below(scale) - scale / 8
+    world.records.push(PlainRecord { day: rng.below(4), amount })
+    world.truth.push(none)
+  }
+
+  for batch in 0..rng.below(6) {
+    first_day = rng.below(3)
+    last_day = first_day + rng.below(4)
+    ignores_others = is_damaged and rng.below(2) == 0
+    var total = 0, size = 0
+    for at, record in world.records {
+      is_free = world.truth[at] is none or ignores_others
+      if is_free and first_day <= record.day <= last_day and rng.below(5) < 2 {
+        world.truth[at] = batch
+        total += record.amount
+        size += 1
+      }
+    }
+
+    item_count = if rng.below(2) == 0 { some(size) } else { none }
+    world.batches.push(PlainBatch { total, first_day, last_day, item_count })
+  }
+
+  world
+}
+
+pub data Ending {
+  explanations: List<List<List<Int>>>,  // for each batch, the sets of records that remain
+  owners: List<Int?>,                   // for each record
+  required_by: List<Set<Int>>,          // for each record
+}
+
+pub fn Ending.is_in_conflict(self, batch: Int) -> Bool {
+  @required_by.any(batches => batches.size > 1 and batches.has(batch))
+}
+
+// Lists every batch's explanations once, and then crosses them out round by round.
+pub fn World.ending(self) -> Ending {
+  var ending = Ending {
+    explanations: @batches.map(batch => {
+      question = Question {
+        amounts: @records.map(record => record.amount),
+        total: batch.total,
+        item_count: batch.item_count,
+      }
+
+      question.explanations().filter(set => {
+        set.all(record => batch.first_day <= @records[record].day <= batch.last_day)
+      })
+    }),
+    owners: @records.map(_ => none),
+    required_by: @records.map(_ => Set<Int>()),
+  }
+
+  for _ in 0..=@records.size {
+    for batch, sets in ending.explanations {
+      for record in 0..@records.size {
+        if not sets.is_empty() and sets.all(set => set.has(record)) {
+          ending.required_by[record].add(batch)
+        }
+      }
+    }
+
+    for record in 0..@records.size {
+      if ending.required_by[record].keys() is [batch] and not ending.is_in_conflict(batch) {
+        ending.owners[record] = batch
+      }
+    }
+
+    for batch, edit sets in ending.explanations {
+      sets.retain(set => set.all(record => (ending.owners[record] else batch) == batch))
+    }
+  }
+
+  ending
+}

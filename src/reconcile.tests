@@ -1,0 +1,139 @@
+import random
+import time { Date }
+import ./books { Dirhams }
+import ./model { World }
+
+fn date(day: Int) -> Date { Date.of(2026, 3, day + 1) else panic("it's a day in March") }
+
+fn books_of(world: World) -> Books {
+  Books {
+    records: world.records.map(record => {
+      Record { id: "", date: date(record.day), amount: Dirhams.units(record.amount) }
+    }),
+    batches: world.batches.map(batch => Batch {
+      id: "",
+      total: Dirhams.units(batch.total),
+      first_day: date(batch.first_day),
+      last_day: date(batch.last_day),
+      item_count: batch.item_count.map(size => Size(size)),
+    }),
+  }
+}
+
+// Every record is a candidate for every batch.
+fn open_books(amounts: [Int], totals: [Int]) -> Books {
+  books_of(World {
+    records: amounts.map(amount => model.PlainRecord { day: 0, amount }),
+    batches: totals.map(total => model.PlainBatch {
+      total,
+      first_day: 0,
+      last_day: 0,
+      item_count: none,
+    }),
+    truth: [],
+  })
+}
+
+fn Reconciliation.owners(self) -> List<Int?> {
+  @ledger.entries.map(entry => entry.owner.map(b => Int(b)))
+}
+
+fn Reconciliation.statuses(self) -> List<Status> {
+  List.filled_by(@findings.size, at => @status(at))
+}
+
+test "the rounds agree with listing explanations and crossing them out" (seed: u64) {
+  var rng = random.new(seed)
+  for _ in 0..5 {
+    world = model.random_world(edit rng, is_damaged: true)
+    ending = world.ending()
+    found = reconcile(books_of(world), cost.unlimited)
+    expect found.owners() == ending.owners
+    for batch, sets in ending.explanations {
+      :counted(explanations) = found.findings[batch].outcome else panic("there's no budget")
+      expect explanations.count == nat(sets.size)
+      for record in 0..world.records.size {
+        expect (explanations.uses.get(record) else nat(0))
+          == nat(sets.count(set => set.has(record)))
+      }
+
+      is_in_conflict = ending.is_in_conflict(batch)
+      expect (found.status(batch) is :conflict) == is_in_conflict
+      expect (found.status(batch) is :resolved) == (sets.size == 1 and not is_in_conflict)
+    }
+  }
+}
+
+test "in sound books, a record only goes to the batch that it really came from" (seed: u64) {
+  var rng = random.new(seed)
+  world = model.random_world(edit rng, is_damaged: false)
+  found = reconcile(books_of(world), Cost { ..cost.unlimited, bytes: each(100, 1 << 30) })
+  expect found.statuses().all(status => status is :resolved | :ambiguous | :not_counted)
+  for record, owner in found.owners() {
+    truth = world.truth[record]
+    expect owner is none or owner == truth
+    if truth is some(batch) and found.status(batch) is :resolved { expect owner == batch }
+  }
+}
+
+test "the order of the rows doesn't change who receives what" (seed: u64) {
+  var rng = random.new(seed)
+  given = books_of(model.random_world(edit rng, is_damaged: true))
+  forward = reconcile(given, cost.unlimited)
+  reversed = Books { records: given.records.reversed(), batches: given.batches.reversed() }
+  backward = reconcile(reversed, cost.unlimited)
+  expect backward.statuses().reversed() == forward.statuses()
+  expect backward.owners().reversed().map(owner => owner.map(at => given.batches.size - 1 - at))
+    == forward.owners()
+}
+
+test "a certain match settles the next batch, and that one the next" {
+  found = reconcile(open_books([1, 10, 11, 21], [21, 11, 1]), cost.unlimited)
+  expect found.owners() == [2, none, 1, 0] and found.rounds == 3
+  expect found.statuses() == [:resolved, :resolved, :resolved]
+}
+
+test "an ambiguous batch receives a record that's in all of its explanations" {
+  found = reconcile(open_books([100, 7, 7, 60, 40], [207, 7]), cost.unlimited)
+  expect found.owners() == [0, none, none, 0, 0]
+  expect found.statuses() == [:ambiguous, :ambiguous]
+}
+
+test "a conflict that only shows in a later round is still a conflict" {
+  found = reconcile(open_books([1, 10, 11], [1, 11, 11]), cost.unlimited)
+  expect found.owners() == [0, none, none]
+  expect found.statuses() == [:resolved, :conflict, :conflict]
+}
+
+test "a batch that loses all of its explanations at once is crowded out" {
+  found = reconcile(open_books([1, 100, 10, 91], [1, 10, 101]), cost.unlimited)
+  expect found.statuses() == [:resolved, :resolved, :crowded_out]
+  expect found.findings[2].first_count == nat(2)
+}
+
+test "a batch that was too large is counted once others have taken their records" {
+  var given = open_books(List.filled_by(24, at => (1 << 30) + (1 << at)) + [1], [])
+  for at in 0..20 { given.records[at].date = date(at + 1) }
+  amounts = given.records.map(record => record.amount)
+  given.batches = List.filled_by(20, at => {
+    Batch {
+      id: "",
+      total: amounts[at],
+      first_day: date(at + 1),
+      last_day: date(at + 1),
+      item_count: 1,
+    }
+  })
+
+  given.batches.push(Batch {
+    id: "",
+    total: amounts[21] + amounts[23] + amounts[24],
+    first_day: none,
+    last_day: none,
+    item_count: none,
+  })
+
+  found = reconcile(given, Cost { ..cost.unlimited, bytes: 2000 })
+  expect found.findings[20].first_count is none
+  expect found.status(20) == :resolved and found.owners()[20..] == [none, 20, none, 20, 20]
+}
