@@ -25,7 +25,23 @@ pub data Finding {
 
 pub data Reconciliation { findings: List<Finding>, ledger: Ledger, rounds: Int }
 
-pub type Status = resolved | ambiguous | conflict | unexplained | crowded_out | not_counted
+// A status is troubled if it casts doubt on the batches that competed with this one for records.
+pub table Status | label: Str    | is_troubled: Bool {
+  resolved       | "resolved"    | false
+  ambiguous      | "ambiguous"   | false
+  conflict       | "in conflict" | true
+  unexplained    | "unexplained" | true
+  crowded_out    | "crowded out" | true
+  not_counted    | "not counted" | true
+}
+
+// Whether a record belongs to a batch. It's unknown if the batch has no explanations to go by.
+pub table Verdict | label: Str {
+  must            | "must belong"
+  may             | "may belong"
+  unknown         | "unknown"
+  cannot          | "cannot belong"
+}
 
 pub fn reconcile(books: Books, budget: Cost) -> Reconciliation {
   findings = books.batches.map(batch => {
@@ -51,6 +67,14 @@ pub fn Reconciliation.status(self, batch: Size) -> Status {
   if remaining == nat(1) { return :resolved }
   if not remaining.is_zero() { return :ambiguous }
   if finding.round == 1 { :unexplained } else { :crowded_out }
+}
+
+pub fn Reconciliation.verdict(self, batch: Size, record: Size) -> Verdict {
+  if not @ledger.is_open_to(batch, record) { return :cannot }
+  :counted(explanations) = @findings[batch].outcome else return :unknown
+  if explanations.count.is_zero() { return :unknown }
+  times = explanations.uses.get(record) else return :cannot
+  if times == explanations.count { :must } else { :may }
 }
 
 pub fn Outcome.count(self) -> Nat? {

@@ -57,6 +57,12 @@ test "the rounds agree with listing explanations and crossing them out" (seed: u
           == nat(sets.count(set => set.has(record)))
       }
 
+      for record in 0..world.records.size {
+        verdict = found.verdict(batch, record)
+        expect (verdict is :must) == (not sets.is_empty() and sets.all(set => set.has(record)))
+        expect (verdict is :must | :may) == sets.any(set => set.has(record))
+      }
+
       is_in_conflict = ending.is_in_conflict(batch)
       expect (found.status(batch) is :conflict) == is_in_conflict
       expect (found.status(batch) is :resolved) == (sets.size == 1 and not is_in_conflict)
