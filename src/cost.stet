@@ -12,3 +12,5 @@ pub fn Cost.shortage(self, budget: Cost) -> Shortage? {
 }
 
 pub const unlimited = Cost { bytes: i128.max_value(), steps: i128.max_value() }
+
+pub fn steps_in(time: Duration) -> i128 { i128(time.micros()) * 1000 }

@@ -3,19 +3,25 @@
 // Reads the two files, reconciles them and prints the report.
 import cli
 import io
+import settings
 import system
 import ./books { BadRow, Books }
-import ./cost
+import ./cost { Cost }
 import ./reconcile
 import ./report
 
 // Counts the sets of old records that could explain each migrated batch total.
 data Options {
-  records: cli.File,  // a CSV file with the columns id, date and amount
-  batches: cli.File,  // a CSV file with the columns id, total, from, to and items
+  records: cli.File,    // a CSV file with the columns id, date and amount
+  batches: cli.File,    // a CSV file with the columns id, total, from, to and items
+  memory: Text = "4G",  // skip a batch whose count needs more memory than this
+  // skip a batch whose count would take about this long or more, such as 30s
+  time_limit: Duration?,
 }
 
-Options is cli.Cli { records as "RECORDS", batches as "BATCHES" }
+Options is cli.Cli {
+  records as "RECORDS", batches as "BATCHES", memory as "--memory SIZE"
+}
 
 data BadInput { message: Text }
 
@@ -33,16 +39,30 @@ fn read_books(options: Options) -> Books {
   }
 }
 
+fn budget_of(options: Options) -> Cost {
+  bytes = settings.SizeBase.binary.parse_size(options.memory)
+    else fail cli.invalid("totals", "--memory takes a size such as 512M or 8G")
+  steps = options.time_limit.map(limit => cost.steps_in(limit)) else cost.unlimited.steps
+  Cost { bytes, steps }
+}
+
 fn main() -> u8 {
   options = cli.read<Options>("totals") catch e { return cli.report(e) }
+  budget = budget_of(options) catch e { return cli.report(e) }
   given = read_books(options) catch e {
     return io.report(2, "totals: {system.unquoted_line(e.message)}")
   }
 
-  found = reconcile.reconcile(given, cost.unlimited)
+  found = reconcile.reconcile(given, budget)
   io.with_stdout(add => add(report.render(given, found))) catch e {
     return io.report(3, "totals: the report is incomplete: {e}")
   }
 
-  0
+  skipped = found.findings.count(finding => finding.outcome is :too_large(_, _))
+  if skipped == 0 { return 0 }
+  batches = system.unquoted_line(skipped.with_noun("batch", "batches"))
+  io.report(
+    1,
+    "totals: {batches} couldn't be counted; narrow the windows, or raise --memory or --time-limit",
+  )
 }

@@ -32,6 +32,28 @@ test "bad input is refused with its file and line, and no report" with scenarios
   })
 }
 
+test "a batch that's over the budget is reported as not counted, and the rest go on"
+    with scenarios {
+  with_tool(() => {
+    rows = List.filled_by(40, at => "R{at},2026-03-0{1 + min(at, 1)},{1000 + at * at * at}.{at}")
+    write_file("records", "id,date,amount\n{rows.join("\n")}")
+    write_file("batches", "id,total,from,to,items\nA,1000,,2026-03-01,\nB,200000,,,\n")
+    (option, lack) = each(("--memory 64K", "memory"), ("--time-limit 1ms", "time"))
+    ended = run_command("records batches {option}")
+    expect ended.exit_code == 1 and ended.stderr.starts_with("totals: 1 batch couldn't be counted")
+    expect ended.stdout.contains("Batch A: resolved")
+    expect ended.stdout.contains("Caution: it competed for records with B, which is not counted")
+    expect ended.stdout.contains("too large to count in the {lack} allowed in round 2")
+  })
+}
+
+test "a budget that can't be read is refused" with scenarios {
+  with_tool(() => {
+    option = each("--memory lots", "--memory -1", "--time-limit soon", "--time-limit -1s")
+    expect run_command("records batches {option}").exit_code == 2
+  })
+}
+
 test "a reader that goes away ends the tool with 141" with scenarios {
   with_tool(() => {
     process = start_command("records batches")

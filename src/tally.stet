@@ -48,14 +48,14 @@ fn count_sets(problem: Problem, budget: Cost) -> Counts {
   (method, first_pass) = try_methods(problem, moduli[0], pass_budget)
 
   var rebuilder = modular.Rebuilder.new(problem.items.size + 1)
-  for pass, modulus in moduli {
-    residues = match method {
-      _ if pass == 0 => first_pass
+  rebuilder.learn([first_pass.sets] + first_pass.sets_with, moduli[0])
+  for modulus in moduli[1..] {
+    pass = match method {
       :dense => dense.count(problem, modulus)
       :sparse => sparse.count(problem, modulus, pass_budget)
     }
 
-    rebuilder.learn([residues.sets] + residues.sets_with, modulus)
+    rebuilder.learn([pass.sets] + pass.sets_with, modulus)
   }
 
   Counts { sets: rebuilder.numbers[0], sets_with: copy rebuilder.numbers[1..] }
