@@ -5,7 +5,7 @@ import cli
 import io
 import settings
 import system
-import ./books { BadRow, Books }
+import ./books { BadRow, Batch, Books }
 import ./cost { Cost }
 import ./reconcile
 import ./report
@@ -46,6 +46,12 @@ fn budget_of(options: Options) -> Cost {
   Cost { bytes, steps }
 }
 
+fn warn_if_slow(batch: Batch, steps: i128) {
+  minutes = steps / cost.steps_in(1m)
+  if minutes == 0 { return }
+  Log.line("totals: batch {batch.id} will take about {minutes} min (see --time-limit)")
+}
+
 fn main() -> u8 {
   options = cli.read<Options>("totals") catch e { return cli.report(e) }
   budget = budget_of(options) catch e { return cli.report(e) }
@@ -53,7 +59,7 @@ fn main() -> u8 {
     return io.report(2, "totals: {system.unquoted_line(e.message)}")
   }
 
-  found = reconcile.reconcile(given, budget)
+  found = reconcile.reconcile(given, budget, warn_if_slow)
   io.with_stdout(add => add(report.render(given, found))) catch e {
     return io.report(3, "totals: the report is incomplete: {e}")
   }

@@ -47,6 +47,14 @@ test "a batch that's over the budget is reported as not counted, and the rest go
   })
 }
 
+test "a count of a minute or more is announced" {
+  batch = Batch { id: "B7", total: 1, first_day: none, last_day: none, item_count: none }
+  warn_if_slow(batch, cost.steps_in(59s))
+  expect Log.line never called
+  warn_if_slow(batch, cost.steps_in(2h))
+  expect "{Log.line.calls[0].args.s}".starts_with("totals: batch B7 will take about 120 min")
+}
+
 test "a budget that can't be read is refused" with scenarios {
   with_tool(() => {
     option = each("--memory lots", "--memory -1", "--time-limit soon", "--time-limit -1s")

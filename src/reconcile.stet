@@ -43,10 +43,15 @@ pub table Verdict | label: Str {
   cannot          | "cannot belong"
 }
 
-pub fn reconcile(books: Books, budget: Cost) -> Reconciliation {
+// `forecast` is told how many steps a batch's count is about to take, when that's known.
+pub fn reconcile(
+  books: Books,
+  budget: Cost,
+  forecast: fn(Batch, i128) = no_forecast,
+) -> Reconciliation {
   findings = books.batches.map(batch => {
     candidates = batch.candidates(books.records)
-    outcome = count(batch, candidates, books.records, budget)
+    outcome = count(batch, candidates, books.records, budget, forecast)
     Finding { candidates, outcome, first_count: outcome.count() }
   })
 
@@ -54,11 +59,13 @@ pub fn reconcile(books: Books, budget: Cost) -> Reconciliation {
   var just_counted = List.filled_by(findings.size, batch => Size(batch))
   loop {
     state.ledger.settle(just_counted.flat_map(batch => state.findings[batch].demands(batch)))
-    just_counted = state.recount(books, budget)
+    just_counted = state.recount(books, budget, forecast)
     if just_counted.is_empty() { return state }
     state.rounds += 1
   }
 }
+
+pub fn no_forecast(_batch: Batch, _steps: i128) {}
 
 pub fn Reconciliation.status(self, batch: Size) -> Status {
   finding = @findings[batch]
@@ -83,7 +90,12 @@ pub fn Outcome.count(self) -> Nat? {
 
 // Counts again each batch that has lost a record that it might have used, and returns those
 // batches.
-fn Reconciliation.recount(edit self, books: Books, budget: Cost) -> List<Size> {
+fn Reconciliation.recount(
+  edit self,
+  books: Books,
+  budget: Cost,
+  forecast: fn(Batch, i128),
+) -> List<Size> {
   var recounted = List<Size>()
   for batch in 0..@findings.size {
     var pool = List<Size>(), lost_to = Set<Size>()
@@ -98,7 +110,7 @@ fn Reconciliation.recount(edit self, books: Books, budget: Cost) -> List<Size> {
       @findings[rival].rivals.add(batch)
     }
 
-    @findings[batch].outcome = count(books.batches[batch], pool, books.records, budget)
+    @findings[batch].outcome = count(books.batches[batch], pool, books.records, budget, forecast)
     @findings[batch].round = @rounds + 1
     recounted.push(batch)
   }
@@ -122,9 +134,17 @@ fn Finding.demands(self, batch: Size) -> List<Demand> {
   })
 }
 
-fn count(batch: Batch, pool: [Size], records: [Record], budget: Cost) -> Outcome {
+fn count(
+  batch: Batch,
+  pool: [Size],
+  records: [Record],
+  budget: Cost,
+  forecast: fn(Batch, i128),
+) -> Outcome {
   amounts = pool.map(record => records[record].amount.units)
-  found = tally.count(amounts, batch.total.units, batch.item_count, budget) catch shortage {
+  found = tally.count(amounts, batch.total.units, batch.item_count, budget, steps => {
+    forecast(batch, steps)
+  }) catch shortage {
     return :too_large(shortage, pool)
   }
 

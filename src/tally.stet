@@ -9,18 +9,27 @@ import ./sparse
 // `uses` has, for each amount, the number of explanations that it's in.
 pub data Tally { explanations: Nat, uses: List<Nat> }
 
-// Fails with a cost.Shortage if neither method fits the budget.
-pub fn count(amounts: [Int], total: Int, item_count: Int?, budget: Cost) -> Tally {
+// Fails with a cost.Shortage if neither method fits the budget. If the steps that it will take are
+// known in advance, they're passed to `forecast` first.
+pub fn count(
+  amounts: [Int],
+  total: Int,
+  item_count: Int?,
+  budget: Cost,
+  forecast: fn(i128) = no_forecast,
+) -> Tally {
   claim if succeeds { result.balances(amounts, total, item_count) }
 
   var tally = Tally { explanations: Nat.zero(), uses: List.filled(amounts.size, Nat.zero()) }
   if Problem.of(amounts, total, item_count) is some(problem) {
-    tally.fill(problem, count_sets(problem, budget))
+    tally.fill(problem, count_sets(problem, budget, forecast))
   }
 
   if not tally.balances(amounts, total, item_count) { panic("the counts don't add up") }
   tally
 }
+
+pub fn no_forecast(_steps: i128) {}
 
 // Each explanation adds up to the total, so all of them together add up to that many totals, and
 // likewise for their sizes. With one explanation, this says that it's a true one.
@@ -42,10 +51,11 @@ data Counts { sets: Nat, sets_with: List<Nat> }
 
 type Method = dense | sparse
 
-fn count_sets(problem: Problem, budget: Cost) -> Counts {
+fn count_sets(problem: Problem, budget: Cost, forecast: fn(i128)) -> Counts {
   moduli = modular.moduli_above(problem.max_sets())
   pass_budget = Cost { ..budget, steps: budget.steps / moduli.size }
-  (method, first_pass) = try_methods(problem, moduli[0], pass_budget)
+  (method, first_pass) =
+    try_methods(problem, moduli[0], pass_budget, steps => forecast(steps * moduli.size))
 
   var rebuilder = modular.Rebuilder.new(problem.items.size + 1)
   rebuilder.learn([first_pass.sets] + first_pass.sets_with, moduli[0])
@@ -63,7 +73,12 @@ fn count_sets(problem: Problem, budget: Cost) -> Counts {
 
 // The dense method's cost is known in advance, but the sparse one's only shows as it runs. So that
 // goes first, and gives up once the table looks like the better choice.
-fn try_methods(problem: Problem, modulus: Modulus, budget: Cost) -> (Method, Residues) {
+fn try_methods(
+  problem: Problem,
+  modulus: Modulus,
+  budget: Cost,
+  forecast: fn(i128),
+) -> (Method, Residues) {
   dense_cost = dense.cost(problem)
   if dense_cost.shortage(budget) is some(dense_shortage) {
     residues = sparse.count(problem, modulus, budget) catch sparse_shortage {
@@ -74,12 +89,12 @@ fn try_methods(problem: Problem, modulus: Modulus, budget: Cost) -> (Method, Res
   }
 
   trial_budget = Cost { ..budget, steps: dense_cost.steps / 2 }
-  (
-    :sparse,
-    sparse.count(problem, modulus, trial_budget) catch _ {
-      return (:dense, dense.count(problem, modulus))
-    },
-  )
+  residues = sparse.count(problem, modulus, trial_budget) catch _ {
+    forecast(dense_cost.steps)
+    return (:dense, dense.count(problem, modulus))
+  }
+
+  (:sparse, residues)
 }
 
 // Maps the problem's counts back to the original amounts.

@@ -66,6 +66,14 @@ test "a count that doesn't fit the budget says what it lacks" {
   expect count(amounts, 90_000, none, Cost { ..cost.unlimited, steps: 1000 }) fails :time
 }
 
+test "a forecast is the budget that the table needs" {
+  amounts = List.filled_by(100, at => 1000 + at * at)
+  var steps: i128 = 0
+  found = count(amounts, 90_000, none, cost.unlimited, forecast => steps = forecast)
+  expect count(amounts, 90_000, none, Cost { ..cost.unlimited, steps }) == found
+  expect count(amounts, 90_000, none, Cost { ..cost.unlimited, steps: steps - 1 }) fails :time
+}
+
 test "the check rejects counts that don't add up" {
   one = nat(1)
   expect Tally { explanations: one, uses: [one, nat(0)] }.balances([5, 6], 5, 1)
