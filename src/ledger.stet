@@ -19,6 +19,12 @@ pub type Ledger {
       every batch in entry.required_by { @in_conflict.has(batch) }
     }
   }
+  // No other batch is.
+  claim every batch in @in_conflict {
+    any entry in @entries {
+      entry.required_by.has(batch) and entry.required_by.any(other => other != batch)
+    }
+  }
 
 pub fn Ledger.new(record_count: Size) -> Ledger {
   claim result.entries.size == record_count

@@ -49,25 +49,64 @@ pub fn reconcile(
   budget: Cost,
   forecast: fn(Batch, i128) = no_forecast,
 ) -> Reconciliation {
-  findings = books.batches.map(batch => {
+  // A record only goes to a batch whose window it's in.
+  claim every record, entry in result.ledger.entries {
+    if entry.owner is some(batch) { is_in_window(books, batch, record) }
+  }
+
+  var findings = List<Finding>()
+  for at, batch in books.batches {
+    invariant findings.size == at and stay_in_windows(findings, books)
+
     candidates = batch.candidates(books.records)
     outcome = count(batch, candidates, books.records, budget, forecast)
-    Finding { candidates, outcome, first_count: outcome.count() }
-  })
+    findings.push(Finding { candidates, outcome, first_count: outcome.count() })
+  }
 
-  var state = Reconciliation { findings, ledger: Ledger.new(books.records.size), rounds: 1 }
+  var ledger = Ledger.new(books.records.size), round = 1
   var just_counted = List.filled_by(findings.size, batch => Size(batch))
   loop {
-    state.ledger.settle(just_counted.flat_map(batch => state.findings[batch].demands(batch)))
-    just_counted = state.recount(books, budget, forecast)
-    if just_counted.is_empty() { return state }
-    state.rounds += 1
+    invariant stay_in_windows(findings, books)
+    invariant every record, entry in ledger.entries {
+      every batch in entry.required_by { is_in_window(books, batch, record) }
+    }
+
+    ledger.settle(demands_of(findings, just_counted))
+    just_counted = recount(edit findings, ledger, round + 1, books, budget, forecast)
+    if just_counted.is_empty() { return Reconciliation { findings, ledger, rounds: round } }
+    round += 1
+  }
+}
+
+spec fn is_in_window(books: Books, batch: Int, record: Int) -> Bool {
+  0 <= batch < books.batches.size
+    and 0 <= record < books.records.size
+    and books.batches[batch].covers(books.records[record].date)
+}
+
+spec fn Outcome.has(self, record: Size) -> Bool {
+  match self {
+    :counted(explanations) => explanations.uses.has(record)
+    :too_large(_, pool) => pool.has(record)
+  }
+}
+
+spec fn stay_in_windows(findings: [Finding], books: Books) -> Bool {
+  every batch, finding in findings {
+    every record: Size {
+      if finding.outcome.has(record) { is_in_window(books, batch, record) }
+    }
   }
 }
 
 pub fn no_forecast(_batch: Batch, _steps: i128) {}
 
 pub fn Reconciliation.status(self, batch: Size) -> Status {
+  claim (result is :conflict) == @ledger.in_conflict.has(batch)
+  claim if result is :resolved {
+    @findings[batch].outcome is :counted(found) and found.count.value() == 1
+  }
+
   finding = @findings[batch]
   if @ledger.in_conflict.has(batch) { return :conflict }
   remaining = finding.outcome.count() else return :not_counted
@@ -90,29 +129,36 @@ pub fn Outcome.count(self) -> Nat? {
 
 // Counts again each batch that has lost a record that it might have used, and returns those
 // batches.
-fn Reconciliation.recount(
-  edit self,
+fn recount(
+  edit findings: [Finding],
+  ledger: Ledger,
+  round: Int,
   books: Books,
   budget: Cost,
   forecast: fn(Batch, i128),
 ) -> List<Size> {
+  proved require stay_in_windows(findings, books)
+  claim stay_in_windows(findings, books)
+
   var recounted = List<Size>()
-  for batch in 0..@findings.size {
-    var pool = List<Size>(), lost_to = Set<Size>()
-    for record in @findings[batch].outcome.possible_records() {
-      owner = @ledger.entries[record].owner else batch
-      if owner == batch { pool.push(record) } else { lost_to.add(owner) }
-    }
+  for batch in 0..findings.size {
+    invariant stay_in_windows(findings, books)
 
-    if lost_to.is_empty() { continue }
-    for rival in lost_to {
-      @findings[batch].rivals.add(rival)
-      @findings[rival].rivals.add(batch)
-    }
+    possible = findings[batch].outcome.possible_records()
+    pool = possible.filter(record => ledger.is_open_to(batch, record))
+    if pool.size == possible.size { continue }
 
-    @findings[batch].outcome = count(books.batches[batch], pool, books.records, budget, forecast)
-    @findings[batch].round = @rounds + 1
+    findings[batch].outcome = count(books.batches[batch], pool, books.records, budget, forecast)
+    findings[batch].round = round
     recounted.push(batch)
+    for record in possible {
+      invariant stay_in_windows(findings, books)
+
+      if ledger.entries[record].owner is some(rival) and rival != batch {
+        findings[batch].rivals.add(rival)
+        findings[rival].rivals.add(batch)
+      }
+    }
   }
 
   recounted
@@ -121,17 +167,29 @@ fn Reconciliation.recount(
 // Losing records only ever removes explanations, so a record that's in none can be left out for
 // good.
 fn Outcome.possible_records(self) -> List<Size> {
+  claim every record in result { @has(record) }
+
   match self {
     :counted(explanations) => explanations.uses.keys()
     :too_large(_, pool) => pool
   }
 }
 
-fn Finding.demands(self, batch: Size) -> List<Demand> {
-  :counted(explanations) = @outcome else return []
-  explanations.uses.filter_map((record, times) => {
-    if times == explanations.count { Demand { batch, record } } else { none }
-  })
+// The records that are in every explanation of one of these batches.
+fn demands_of(findings: [Finding], batches: [Size]) -> List<Demand> {
+  claim every demand in result {
+    demand.batch < findings.size and findings[demand.batch].outcome.has(demand.record)
+  }
+
+  var demands = List<Demand>()
+  for batch in batches {
+    :counted(explanations) = findings[batch].outcome else continue
+    for record, times in explanations.uses {
+      if times == explanations.count { demands.push(Demand { batch, record }) }
+    }
+  }
+
+  demands
 }
 
 fn count(
@@ -141,6 +199,10 @@ fn count(
   budget: Cost,
   forecast: fn(Batch, i128),
 ) -> Outcome {
+  claim every record: Size {
+    if result.has(record) { pool.has(record) }
+  }
+
   amounts = pool.map(record => records[record].amount.units)
   found = tally.count(amounts, batch.total.units, batch.item_count, budget, steps => {
     forecast(batch, steps)
