@@ -1,0 +1,103 @@
+#!/usr/bin/env python3
+# Runs the built program, $PROGRAM, on large books, and checks it against answers found another way.
+import collections
+import datetime
+import os
+import random
+import re
+import subprocess
+
+
+def date(day):
+    return datetime.date(2000, 1, 1) + datetime.timedelta(day)
+
+
+def dirhams(centimes):
+    return "%s%d.%02d" % ("-" if centimes < 0 else "", *divmod(abs(centimes), 100))
+
+
+def run(records, batches, options=(), exit_code=0):
+    """A record is (day, centimes), and a batch is (centimes, first day, last day, items)."""
+    with open("records.csv", "w") as out:
+        print("id,date,amount", file=out)
+        for at, (day, amount) in enumerate(records):
+            print(f"R{at},{date(day)},{dirhams(amount)}", file=out)
+    with open("batches.csv", "w") as out:
+        print("id,total,from,to,items", file=out)
+        for at, (total, first, last, items) in enumerate(batches):
+            print(f"B{at},{dirhams(total)},{date(first)},{date(last)},{items}", file=out)
+    command = [os.environ["PROGRAM"], "records.csv", "batches.csv", *options]
+    ended = subprocess.run(command, capture_output=True, text=True)
+    assert ended.returncode == exit_code, (ended.returncode, ended.stderr)
+    return ended.stdout
+
+
+def explanations(report):
+    return int(re.search(r"([\d,]+) explanations?", report)[1].replace(",", ""))
+
+
+def sums_of(amounts):
+    """Counts the subsets by their size and sum."""
+    ways = collections.Counter({(0, 0): 1})
+    for amount in amounts:
+        ways.update({(size + 1, total + amount): n for (size, total), n in ways.items()})
+    return ways
+
+
+def test_100_000_records_only_go_to_their_true_batches():
+    records, truth, batches = [], [], []
+    for day in range(5000):
+        amounts = [random.randint(-20_000, 600_000) for _ in range(20)]
+        split = random.randint(1, 19)
+        for part in amounts[:split], amounts[split:]:
+            records += [(day, amount) for amount in part]
+            truth += [len(batches)] * len(part)
+            batches.append((sum(part), day, day, random.choice(["", len(part)])))
+    sizes = collections.Counter(truth)
+    sections = run(records, batches).split("\n\n")[:-1]
+    assert len(sections) == len(batches)
+    resolved = 0
+    for batch, section in enumerate(sections):
+        received = [int(at) for at in re.findall(r" R(\d+) .* received", section)]
+        assert all(truth[at] == batch for at in received), section
+        if section.startswith(f"Batch B{batch}: resolved"):
+            assert len(received) == sizes[batch], section
+            resolved += 1
+        else:
+            assert section.startswith(f"Batch B{batch}: ambiguous"), section
+    assert resolved > len(batches) // 2
+
+
+def test_a_chain_of_2000_rounds():
+    records = [(day, 500) for day in range(2000)]
+    batches = [(500, day - 1, day, 1) for day in range(2000)]
+    assert "2,000 batches after 2,000 rounds\n  2,000 resolved" in run(records, batches)
+
+
+def test_a_count_of_many_digits():
+    amounts = [random.randint(-5, 20) for _ in range(120)]
+    total, ways = sum(amounts[:50]), sums_of(amounts)
+    records = [(0, amount) for amount in amounts]
+    assert explanations(run(records, [(total, 0, 0, 50)])) == ways[50, total]
+    any_size = sum(ways[size, total] for size in range(121))
+    assert explanations(run(records, [(total, 0, 0, "")])) == any_size
+
+
+def test_one_explanation_among_2_to_the_42_subsets():
+    amounts = [random.randint(-10**14, 10**15) for _ in range(42)]
+    report = run([(0, amount) for amount in amounts], [(sum(amounts[:20]), 0, 0, "")])
+    assert explanations(report) == 1
+    assert re.findall(r"must belong +R(\d+)", report) == [str(at) for at in range(20)]
+
+
+def test_a_batch_that_is_out_of_reach_is_reported():
+    amounts = [random.randint(1, 10**12) for _ in range(5000)]
+    records = [(0, amount) for amount in amounts]
+    batches = [(sum(amounts[:2000]), 0, 0, items) for items in ("", 2000)]
+    assert "2 not counted" in run(records, batches, ["--memory", "64M"], exit_code=1)
+
+
+for name, test in list(globals().items()):
+    if name.startswith("test_"):
+        random.seed(1)
+        test()
