@@ -6,9 +6,9 @@ pub data Cost { bytes: i128, steps: i128 }
 
 pub type Shortage = memory | time
 
-// What a count that costs this much would run out of, if anything.
-pub fn Cost.shortage(self, budget: Cost) -> Shortage? {
-  if @bytes > budget.bytes { :memory } else if @steps > budget.steps { :time } else { none }
+pub fn Cost.check(self, budget: Cost) {
+  if @bytes > budget.bytes { fail Shortage.memory }
+  if @steps > budget.steps { fail Shortage.time }
 }
 
 pub const unlimited = Cost { bytes: i128.max_value(), steps: i128.max_value() }

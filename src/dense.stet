@@ -6,6 +6,7 @@ import ./problem { Problem, Residues }
 
 const cell_bytes = 8
 const steps_to_allocate_cell = 6
+const steps_to_start_update = 20
 
 // The sums from `low` to `high`. It's empty if `low` is the greater.
 data Span { low: i128, high: i128 }
@@ -34,13 +35,21 @@ pub fn count(problem: Problem, modulus: Modulus) -> Residues {
   Residues { sets: table.cell(spans.size - 1, problem.target), sets_with }
 }
 
-// What one call of `count` takes.
-pub fn cost(problem: Problem) -> Cost {
+// The steps that one call of `count` takes. Fails with a cost.Shortage if it's over the budget.
+pub fn steps_within(problem: Problem, budget: Cost) -> i128 {
   spans = row_spans(problem)
   cells = spans.sum(span => span.size())
-  var steps = cells * steps_to_allocate_cell
-  for_each_update(problem, spans, update => steps += update.sums.size())
-  Cost { bytes: cells * cell_bytes, steps }
+  var needed = Cost { bytes: cells * cell_bytes, steps: cells * steps_to_allocate_cell }
+
+  // Even listing the updates takes long for a table that's far too large.
+  needed.check(budget)
+  for_each_update(
+    problem,
+    spans,
+    update => needed.steps += steps_to_start_update + update.sums.size(),
+  )
+  needed.check(budget)
+  needed.steps
 }
 
 // A row only holds the sums that its number of items can make, and that the rest could top up.

@@ -41,7 +41,7 @@ pub fn count(problem: Problem, modulus: Modulus, budget: Cost) -> Residues {
     room = left.entries.size + left.entries.count(e => e.key.plus(step).can_reach_target(reaches))
     steps += room * steps_per_entry
     bytes = (left.entries.size + right.entries.size + room) * entry_bytes
-    if (Cost { bytes, steps }).shortage(budget) is some(shortage) { fail shortage }
+    Cost { bytes, steps }.check(budget)
     left.add(at, step, reaches, room, modulus)
   }
 

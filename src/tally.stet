@@ -79,8 +79,7 @@ fn try_methods(
   budget: Cost,
   forecast: fn(i128),
 ) -> (Method, Residues) {
-  dense_cost = dense.cost(problem)
-  if dense_cost.shortage(budget) is some(dense_shortage) {
+  dense_steps = dense.steps_within(problem, budget) catch dense_shortage {
     residues = sparse.count(problem, modulus, budget) catch sparse_shortage {
       fail if dense_shortage is :time { dense_shortage } else { sparse_shortage }
     }
@@ -88,9 +87,9 @@ fn try_methods(
     return (:sparse, residues)
   }
 
-  trial_budget = Cost { ..budget, steps: dense_cost.steps / 2 }
+  trial_budget = Cost { ..budget, steps: dense_steps / 2 }
   residues = sparse.count(problem, modulus, trial_budget) catch _ {
-    forecast(dense_cost.steps)
+    forecast(dense_steps)
     return (:dense, dense.count(problem, modulus))
   }
 

@@ -91,9 +91,9 @@ def test_one_explanation_among_2_to_the_42_subsets():
 
 
 def test_a_batch_that_is_out_of_reach_is_reported():
-    amounts = [random.randint(1, 10**12) for _ in range(5000)]
+    amounts = [random.randint(1, 10**12) for _ in range(100_000)]
     records = [(0, amount) for amount in amounts]
-    batches = [(sum(amounts[:2000]), 0, 0, items) for items in ("", 2000)]
+    batches = [(sum(amounts[:40_000]), 0, 0, items) for items in ("", 40_000)]
     assert "2 not counted" in run(records, batches, ["--memory", "64M"], exit_code=1)
 
 
