@@ -13,6 +13,11 @@ SPEC.md leaves these open. Each says what the program does today.
 - **What if a batch needs one of two records, and each goes to another batch in the same round?**
   It required neither, so that isn't a conflict. The other batches keep their records, and it's
   reported as crowded out.
+- **What if a batch is too large to count?** SPEC.md gives no sizes, and no method can count every
+  batch. One that's over the budget is reported as not counted, and the rest go on, since their
+  matches may shrink it. Nobody knows what it requires meanwhile, so a conflict with it can't be
+  seen. A batch that takes one of its candidates gets a caution for as long as it stays uncounted, or
+  if it ends up crowded out.
 
 ## Rules that must always hold
 1. The count is exact: every set of candidates that reaches the total to the centime, with the known
@@ -20,5 +25,20 @@ SPEC.md leaves these open. Each says what the program does today.
 2. A record "must belong" only if it's in every explanation, and "cannot belong" only if it's in none.
 3. A batch is resolved only when exactly one explanation remains, and its records add up to its total.
 4. No record goes to two batches, or to a batch whose dates it falls outside.
-5. If two batches both require one record, the conflict is reported and neither receives it.
+5. If two counted batches both require one record, the conflict is reported and neither receives it.
 6. The order of the rows in the files never changes who receives what.
+
+## Other rules
+- All batches in a round are counted from the same records, and only then are any handed out.
+- A reversal is an ordinary record. It isn't tied to the payment that it reverses, and it counts as
+  an item.
+- A conflict is never withdrawn, even if one of its batches later has no explanation left.
+- A batch with no explanation, or no count, lists its remaining candidates as "unknown".
+- A batch gets a caution if it took a possible record from, or lost one to, a batch that ends up in
+  conflict, crowded out or not counted. Cautions aren't passed further along.
+- From a million explanations on, a record's share is shown as a percentage, but never 0% or 100%.
+- Every column has to be in the header, even if all its cells are blank. Headings ignore case, cells
+  are trimmed, and blank rows are skipped. The first bad row stops the run, with no report.
+- `--time-limit` applies to each count, and goes by an estimate and not the clock, so the same input
+  and options always give the same report. A count that's known in advance to take a minute or more
+  is announced on standard error.
