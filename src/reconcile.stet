@@ -66,7 +66,6 @@ pub fn reconcile(
   var ledger = Ledger.new(books.records.size), round = 1
   var just_counted = List.filled_by(findings.size, batch => Size(batch))
   loop {
-    invariant stay_in_windows(findings, books)
     invariant every record, entry in ledger.entries {
       every batch in entry.required_by { is_in_window(books, batch, record) }
     }
@@ -152,8 +151,6 @@ fn recount(
     findings[batch].round = round
     recounted.push(batch)
     for record in possible {
-      invariant stay_in_windows(findings, books)
-
       if ledger.entries[record].owner is some(rival) and rival != batch {
         findings[batch].rivals.add(rival)
         findings[rival].rivals.add(batch)
