@@ -100,53 +100,87 @@ pub fn random_world(edit rng: random.Rng, is_damaged: Bool) -> World {
   world
 }
 
+// How one batch ends.
+pub data Fate {
+  explanations: List<List<Int>>,  // the sets of records that remain, even if it isn't counted
+  possible: List<Int>,            // the records that it isn't known to do without
+  is_counted: Bool = false,
+}
+
+pub fn Fate.requires(self, record: Int) -> Bool {
+  not @explanations.is_empty() and @explanations.all(set => set.has(record))
+}
+
+pub fn Fate.uses(self, record: Int) -> Int { @explanations.count(set => set.has(record)) }
+
 pub data Ending {
-  explanations: List<List<List<Int>>>,  // for each batch, the sets of records that remain
-  owners: List<Int?>,                   // for each record
-  required_by: List<Set<Int>>,          // for each record
+  fates: List<Fate>,            // for each batch
+  owners: List<Int?>,           // for each record
+  required_by: List<Set<Int>>,  // for each record, the batches that were counted and required it
 }
 
 pub fn Ending.is_in_conflict(self, batch: Int) -> Bool {
   @required_by.any(batches => batches.size > 1 and batches.has(batch))
 }
 
-// Lists every batch's explanations once, and then crosses them out round by round.
-pub fn World.ending(self) -> Ending {
-  var ending = Ending {
-    explanations: @batches.map(batch => {
-      question = Question {
-        amounts: @records.map(record => record.amount),
-        total: batch.total,
-        item_count: batch.item_count,
-      }
+pub fn World.window(self, batch: Int) -> List<Int> {
+  terms = @batches[batch]
+  List
+    .filled_by(@records.size, record => record)
+    .filter(record => terms.first_day <= @records[record].day <= terms.last_day)
+}
 
-      question.explanations().filter(set => {
-        set.all(record => batch.first_day <= @records[record].day <= batch.last_day)
-      })
+fn World.question(self, batch: Int, pool: [Int]) -> Question {
+  Question {
+    amounts: pool.map(record => @records[record].amount),
+    total: @batches[batch].total,
+    item_count: @batches[batch].item_count,
+  }
+}
+
+fn Fate.count_if(edit self, fits_budget: Bool) {
+  @is_counted = fits_budget
+  if fits_budget { @possible = @possible.filter(record => @uses(record) > 0) }
+}
+
+// Lists every batch's explanations once, and then crosses them out round by round. A batch only has
+// a say while its question fits the budget.
+pub fn World.ending(self, fits_budget: fn(Question) -> Bool) -> Ending {
+  var ending = Ending {
+    fates: List.filled_by(@batches.size, batch => {
+      window = @window(batch)
+      question = @question(batch, window)
+      explanations = question.explanations().map(set => set.map(at => window[at]))
+      var fate = Fate { explanations, possible: window }
+      fate.count_if(fits_budget(question))
+      fate
     }),
     owners: @records.map(_ => none),
     required_by: @records.map(_ => Set<Int>()),
   }
 
   for _ in 0..=@records.size {
-    for batch, sets in ending.explanations {
-      for record in 0..@records.size {
-        if not sets.is_empty() and sets.all(set => set.has(record)) {
-          ending.required_by[record].add(batch)
-        }
-      }
-    }
-
-    for record in 0..@records.size {
-      if ending.required_by[record].keys() is [batch] and not ending.is_in_conflict(batch) {
-        ending.owners[record] = batch
-      }
-    }
-
-    for batch, edit sets in ending.explanations {
-      sets.retain(set => set.all(record => (ending.owners[record] else batch) == batch))
+    ending.hand_out()
+    for batch, edit fate in ending.fates {
+      lost = fate.possible.filter(record => (ending.owners[record] else batch) != batch)
+      if lost.is_empty() { continue }
+      fate.explanations.retain(set => not set.any(record => lost.has(record)))
+      fate.possible.retain(record => not lost.has(record))
+      fate.count_if(fits_budget(@question(batch, fate.possible)))
     }
   }
 
   ending
+}
+
+fn Ending.hand_out(edit self) {
+  for batch, fate in @fates {
+    for record, edit batches in @required_by {
+      if fate.is_counted and fate.requires(record) { batches.add(batch) }
+    }
+  }
+
+  for record, batches in @required_by {
+    if batches.keys() is [batch] and not @is_in_conflict(batch) { @owners[record] = batch }
+  }
 }

@@ -1,24 +1,6 @@
 import random
-import time { Date }
-import ./books { Dirhams }
 import ./model { World }
-
-fn date(day: Int) -> Date { Date.of(2026, 3, day + 1) else panic("it's a day in March") }
-
-fn books_of(world: World) -> Books {
-  Books {
-    records: world.records.map(record => {
-      Record { id: "", date: date(record.day), amount: Dirhams.units(record.amount) }
-    }),
-    batches: world.batches.map(batch => Batch {
-      id: "",
-      total: Dirhams.units(batch.total),
-      first_day: date(batch.first_day),
-      last_day: date(batch.last_day),
-      item_count: batch.item_count.map(size => Size(size)),
-    }),
-  }
-}
+import ./worlds { books_of, date, ending_of, random_budget }
 
 // Every record is a candidate for every batch.
 fn open_books(amounts: [Int], totals: [Int]) -> Books {
@@ -44,28 +26,31 @@ fn Reconciliation.statuses(self) -> List<Status> {
 
 test "the rounds agree with listing explanations and crossing them out" (seed: u64) {
   var rng = random.new(seed)
-  for _ in 0..5 {
+  for _ in 0..15 {
     world = model.random_world(edit rng, is_damaged: true)
-    ending = world.ending()
-    found = reconcile(books_of(world), cost.unlimited)
+    budget = random_budget(edit rng)
+    ending = ending_of(world, budget)
+    found = reconcile(books_of(world), budget)
     expect found.owners() == ending.owners
-    for batch, sets in ending.explanations {
-      :counted(explanations) = found.findings[batch].outcome else panic("there's no budget")
-      expect explanations.count == nat(sets.size)
-      for record in 0..world.records.size {
-        expect (explanations.uses.get(record) else nat(0))
-          == nat(sets.count(set => set.has(record)))
-      }
-
-      for record in 0..world.records.size {
-        verdict = found.verdict(batch, record)
-        expect (verdict is :must) == (not sets.is_empty() and sets.all(set => set.has(record)))
-        expect (verdict is :must | :may) == sets.any(set => set.has(record))
-      }
-
+    for batch, fate in ending.fates {
+      sets = fate.explanations
       is_in_conflict = ending.is_in_conflict(batch)
       expect (found.status(batch) is :conflict) == is_in_conflict
-      expect (found.status(batch) is :resolved) == (sets.size == 1 and not is_in_conflict)
+      expect (found.status(batch) is :resolved)
+        == (fate.is_counted and sets.size == 1 and not is_in_conflict)
+
+      :counted(explanations) = found.findings[batch].outcome else {
+        expect not fate.is_counted and budget != cost.unlimited
+        continue
+      }
+
+      expect fate.is_counted and explanations.count == nat(sets.size)
+      for record in 0..world.records.size {
+        expect (explanations.uses.get(record) else nat(0)) == nat(fate.uses(record))
+        verdict = found.verdict(batch, record)
+        expect (verdict is :must) == fate.requires(record)
+        expect (verdict is :must | :may) == (fate.uses(record) > 0)
+      }
     }
   }
 }
@@ -82,15 +67,37 @@ test "in sound books, a record only goes to the batch that it really came from" 
   }
 }
 
+// What's found for each batch and record, by their ids.
+fn findings_by_id(given: Books, budget: Cost) -> Set<Text> {
+  found = reconcile(given, budget)
+  var facts = Set<Text>()
+  for at, batch in given.batches {
+    finding = found.findings[at]
+    count = finding.outcome.count()?.decimal() else "none"
+    rivals = finding.rivals.map(rival => given.batches[rival].id).sorted()
+    facts.add("{batch.id} is {found.status(at)} with {count} in round {finding.round}: {rivals}")
+    for position, record in given.records {
+      is_received = found.ledger.entries[position].owner == at
+      facts.add("{batch.id} {record.id} {found.verdict(at, position)} {is_received}")
+    }
+  }
+
+  facts
+}
+
 test "the order of the rows doesn't change who receives what" (seed: u64) {
   var rng = random.new(seed)
-  given = books_of(model.random_world(edit rng, is_damaged: true))
-  forward = reconcile(given, cost.unlimited)
-  reversed = Books { records: given.records.reversed(), batches: given.batches.reversed() }
-  backward = reconcile(reversed, cost.unlimited)
-  expect backward.statuses().reversed() == forward.statuses()
-  expect backward.owners().reversed().map(owner => owner.map(at => given.batches.size - 1 - at))
-    == forward.owners()
+  for _ in 0..10 {
+    var given = books_of(model.random_world(edit rng, is_damaged: true))
+    budget = random_budget(edit rng)
+    expected = findings_by_id(given, budget)
+    given.records.reverse()
+    given.batches.reverse()
+    expect findings_by_id(given, budget) == expected
+    rng.shuffle(edit given.records)
+    rng.shuffle(edit given.batches)
+    expect findings_by_id(given, budget) == expected
+  }
 }
 
 test "a certain match settles the next batch, and that one the next" {

@@ -1,0 +1,49 @@
+// Puts the model's worlds into the program's terms.
+import random
+import time { Date }
+import ./books { Batch, Books, Dirhams, Record }
+import ./cost { Cost }
+import ./model { Ending, World }
+import ./tally
+
+pub fn date(day: Int) -> Date { Date.of(2026, 3, day + 1) else panic("it's a day in March") }
+
+// Records are named R0, R1 and so on, and batches B0, B1.
+pub fn books_of(world: World) -> Books {
+  Books {
+    records: List.filled_by(world.records.size, at => {
+      record = world.records[at]
+      Record { id: "R{at}", date: date(record.day), amount: Dirhams.units(record.amount) }
+    }),
+    batches: List.filled_by(world.batches.size, at => {
+      batch = world.batches[at]
+      Batch {
+        id: "B{at}",
+        total: Dirhams.units(batch.total),
+        first_day: date(batch.first_day),
+        last_day: date(batch.last_day),
+        item_count: batch.item_count.map(size => Size(size)),
+      }
+    }),
+  }
+}
+
+// Either no budget, or one that only some of a small world's batches fit.
+pub fn random_budget(edit rng: random.Rng) -> Cost {
+  match rng.below(3) {
+    0 => cost.unlimited
+    1 => Cost { ..cost.unlimited, bytes: rng.below(200) }
+    else => Cost { ..cost.unlimited, steps: rng.below(400) }
+  }
+}
+
+// The model's ending. All that it learns from the program is which questions fit the budget.
+pub fn ending_of(world: World, budget: Cost) -> Ending {
+  world.ending(question => {
+    _ = tally.count(question.amounts, question.total, question.item_count, budget) catch _ {
+      return false
+    }
+
+    true
+  })
+}
