@@ -69,7 +69,8 @@ pub data PlainBatch { total: Int, first_day: Int, last_day: Int, item_count: Int
 pub data World { records: List<PlainRecord>, batches: List<PlainBatch>, truth: List<Int?> }
 
 // Makes up to 9 records and deals most of them to up to 5 batches. If `is_damaged`, some totals are
-// then taken from any records, so that the batches may contradict each other.
+// then taken from any records, so that the batches may contradict each other, and a few are
+// off by a centime.
 pub fn random_world(edit rng: random.Rng, is_damaged: Bool) -> World {
   scale = [4, 12, 40][rng.below(3)]
   var world = World { records: [], batches: [], truth: [] }
@@ -93,6 +94,7 @@ pub fn random_world(edit rng: random.Rng, is_damaged: Bool) -> World {
       }
     }
 
+    if is_damaged and rng.below(12) == 0 { total += 1 }
     item_count = if rng.below(2) == 0 { some(size) } else { none }
     world.batches.push(PlainBatch { total, first_day, last_day, item_count })
   }
@@ -105,6 +107,10 @@ pub data Fate {
   explanations: List<List<Int>>,  // the sets of records that remain, even if it isn't counted
   possible: List<Int>,            // the records that it isn't known to do without
   is_counted: Bool = false,
+  first_count: Int? = none,
+  round: Int = 1,           // the one after it last lost a possible record
+  lost: List<Int> = [],     // the possible records that went to other batches
+  unheard: List<Int> = [],  // those of them that it required, though it wasn't counted
 }
 
 pub fn Fate.requires(self, record: Int) -> Bool {
@@ -121,6 +127,38 @@ pub data Ending {
 
 pub fn Ending.is_in_conflict(self, batch: Int) -> Bool {
   @required_by.any(batches => batches.size > 1 and batches.has(batch))
+}
+
+// The status, in README.md's words.
+pub fn Ending.status(self, batch: Int) -> Str {
+  fate = @fates[batch]
+  if @is_in_conflict(batch) { return "in conflict" }
+  if not fate.is_counted { return "not counted" }
+  match fate.explanations.size {
+    0 => if fate.lost.is_empty() { "unexplained" } else { "crowded out" }
+    1 => "resolved"
+    else => "ambiguous"
+  }
+}
+
+pub fn Ending.verdict(self, batch: Int, record: Int) -> Str {
+  fate = @fates[batch]
+  if (@owners[record] else batch) != batch { return "cannot belong" }
+  if not fate.is_counted or fate.explanations.is_empty() { return "unknown" }
+  if fate.requires(record) { return "must belong" }
+  if fate.uses(record) > 0 { "may belong" } else { "cannot belong" }
+}
+
+// The batches that this one is to be cautioned about.
+pub fn Ending.cautions(self, batch: Int) -> List<Int> {
+  List.filled_by(@fates.size, other => other).filter(other => {
+    (@has_lost_to(batch, other) or @has_lost_to(other, batch))
+      and @status(other) is "in conflict" | "crowded out" | "not counted"
+  })
+}
+
+fn Ending.has_lost_to(self, loser: Int, winner: Int) -> Bool {
+  @fates[loser].lost.any(record => @owners[record] == winner)
 }
 
 pub fn World.window(self, batch: Int) -> List<Int> {
@@ -153,17 +191,21 @@ pub fn World.ending(self, fits_budget: fn(Question) -> Bool) -> Ending {
       explanations = question.explanations().map(set => set.map(at => window[at]))
       var fate = Fate { explanations, possible: window }
       fate.count_if(fits_budget(question))
+      if fate.is_counted { fate.first_count = explanations.size }
       fate
     }),
     owners: @records.map(_ => none),
     required_by: @records.map(_ => Set<Int>()),
   }
 
-  for _ in 0..=@records.size {
+  for round in 1..=@records.size + 1 {
     ending.hand_out()
     for batch, edit fate in ending.fates {
       lost = fate.possible.filter(record => (ending.owners[record] else batch) != batch)
       if lost.is_empty() { continue }
+      fate.round = round + 1
+      fate.lost.extend(lost)
+      fate.unheard.append(lost.filter(record => fate.requires(record)))
       fate.explanations.retain(set => not set.any(record => lost.has(record)))
       fate.possible.retain(record => not lost.has(record))
       fate.count_if(fits_budget(@question(batch, fate.possible)))

@@ -1,4 +1,7 @@
+import random
 import ./cost
+import ./model { Ending, World }
+import ./worlds { books_of, date, ending_of, random_budget }
 
 fn report_of(records: Str, batches: Str) -> Text {
   given = Books {
@@ -64,4 +67,157 @@ test "a share is never rounded to a certainty" {
   expect share(nat(666_666), nat(1_000_000)) == "in about 66.7%"
   expect share(nat(999_000), nat(1_000_000)) == "in about 99.9%"
   expect share(nat(999_001), nat(1_000_000)) == "in over 99.9%"
+}
+
+// The lines of each of the report's sections, with single spaces between their words.
+fn sections_of(report: Str) -> List<List<Text>> {
+  report.split_text("\n\n").map(section => section.lines().map(line => single_spaced(line)))
+}
+
+fn single_spaced(line: Str) -> Text { line.words().list().join(" ") }
+
+// A drawn amount is under 10 dirhams.
+fn dirhams(centimes: Int) -> Text {
+  "{if centimes < 0 { "-" } else { "" }}{centimes.abs() / 100}.{(centimes.abs() % 100).zero_pad(2)}"
+}
+
+fn expected_remark(ending: Ending, batch: Int, record: Int) -> Text {
+  if ending.owners[record] is some(owner) {
+    return if owner == batch { "received" } else { "went to B{owner}" }
+  }
+
+  required_by = ending.required_by[record]
+  if required_by.has(batch) {
+    return if required_by.size > 1 { "contested" } else { "held back by the conflict" }
+  }
+
+  fate = ending.fates[batch]
+  if ending.verdict(batch, record) != "may belong" { return "" }
+  "in {fate.uses(record)} of {fate.explanations.size}"
+}
+
+fn expected_section(world: World, ending: Ending, batch: Int, shortage: Str) -> List<Text> {
+  given = world.batches[batch]
+  fate = ending.fates[batch]
+  items = if given.item_count is some(size) { " in {size.with_noun("item")}" } else { "" }
+  var count = if fate.is_counted {
+    fate.explanations.size.with_noun("explanation")
+  } else {
+    "too large to count in the {shortage} allowed"
+  }
+
+  if not fate.lost.is_empty() {
+    at_first = if fate.first_count is some(first) { "{first}" } else { "not counted" }
+    count += " in round {fate.round} ({at_first} in round 1)"
+  }
+
+  var lines: List<Text> = [
+    "Batch B{batch}: {ending.status(batch)}",
+    "Total {dirhams(given.total)}{items}, from {date(given.first_day)} to {date(given.last_day)}",
+    "{world.window(batch).size.with_noun("candidate")}, {count}",
+  ]
+
+  for other in ending.cautions(batch) {
+    lines.push("Caution: it competed for records with B{other}, which is {ending.status(other)}")
+  }
+
+  for verdict in ["must belong", "may belong", "unknown", "cannot belong"] {
+    for at in world.window(batch).filter(record => ending.verdict(batch, record) == verdict) {
+      details = "{date(world.records[at].day)} {dirhams(world.records[at].amount)}"
+      lines.push(single_spaced("{verdict} R{at} {details} {expected_remark(ending, batch, at)}"))
+    }
+  }
+
+  lines
+}
+
+fn expected_conflicts(ending: Ending) -> List<Text> {
+  var lines = List<Text>()
+  for record, batches in ending.required_by {
+    ids = batches.keys().sorted().map(batch => "B{batch}").join(" and ")
+    if batches.size > 1 {
+      lines.push("R{record} is required by {ids}, so no batch receives it")
+    }
+  }
+
+  lines
+}
+
+fn expected_summary(ending: Ending) -> List<Text> {
+  batches = ending.fates.size
+  rounds = ending.fates.map(fate => fate.round).max() else 1
+  var lines: List<Text> = [
+    "{batches.with_noun("batch", "batches")} after {rounds.with_noun("round")}",
+  ]
+  statuses = List.filled_by(batches, batch => ending.status(batch))
+  for status in [
+    "resolved", "ambiguous", "in conflict", "unexplained", "crowded out", "not counted",
+  ] {
+    if statuses.has(status) {
+      lines.push("{statuses.count(each => each == status)} {status}")
+    }
+  }
+
+  placed = ending.owners.count(owner => owner is not none)
+  lines + ["{placed} of {ending.owners.size.with_noun("record")} placed"]
+}
+
+test "every line of the report says what the model does" (seed: u64) {
+  var rng = random.new(seed)
+  for _ in 0..15 {
+    world = model.random_world(edit rng, is_damaged: true)
+    budget = random_budget(edit rng)
+    ending = ending_of(world, budget)
+    shortage = if budget.bytes < cost.unlimited.bytes { "memory" } else { "time" }
+    var expected =
+      List.filled_by(world.batches.size, batch => expected_section(world, ending, batch, shortage))
+    conflicts = expected_conflicts(ending)
+    if not conflicts.is_empty() { expected.push(List<Text>.filled(1, "Conflicts") + conflicts) }
+    expected.push(expected_summary(ending))
+
+    given = books_of(world)
+    expect sections_of(render(given, reconcile.reconcile(given, budget))) == expected
+  }
+}
+
+// This is about the harm, and doesn't use the model's rule for cautions.
+test "a conflict with a batch that wasn't counted never passes without a caution" (seed: u64) {
+  var rng = random.new(seed)
+  for _ in 0..50 {
+    world = model.random_world(edit rng, is_damaged: true)
+    budget = random_budget(edit rng)
+    ending = ending_of(world, budget)
+    if ending.fates.all(fate => fate.unheard.is_empty()) { continue }
+    given = books_of(world)
+    sections = sections_of(render(given, reconcile.reconcile(given, budget)))
+    for loser, fate in ending.fates {
+      for record in fate.unheard {
+        winner = ending.owners[record] else panic("a lost record has an owner")
+        caution = "Caution: it competed for records with B{loser},"
+        expect sections[winner].any(line => line.starts_with(caution))
+      }
+    }
+  }
+}
+
+// A change to the costs or to the drawing could leave the tests above with nothing to find.
+test "drawn worlds end in every way" {
+  var rng = random.new(1), seen = Map<Text, Int>()
+  for _ in 0..1500 {
+    world = model.random_world(edit rng, is_damaged: true)
+    ending = ending_of(world, random_budget(edit rng))
+    for batch, fate in ending.fates {
+      seen.increment(ending.status(batch))
+      if not fate.unheard.is_empty() { seen.increment("unheard") }
+      if fate.first_count is none and fate.is_counted { seen.increment("counted late") }
+      for other in ending.cautions(batch) { seen.increment("cautioned of {ending.status(other)}") }
+    }
+  }
+
+  expect Status.all.all(status => (seen.get(status.label) else 0) >= 20)
+  for way in ["cautioned of in conflict", "cautioned of crowded out", "cautioned of not counted"] {
+    expect (seen.get(way) else 0) >= 10
+  }
+
+  expect (seen.get("counted late") else 0) >= 10 and (seen.get("unheard") else 0) >= 5
 }
