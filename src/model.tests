@@ -24,13 +24,40 @@ pub fn Question.explanations(self) -> List<List<Int>> {
   found
 }
 
+// Counts the explanations of a question that's too large to list, by the size and sum of every set.
+pub fn Question.count(self) -> i128 {
+  var ways = Map<(Int, Int), i128>()
+  ways[(0, 0)] = 1
+  size_step = if @item_count is none { 0 } else { 1 }
+  for amount in @amounts {
+    for (size, sum), sets in copy ways {
+      if size + size_step > (@item_count else 0) { continue }
+      ways.get_or_insert((size + size_step, sum + amount), 0) += sets
+    }
+  }
+
+  ways.get((@item_count else 0, @total)) else 0
+}
+
+// The explanations that have an amount are all but those that do without it.
+pub fn Question.count_with(self, position: Int) -> i128 {
+  var others = copy self
+  others.amounts.remove(position)
+  @count() - others.count()
+}
+
 // Makes a question with up to 10 amounts, of at most `scale` times a small factor. Most totals are
 // a real subset's, and zeros, reversals and equal amounts are common.
 pub fn random_question(edit rng: random.Rng, scale: Int) -> Question {
+  size = rng.below(11)
+  random_question_of(edit rng, scale, size)
+}
+
+pub fn random_question_of(edit rng: random.Rng, scale: Int, size: Int) -> Question {
   factor = [1, 1, 1, 5][rng.below(4)]
   lowest = [0, 1, scale / 2, -scale / 4, -scale][rng.below(5)]
   var amounts = List<Int>(), total = 0, item_count = 0
-  for _ in 0..rng.below(11) {
+  for _ in 0..size {
     amount = match rng.below(12) {
       0 => 0
       1 | 2 if not amounts.is_empty() => amounts[rng.below(amounts.size)]

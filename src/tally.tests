@@ -13,6 +13,31 @@ test "the counts agree with listing every set" (seed: u64) {
   expect_agrees_with_listing(model.random_question(edit rng, each(3, 20, 1000, 1_000_000_000_000)))
 }
 
+fn expect_agrees_with_table(question: Question, positions: [Int]) {
+  tally = count(question.amounts, question.total, question.item_count, cost.unlimited)
+  expect tally.explanations.to_integer().to_i128() == question.count()
+  for position in positions {
+    expect tally.uses[position].to_integer().to_i128() == question.count_with(position)
+  }
+}
+
+test "past 10 amounts, the counts agree with a plain table of the amounts as given" (seed: u64) {
+  var rng = random.new(seed)
+  (scale, size) = each((4, 80), (12, 30), (1_000_000_000_000, 13))
+  question = model.random_question_of(edit rng, scale, size - rng.below(size / 4))
+  expect_agrees_with_table(question, List.filled_by(2, _ => rng.below(question.amounts.size)))
+}
+
+// No table could hold these sums, so they're met in the middle, once for each modulus.
+test "a few large amounts, repeated, agree with a plain table" (seed: u64) {
+  var rng = random.new(seed)
+  values = List.filled_by(3, _ => rng.below(1 << 50) - (1 << 48))
+  amounts = List.filled(75, values[0]) + List.filled_by(8, _ => values[1 + rng.below(2)])
+  chosen = amounts.filter(_ => rng.below(2) == 0)
+  question = Question { amounts, total: chosen.sum(), item_count: each(none, chosen.size) }
+  expect_agrees_with_table(question, [0, 75 + rng.below(8)])
+}
+
 test "every small case agrees with listing every set" {
   for code in 0..5 * 5 * 5 * 5 {
     amounts: List<Int> = [code % 5 - 2, code / 5 % 5 - 2, code / 25 % 5 - 1, code / 125 - 1]

@@ -2,6 +2,7 @@
 # Runs the built program, $PROGRAM, on large books, and checks it against answers found another way.
 import collections
 import datetime
+import fractions
 import os
 import random
 import re
@@ -44,6 +45,49 @@ def sums_of(amounts):
     return ways
 
 
+def remarks(report):
+    """The verdict and the remark on each record of a report on one batch."""
+    rows = re.findall(r"(must|may|cannot) belong +R(\d+) +\S+ +\S+ *(.*)", report)
+    return {int(at): (verdict, remark) for verdict, at, remark in rows}
+
+
+def expected_remark(times, count):
+    if times == 0:
+        return "cannot", ""
+    if times == count:
+        return "must", "received"
+    if count < 10**6:
+        return "may", f"in {times:,} of {count:,}"
+    tenths = fractions.Fraction(1000 * times, count)
+    if not 1 <= tenths <= 999:
+        return "may", "in under 0.1%" if tenths < 1 else "in over 99.9%"
+    return "may", "in about %d.%d%%" % divmod(int(tenths + fractions.Fraction(1, 2)), 10)
+
+
+def count_by_halves(amounts, total, items):
+    left, right = sums_of(amounts[::2]), sums_of(amounts[1::2])
+    if items != "":
+        return sum(n * right[items - size, total - part] for (size, part), n in left.items())
+    any_size = collections.Counter()
+    for (_, part), n in right.items():
+        any_size[part] += n
+    return sum(n * any_size[total - part] for (_, part), n in left.items())
+
+
+def check_every_record(amounts, total, items):
+    """A record is in all the explanations but those that are left when it's taken away."""
+    count, times = count_by_halves(amounts, total, items), {}
+    for amount in set(amounts):
+        others = list(amounts)
+        others.remove(amount)
+        times[amount] = count - count_by_halves(others, total, items)
+    report = run([(0, amount) for amount in amounts], [(total, 0, 0, items)])
+    assert explanations(report) == count, report
+    expected = {at: expected_remark(times[amount], count) for at, amount in enumerate(amounts)}
+    assert remarks(report) == expected, report
+    return count, {verdict for verdict, _ in expected.values()}
+
+
 def test_100_000_records_only_go_to_their_true_batches():
     records, truth, batches = [], [], []
     for day in range(5000):
@@ -81,6 +125,21 @@ def test_a_count_of_many_digits():
     assert explanations(run(records, [(total, 0, 0, 50)])) == ways[50, total]
     any_size = sum(ways[size, total] for size in range(121))
     assert explanations(run(records, [(total, 0, 0, "")])) == any_size
+
+
+def test_each_record_s_share_of_a_count_of_many_digits():
+    amounts = [2 * random.randint(-2, 6) for _ in range(110)] + [150, -120, 7, 5000]
+    for items in "", 51:
+        count, verdicts = check_every_record(amounts, sum(amounts[:50]) + 7, items)
+        assert count > 2**64 and verdicts == {"must", "may", "cannot"}
+
+
+def test_each_record_s_exact_uses():
+    for unit in 0, 10**12:  # Only the first fits a table of sums.
+        amounts = [2 * random.randint(-3, 9) + unit * random.randint(0, 1) for _ in range(24)] + [7]
+        for items in "", 12:
+            count, verdicts = check_every_record(amounts, sum(amounts[-12:]), items)
+            assert 1000 < count < 10**6 and verdicts >= {"must", "may"}, count
 
 
 def test_one_explanation_among_2_to_the_42_subsets():
