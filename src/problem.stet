@@ -3,6 +3,12 @@
 // explanations in one-to-one correspondence.
 import big { Nat }
 import ./modular { nat }
+import ./ways {
+  at_least_lightest, holders, is_lightest_first, push, reorder, sets_of, size_in_range,
+  sum_in_range, unit_of, ways, weight_of,
+}
+
+part proofs/problem
 
 // Weights are i128s, so that no sum of amounts can overflow.
 pub data Item {
@@ -23,6 +29,44 @@ pub type Problem {
   pub readonly optional: List<Item> = [],
 }
 
+pub spec fn Problem.unit(self) -> Int { unit_of(@picks) }
+
+pub spec fn Problem.size(self) -> Int { @picks else 0 }
+
+// The sets of `items` that reach the target, as far as the pin allows.
+pub spec fn Problem.sets(self, pin: Int) -> Int { ways(@items, @unit(), @target, @size(), pin) }
+
+// The explanations that those stand for.
+pub spec fn Problem.explanations(self, pin: Int) -> Int {
+  if rules_out(@never_picked, pin) { return 0 }
+  doubled(@sets(pin), @optional.count(item => item.position != pin))
+}
+
+pub spec fn rules_out(never_picked: [Item], pin: Int) -> Bool {
+  never_picked.count(item => item.position == pin and not item.is_flipped) > 0
+}
+
+pub spec fn doubled(number: Int, times: Int) -> Int {
+  claim if number == 0 { result == 0 }
+
+  if times <= 0 { number } else { 2 * doubled(number, times - 1) }
+}
+
+// How many items stand for the amount at this position.
+pub spec fn Problem.items_at(self, position: Int) -> Int {
+  holders(@items, position) + holders(@optional, position) + holders(@never_picked, position)
+}
+
+// Only a set of a known size can have an item that weighs nothing.
+pub spec fn Problem.is_in_order(self) -> Bool {
+  is_lightest_first(@items) and every item in @items { item.weight + @unit() > 0 }
+}
+
+// What the counting methods rely on.
+pub spec fn Problem.is_ready(self) -> Bool {
+  @is_in_order() and @target >= 0 and 0 <= @size() <= @items.size
+}
+
 // What a counting method finds, modulo one modulus.
 pub data Residues {
   sets: modular.Residue,
@@ -31,17 +75,44 @@ pub data Residues {
 
 // Returns none if it's already plain that there's no explanation.
 pub fn Problem.of(amounts: [Int], total: Int, item_count: Int?) -> Problem? {
+  // The problem has as many explanations as the total, and as many with each amount.
+  claim every pin: Int {
+    sets_of(amounts, unit_of(item_count), total, item_count else 0, pin)
+      == if result is some(problem) { problem.explanations(pin) } else { 0 }
+  }
+
+  claim if result is some(problem) {
+    problem.is_ready()
+      and (every at: Int {
+        problem.items_at(at) == if 0 <= at < amounts.size { 1 } else { 0 }
+      })
+      and every item in problem.optional { not item.is_flipped }
+  }
+
   items = List.filled_by(amounts.size, position => {
     Item { position, weight: amounts[position], is_flipped: false }
   })
 
   var problem = Problem { items, target: total, picks: item_count }
+  prove every pin: Int {
+    problem.explanations(pin)
+        == sets_of(amounts, unit_of(item_count), total, item_count else 0, pin)
+      and problem.items_at(pin) == if 0 <= pin < amounts.size { 1 } else { 0 }
+  } by {
+    items_of_amounts(problem.items, amounts, unit_of(item_count), total, item_count else 0, pin)
+  }
+
   is_possible = if item_count is none { problem.reduce_any_size() } else { problem.reduce_sized() }
   if is_possible and problem.divide_by_common_factor() { problem } else { none }
 }
 
 // The sum of the `count` lightest items, for each count from 0 to all of them.
-pub fn Problem.lightest_sums(self) -> List<i128> { running_sums(@items) }
+pub fn Problem.lightest_sums(self) -> List<i128> {
+  claim result.size == @items.size + 1
+  claim every count, sum in result { sum == weight_of(@items[..count]) }
+
+  running_sums(@items)
+}
 
 pub fn Problem.heaviest_sums(self) -> List<i128> { running_sums(@items.reversed()) }
 
@@ -60,6 +131,9 @@ pub fn Problem.max_sets(self) -> Nat {
 }
 
 fn running_sums(items: [Item]) -> List<i128> {
+  claim result.size == items.size + 1
+  claim every count, sum in result { sum == weight_of(items[..count]) }
+
   var sums: List<i128> = [0]
   for at, item in items { sums.push(sums[at] + item.weight) }
   sums
@@ -67,30 +141,84 @@ fn running_sums(items: [Item]) -> List<i128> {
 
 // Returns false if there's no explanation.
 fn Problem.reduce_any_size(edit self) -> Bool {
-  // Start with every reversal included. Leaving one out then adds to the sum.
-  for edit item in @items {
+  proved require @picks is none and @optional.is_empty()
+  proved require every item in @items { not item.is_flipped }
+  claim @counts_the_same_as(old self) and every item in @optional { not item.is_flipped }
+  claim if result { @is_ready() } else { @has_no_sets() }
+
+  @flip_reversals()
+  @set_zeros_aside()
+  @sort()
+  while @target >= 0 {
+    invariant @picks is none and @is_in_order() and @counts_the_same_as(old self)
+
+    @drop_heavier_than(@target)
+    if 2 * @target <= @items.sum(item => item.weight) { return true }
+    @complement()
+  }
+
+  prove every pin: Int { @sets(pin) == 0 } by { sum_in_range(@items, 0, @target, 0, pin) }
+  false
+}
+
+// Start with every reversal included. Leaving one out then adds to the sum.
+fn Problem.flip_reversals(edit self) {
+  proved require @picks is none and every item in @items { not item.is_flipped }
+  claim @is_rewrite_of(old self)
+  claim every item in @items { item.weight > 0 or item.weight == 0 and not item.is_flipped }
+
+  spec before = @items
+  for at, edit item in @items {
+    invariant @target == old @target - reversals(before[..at])
+    invariant every i in 0..at { is_made_positive(before[i], @items[i]) }
+
     if item.weight < 0 {
       @target -= item.weight
       item = Item { ..item, weight: -item.weight, is_flipped: true }
     }
   }
 
+  prove every pin: Int {
+    @sets(pin) == (old self).sets(pin) and holders(@items, pin) == holders(before, pin)
+  } by {
+    flip_reversals(before, @items, old @target, pin)
+    same_holders(before, @items, pin)
+  }
+}
+
+fn Problem.set_zeros_aside(edit self) {
+  proved require @picks is none and @optional.is_empty()
+  claim @counts_the_same_as(old self) and @picks is none
+  claim @items == (old @items).filter(item => item.weight != 0)
+  claim @optional == (old @items).filter(item => item.weight == 0)
+
   @optional = @items.filter(item => item.weight == 0)
   @items.retain(item => item.weight != 0)
-  @items.sort_by(item => item.weight)
-  while @target >= 0 {
-    @drop_heavier_than(@target)
-    if 2 * @target <= @items.sum(item => item.weight) { return true }
-    @complement()
+  prove every pin: Int {
+    @explanations(pin) == (old self).explanations(pin)
+      and @items_at(pin) == (old self).items_at(pin)
+  } by {
+    zeros_double(old @items, @target, pin)
   }
-
-  false
 }
 
 // Returns false if there's no explanation.
 fn Problem.reduce_sized(edit self) -> Bool {
+  proved require @picks is not none
+  claim @counts_the_same_as(old self) and @optional == old @optional
+  claim if result { @is_ready() } else { @has_no_sets() }
+
   loop {
-    if @known_picks() > @items.size { return false }
+    invariant @picks is not none and @counts_the_same_as(old self) and @optional == old @optional
+
+    if @known_picks() > @items.size {
+      prove every pin: Int { @sets(pin) == 0 } by {
+        size_in_range(@items, 1, @target, @size(), pin)
+      }
+
+      return false
+    }
+
     if 2 * @known_picks() > @items.size { @complement() }
     picks = @known_picks()
 
@@ -103,7 +231,10 @@ fn Problem.reduce_sized(edit self) -> Bool {
       @shift_lightest_to_zero()
     }
 
-    if @target < 0 { return false }
+    if @target < 0 {
+      prove every pin: Int { @sets(pin) == 0 } by { sum_in_range(@items, 1, @target, picks, pin) }
+      return false
+    }
 
     // An item has to leave room for the lightest companions that it could have.
     size_before = @items.size
@@ -116,40 +247,133 @@ fn Problem.known_picks(self) -> Int { @picks else panic("only a sized problem as
 
 // Asks which items are left out, in place of which are picked.
 fn Problem.complement(edit self) {
+  claim @is_rewrite_of(old self) and @size() == @unit() * @items.size - (old self).size()
+  claim if (old self).is_in_order() { @is_in_order() }
+
   @target = @items.sum(item => item.weight) - @target
   if @picks is some(picks) { @picks = @items.size - picks }
   for edit item in @items { item.is_flipped = not item.is_flipped }
+  prove every pin: Int {
+    @sets(pin) == (old self).sets(pin) and holders(@items, pin) == holders(old @items, pin)
+  } by {
+    flip_all(old @items, @items, @unit(), old @target, (old self).size(), pin)
+    same_holders(old @items, @items, pin)
+  }
 }
 
 fn Problem.negate(edit self) {
+  claim @is_rewrite_of(old self) and @picks == old @picks
+
   @target = -@target
   for edit item in @items { item.weight = -item.weight }
+  prove every pin: Int {
+    @sets(pin) == (old self).sets(pin) and holders(@items, pin) == holders(old @items, pin)
+  } by {
+    scale(old @items, @items, -1, @unit(), old @target, @size(), pin)
+    same_holders(old @items, @items, pin)
+  }
+}
+
+fn Problem.sort(edit self) {
+  claim @is_rewrite_of(old self) and @picks == old @picks
+  claim is_lightest_first(@items) and is_permutation(@items, old @items)
+
+  @items.sort_by(item => item.weight)
+  prove every pin: Int {
+    @sets(pin) == (old self).sets(pin) and holders(@items, pin) == holders(old @items, pin)
+  } by {
+    reorder(@items, old @items, @unit(), @target, @size(), pin)
+  }
 }
 
 // Every set has the same size, so taking the same from each weight takes the same from each sum.
 fn Problem.shift_lightest_to_zero(edit self) {
-  @items.sort_by(item => item.weight)
+  proved require @picks is not none
+  claim @is_rewrite_of(old self) and @picks == old @picks and @is_in_order()
+
+  @sort()
+  spec sorted = self
   lightest = @items.first()?.weight else return
   @target -= lightest * @known_picks()
   for edit item in @items { item.weight -= lightest }
+  prove every pin: Int {
+    @sets(pin) == sorted.sets(pin) and holders(@items, pin) == holders(sorted.items, pin)
+  } by {
+    shift(sorted.items, @items, lightest, sorted.target, @size(), pin)
+    same_holders(sorted.items, @items, pin)
+  }
 }
 
 fn Problem.drop_heavier_than(edit self, limit: i128) {
-  @never_picked.append(@items.split_off(@items.partition_point(item => item.weight <= limit)))
+  proved require @is_in_order() and limit >= @max_weight()
+  claim @counts_the_same_as(old self) and @is_in_order()
+  claim @picks == old @picks and @target == old @target and @optional == old @optional
+
+  kept = @items.partition_point(item => item.weight <= limit)
+  @never_picked.append(@items.split_off(kept))
+  prove old @items == @items + (old @items)[kept..]
+  prove every pin: Int {
+    @explanations(pin) == (old self).explanations(pin)
+      and @items_at(pin) == (old self).items_at(pin)
+  } by {
+    (old self).drop_from(kept, (old @items).size, pin)
+  }
 }
 
 // Amounts that are all whole dirhams, say, need a table a hundredth of the size. Returns false if
 // the target doesn't share their factor.
 fn Problem.divide_by_common_factor(edit self) -> Bool {
-  var factor: i128 = 0
-  for item in @items {
-    var other = item.weight
-    while other != 0 { (factor, other) = (other, factor % other) }
+  proved require @is_ready()
+  claim @is_rewrite_of(old self)
+  claim if result { @is_ready() } else { @has_no_sets() }
+
+  factor = common_factor(@items)
+  prove if not divides(factor, @target) {
+    every pin: Int { @sets(pin) == 0 }
+  } by {
+    prove every pin: Int { @sets(pin) == 0 } by {
+      off_the_factor(@items, factor, @unit(), @target, @size(), pin)
+    }
   }
 
   if factor == 0 { return @target == 0 }
   if @target % factor != 0 { return false }
   @target /= factor
   for edit item in @items { item.weight /= factor }
+  prove every pin: Int {
+    @sets(pin) == (old self).sets(pin) and holders(@items, pin) == holders(old @items, pin)
+  } by {
+    scale(@items, old @items, factor, @unit(), @target, @size(), pin)
+    same_holders(old @items, @items, pin)
+  }
+
   true
+}
+
+fn common_factor(items: [Item]) -> i128 {
+  proved require every item in items { item.weight >= 0 }
+  claim result >= 0 and every item in items { divides(result, item.weight) }
+
+  var factor: i128 = 0
+  for at, item in items {
+    invariant factor >= 0 and every i in 0..at { divides(factor, items[i].weight) }
+
+    spec before = factor
+    factor = gcd(factor, item.weight)
+    prove every i in 0..at { divides(factor, items[i].weight) } by {
+      if before > 0 { divides_sum(factor, before, items[i].weight / before, 0) }
+    }
+  }
+
+  factor
+}
+
+fn gcd(a: i128, b: i128) -> i128 {
+  proved require a >= 0 and b >= 0
+  claim result >= 0 and divides(result, a) and divides(result, b)
+
+  if b == 0 { return a }
+  factor = gcd(b, a % b)
+  proof divides_sum(factor, b, a / b, a % b)
+  factor
 }

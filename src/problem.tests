@@ -2,7 +2,7 @@ import random
 import ./model { Question, random_question }
 
 // Solves the problem by listing, and maps its sets back to positions among the original amounts.
-fn Problem.explanations(self) -> List<List<Int>> {
+fn Problem.listed_explanations(self) -> List<List<Int>> {
   restated = Question {
     amounts: (@items + @optional).map(item => Int(item.weight)),
     total: Int(@target),
@@ -24,7 +24,7 @@ test "a restated problem has the same explanations" (seed: u64) {
   question = random_question(edit rng, each(3, 20, 1000))
   expected = question.explanations()
   if Problem.of(question.amounts, question.total, question.item_count) is some(problem) {
-    expect problem.explanations().sorted() == expected.sorted()
+    expect problem.listed_explanations().sorted() == expected.sorted()
     expect problem.items.all(item => 0 <= item.weight <= problem.target)
     expect problem.items.map(item => item.weight).is_sorted()
     expect problem.max_sets().shl(problem.optional.size).compare(nat(expected.size)) >= 0
