@@ -2,9 +2,9 @@
 // one with no negative weights, and as small a target as we can find. Each rewrite keeps the
 // explanations in one-to-one correspondence.
 import big { Nat }
-import ./modular { nat }
+import ./modular { Modulus, is_residue, nat }
 import ./ways {
-  at_least_lightest, holders, is_lightest_first, push, reorder, sets_of, size_in_range,
+  at_least_lightest, holders, is_lightest_first, no_pin, push, reorder, sets_of, size_in_range,
   sum_in_range, unit_of, ways, weight_of,
 }
 
@@ -36,7 +36,14 @@ pub spec fn Problem.size(self) -> Int { @picks else 0 }
 // The sets of `items` that reach the target, as far as the pin allows.
 pub spec fn Problem.sets(self, pin: Int) -> Int { ways(@items, @unit(), @target, @size(), pin) }
 
-// The explanations that those stand for.
+// The sets that pick one item.
+pub spec fn Problem.sets_with(self, at: Int) -> Int {
+  require 0 <= at < @items.size
+
+  ways(@items.without(at), @unit(), @target - @items[at].weight, @size() - @unit(), no_pin)
+}
+
+// The explanations that the sets stand for.
 pub spec fn Problem.explanations(self, pin: Int) -> Int {
   if rules_out(@never_picked, pin) { return 0 }
   doubled(@sets(pin), @optional.count(item => item.position != pin))
@@ -71,6 +78,12 @@ pub spec fn Problem.is_ready(self) -> Bool {
 pub data Residues {
   sets: modular.Residue,
   sets_with: List<modular.Residue>,  // for each of the problem's items, the sets that have it
+}
+
+pub spec fn Residues.are_of(self, problem: Problem, modulus: Modulus) -> Bool {
+  is_residue(@sets, problem.sets(no_pin), modulus)
+    and @sets_with.size == problem.items.size
+    and every at, sets in @sets_with { is_residue(sets, problem.sets_with(at), modulus) }
 }
 
 // Returns none if it's already plain that there's no explanation.
@@ -108,13 +121,25 @@ pub fn Problem.of(amounts: [Int], total: Int, item_count: Int?) -> Problem? {
 
 // The sum of the `count` lightest items, for each count from 0 to all of them.
 pub fn Problem.lightest_sums(self) -> List<i128> {
-  claim result.size == @items.size + 1
-  claim every count, sum in result { sum == weight_of(@items[..count]) }
+  claim @has_lightest_sums(result)
 
   running_sums(@items)
 }
 
-pub fn Problem.heaviest_sums(self) -> List<i128> { running_sums(@items.reversed()) }
+pub spec fn Problem.has_lightest_sums(self, sums: [i128]) -> Bool {
+  sums.size == @items.size + 1 and every count, sum in sums { sum == weight_of(@items[..count]) }
+}
+
+pub fn Problem.heaviest_sums(self) -> List<i128> {
+  claim result.size == @items.size + 1
+  claim every count, sum in result { sum == weight_of(@items[@items.size - count..]) }
+
+  prove every count in 0..@items.size + 1 {
+    weight_of(@items.reversed()[..count]) == weight_of(@items[@items.size - count..])
+  }
+
+  running_sums(@items.reversed())
+}
 
 // An upper bound on the number of sets, which counts every set of a size that could fit.
 pub fn Problem.max_sets(self) -> Nat {

@@ -52,6 +52,8 @@ data Counts { sets: Nat, sets_with: List<Nat> }
 type Method = dense | sparse
 
 fn count_sets(problem: Problem, budget: Cost, forecast: fn(i128)) -> Counts {
+  proved require problem.is_ready()
+
   moduli = modular.moduli_above(problem.max_sets())
   pass_budget = Cost { ..budget, steps: budget.steps / moduli.size }
   (method, first_pass) =
@@ -79,6 +81,8 @@ fn try_methods(
   budget: Cost,
   forecast: fn(i128),
 ) -> (Method, Residues) {
+  proved require problem.is_ready()
+
   dense_steps = dense.steps_within(problem, budget) catch dense_shortage {
     residues = sparse.count(problem, modulus, budget) catch sparse_shortage {
       fail if dense_shortage is :time { dense_shortage } else { sparse_shortage }

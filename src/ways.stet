@@ -108,6 +108,29 @@ pub proof fn reorder(a: [Item], b: [Item], unit: Int, sum: Int, size: Int, pin: 
   }
 }
 
+pub proof fn same_weights(a: [Item], b: [Item], unit: Int, sum: Int, size: Int) {
+  require a.size == b.size, every at in 0..a.size { a[at].weight == b[at].weight }
+  decreases a.size
+  claim ways(a, unit, sum, size, no_pin) == ways(b, unit, sum, size, no_pin)
+
+  if a.last() is some(item) {
+    same_weights(a[..a.size - 1], b[..a.size - 1], unit, sum, size)
+    same_weights(a[..a.size - 1], b[..a.size - 1], unit, sum - item.weight, size - unit)
+  }
+}
+
+pub proof fn more_items(items: [Item], more: [Item], unit: Int, sum: Int, size: Int) {
+  decreases more.size
+  claim ways(items, unit, sum, size, no_pin) <= ways(items + more, unit, sum, size, no_pin)
+
+  if more.last() is some(item) {
+    rest = more[..more.size - 1]
+    more_items(items, rest, unit, sum, size)
+    prove items + more == items + rest + [item]
+    push(items + rest, item, unit, sum, size, no_pin)
+  }
+}
+
 // No set has more picks than there are items, or fewer than none.
 pub proof fn size_in_range(items: [Item], unit: Int, sum: Int, size: Int, pin: Int) {
   require unit == 0 or unit == 1
