@@ -2,8 +2,17 @@
 // sums that it can make, and the two lists are matched up. The cost depends on how many different
 // sums there are and not on their size, so it suits a few large amounts, or many equal ones.
 import ./cost { Cost }
-import ./modular { Modulus, Residue }
-import ./problem { Problem, Residues }
+import ./modular {
+  Modulus, Residue, is_residue, residue_of_difference, residue_of_product, residue_of_sum,
+  small_residue,
+}
+import ./problem { Item, Problem, Residues }
+import ./ways {
+  at_least_lightest, at_most_heaviest, more_items, no_pin, push, reorder, size_in_range,
+  sum_in_range, ways, weight_of,
+}
+
+part proofs/sparse
 
 const entry_bytes = 48
 const steps_per_entry = 50  // to merge it, and later to undo that
@@ -22,7 +31,12 @@ data Entry {
 }
 
 // `entries` is in the order of its keys, and `added` has positions among the problem's items.
-type Half { entries: List<Entry>, added: List<Size> = [] }
+type Half {
+  entries: List<Entry>,
+  added: List<Size> = [],
+  items: ProofOnly<List<Item>> = proof_only([]),   // those that were added
+  others: ProofOnly<List<Item>> = proof_only([]),  // all the rest, once the halves are matched up
+}
 
 // The sums from which a set of some size can still be topped up to the target.
 data Reach { low: i128, high: i128 }
@@ -30,9 +44,18 @@ data Reach { low: i128, high: i128 }
 // Fails with a cost.Shortage just before it would go over the budget. The cost is the same for
 // every modulus.
 pub fn count(problem: Problem, modulus: Modulus, budget: Cost) -> Residues {
+  proved require problem.is_ready()
+  claim if succeeds { result.are_of(problem, modulus) }
+
   reaches = reaches_by_size(problem)
   var left = Half.new(), right = Half.new(), steps: i128 = 0
+  proof small_residue(1, 1, modulus)
+  prove left.is_growing(problem, modulus) by { left.starts_growing(problem, modulus) }
   for at, item in reverse problem.items {
+    invariant left.is_growing(problem, modulus) and right.is_growing(problem, modulus)
+    invariant is_split(left.items, right.items, problem.items[at..])
+    invariant every i in at..problem.items.size { left.added.has(i) or right.added.has(i) }
+
     // Equal weights make few different sums, as long as they stay in the same half.
     is_repeat = problem.items.get(at + 1)?.weight == item.weight
     if not is_repeat and right.entries.size < left.entries.size { swap(edit left, edit right) }
@@ -42,11 +65,24 @@ pub fn count(problem: Problem, modulus: Modulus, budget: Cost) -> Residues {
     steps += room * steps_per_entry
     bytes = (left.entries.size + right.entries.size + room) * entry_bytes
     Cost { bytes, steps }.check(budget)
-    left.add(at, step, reaches, room, modulus)
+    left.add(problem, at, reaches, room, modulus)
+    prove problem.items[at..] == [item] + problem.items[at + 1..]
   }
 
   goal = Key { sum: problem.target, size: problem.picks else 0 }
-  sets = match_up(edit left.entries, edit right.entries, goal, modulus)
+  spec unmatched_left = left.entries
+  spec unmatched_right = right.entries
+  match_up(edit left.entries, edit right.entries, goal)
+  left.others = proof_only(right.items)
+  right.others = proof_only(left.items)
+  prove problem.items[0..] == problem.items
+  proof matched(
+    problem, left.items, right.items, unmatched_left, unmatched_right, left.entries, modulus,
+  )
+  proof matched(
+    problem, right.items, left.items, unmatched_right, unmatched_left, right.entries, modulus,
+  )
+  sets = left.whole_sets(problem, modulus)
 
   var sets_with = List.filled(problem.items.size, Residue(0))
   left.unwind(problem, edit sets_with, modulus)
@@ -60,6 +96,9 @@ fn step_of(problem: Problem, at: Size) -> Key {
 }
 
 fn reaches_by_size(problem: Problem) -> List<Reach> {
+  proved require problem.is_ready()
+  claim are_reaches_of(problem, result)
+
   picks = problem.picks else return [Reach { low: 0, high: problem.target }]
   lightest = problem.lightest_sums()
   heaviest = problem.heaviest_sums()
@@ -78,70 +117,199 @@ fn Half.new() -> Half {
 }
 
 // Merges the sets that leave the item out with the sets that pick it, into at most `room` entries.
-fn Half.add(edit self, at: Size, step: Key, reaches: [Reach], room: Size, modulus: Modulus) {
+fn Half.add(edit self, problem: Problem, at: Size, reaches: [Reach], room: Size, modulus: Modulus) {
+  proved require are_reaches_of(problem, reaches)
+    and @is_growing(problem, modulus)
+    and at < problem.items.size
+  claim @is_growing(problem, modulus)
+  claim @added == old @added + [at] and @items == old @items + [problem.items[at]]
+
+  spec merge = Change {
+    problem,
+    items: @items,
+    item: problem.items[at],
+    entries: @entries,
+    modulus,
+  }
+
+  step = step_of(problem, at)
   @added.push(at)
+  @items = proof_only(@items + [problem.items[at]])
   var merged = List<Entry>(), next = 0
   merged.reserve(room)
-  for source in @entries {
+  for done, source in @entries {
+    invariant merge.has_merged(done, next, merged)
+
     key = source.key.plus(step)
-    if not key.can_reach_target(reaches) { continue }
+    if not key.can_reach_target(reaches) {
+      proof merge.skip_source(done, next, merged)
+      continue
+    }
+
     while next < @entries.size and @entries[next].key < key {
+      invariant merge.has_merged(done, next, merged)
+
+      proof merge.carry_over(done, next, merged)
       merged.push(@entries[next])
       next += 1
     }
 
     if @entries.get(next) is some(same) and same.key == key {
-      merged.push(Entry { ..same, ways: modular.add(same.ways, source.ways, modulus) })
+      entry = Entry { ..same, ways: modular.add(same.ways, source.ways, modulus) }
+      proof merge.combine(done, next, merged, entry)
+      merged.push(entry)
       next += 1
     } else {
-      merged.push(Entry { key, first_reached: @added.size, ways: source.ways })
+      entry = Entry { key, first_reached: @added.size, ways: source.ways }
+      proof merge.insert(done, next, merged, entry)
+      merged.push(entry)
     }
   }
 
+  proof merge.finish_merging(next, merged)
   merged.extend(@entries[next..])
   @entries = merged
 }
 
-// Counts the pairs of sets whose keys add up to the goal, and sets each entry's completions.
-fn match_up(edit left: [Entry], edit right: [Entry], goal: Key, modulus: Modulus) -> Residue {
-  var sets: Residue = 0, end = right.size
-  for edit entry in left {
-    while end > 0 and entry.key.plus(right[end - 1].key) > goal { end -= 1 }
-    if end == 0 { break }
-    edit partner = right[end - 1]
-    if entry.key.plus(partner.key) == goal {
-      entry.completions = partner.ways
-      partner.completions = entry.ways
-      sets = modular.add(sets, modular.multiply(entry.ways, partner.ways, modulus), modulus)
+// Pairs the entries whose keys add up to the goal. Each one's ways are the other's completions.
+fn match_up(edit left: [Entry], edit right: [Entry], goal: Key) {
+  proved require is_increasing(left) and is_increasing(right)
+  claim are_matched(old left, left, old right, goal.point())
+  claim are_matched(old right, right, old left, goal.point())
+
+  var end = right.size
+  for at in 0..left.size {
+    invariant 0 <= end <= right.size
+    invariant every i in 0..left.size {
+      if i < at {
+        is_matched((old left)[i], left[i], old right, goal.point())
+      } else {
+        left[i] == (old left)[i]
+      }
+    }
+
+    invariant every j in 0..right.size {
+      is_matched((old right)[j], right[j], (old left)[..at], goal.point())
+    }
+
+    invariant at == left.size or every j in end..right.size {
+      goal.point().is_below((old left)[at].point().plus((old right)[j].point()))
+    }
+
+    key = left[at].key
+    while end > 0 and key.plus(right[end - 1].key) > goal {
+      invariant 0 <= end <= right.size
+      invariant every j in end..right.size {
+        goal.point().is_below(key.point().plus((old right)[j].point()))
+      }
+
+      end -= 1
+    }
+
+    if end > 0 and key.plus(right[end - 1].key) == goal {
+      left[at].completions = right[end - 1].ways
+      right[end - 1].completions = left[at].ways
+    }
+  }
+}
+
+// A whole set is a way to one of this half's keys, and then a completion.
+fn Half.whole_sets(self, problem: Problem, modulus: Modulus) -> Residue {
+  proved require is_met(problem, @items, @others, @entries, modulus)
+  claim is_residue(result, problem.sets(no_pin), modulus)
+
+  var sets: Residue = 0
+  for at, entry in @entries {
+    invariant is_residue(
+      sets,
+      joined(problem, @entries[..at], @items, @others, origin(), goal_of(problem)),
+      modulus,
+    )
+
+    proof join_entry(problem, @items, @others, @entries, at, sets, modulus)
+    if entry.completions != 0 {
+      sets = modular.add(sets, modular.multiply(entry.ways, entry.completions, modulus), modulus)
     }
   }
 
+  proof join_all(problem, @items, @others, @entries, modulus)
   sets
 }
 
 // Takes the items back out, last first, and records how many whole sets have each.
 fn Half.unwind(edit self, problem: Problem, edit sets_with: [Residue], modulus: Modulus) {
-  while @added.pop() is some(at) {
-    sets_with[at] = @undo_add(step_of(problem, at), modulus)
-    earlier_items = @added.size
-    @entries.retain(entry => entry.first_reached <= earlier_items)
+  proved require @has_its_items(problem) and is_met(problem, @items, @others, @entries, modulus)
+  proved require sets_with.size == problem.items.size
+  claim every at, sets in sets_with {
+    is_residue(sets, problem.sets_with(at), modulus)
+      or sets == (old sets_with)[at] and not (old @added).has(at)
+  }
+
+  while @added.last() is some(at) {
+    invariant @has_its_items(problem) and is_met(problem, @items, @others, @entries, modulus)
+    invariant every i, sets in sets_with {
+      is_residue(sets, problem.sets_with(i), modulus)
+        or sets == (old sets_with)[i] and (@added.has(i) or not (old @added).has(i))
+    }
+
+    sets_with[at] = @undo_add(problem, modulus)
   }
 }
 
-// Moves an item from the `ways` to the `completions`. A whole set that has the item is a way to
-// some key, then the item's step, and then a completion, so those are counted on the way.
+// Moves the last item from the `ways` to the `completions`. A whole set that has the item is a way
+// to some key, then the item's step, and then a completion, so those are counted on the way.
 //
 // The order matters: when an entry's turn comes, its ways are already undone, and the completions
 // of the entries above it are still as they were.
-fn Half.undo_add(edit self, step: Key, modulus: Modulus) -> Residue {
+fn Half.undo_add(edit self, problem: Problem, modulus: Modulus) -> Residue {
+  proved require not @added.is_empty()
+    and @has_its_items(problem)
+    and is_met(problem, @items, @others, @entries, modulus)
+  claim @has_its_items(problem) and is_met(problem, @items, @others, @entries, modulus)
+  claim @added == (old @added)[..(old @added).size - 1]
+  claim is_residue(result, problem.sets_with((old @added)[@added.size]), modulus)
+
+  position = @added.pop() else panic("there's an item to take out")
+  step = step_of(problem, position)
+  earlier_items = @added.size
+  @items = proof_only(@items[..earlier_items])
+  prove old @items == @items + [problem.items[position]]
+  spec undo = Change {
+    problem,
+    items: @items,
+    item: problem.items[position],
+    entries: @entries,
+    modulus,
+  }
+
+  proof undo.start_undoing(@others)
   var sets: Residue = 0, above = 0
   for at in 0..@entries.size {
+    invariant undo.has_undone(@others, at, @entries, sets) and 0 <= above <= @entries.size
+    invariant at == @entries.size or every i in 0..above {
+      undo.entries[i].point().is_below(undo.entries[at].point().plus(step.point()))
+    }
+
+    spec before = @entries
+    spec sets_before = sets
     source = @entries[at]
-    if source.first_reached > @added.size { continue }
+    if source.first_reached > earlier_items {
+      proof undo.pass_over(@others, at, @entries, sets)
+      continue
+    }
+
     key = source.key.plus(step)
-    while above < @entries.size and @entries[above].key < key { above += 1 }
-    if above == @entries.size { break }
-    if @entries[above].key != key { continue }
+    while above < @entries.size and @entries[above].key < key {
+      invariant 0 <= above <= @entries.size
+        and every i in 0..above { undo.entries[i].point().is_below(key.point()) }
+
+      above += 1
+    }
+
+    if above == @entries.size or @entries[above].key != key {
+      proof undo.pass_over(@others, at, @entries, sets)
+      continue
+    }
 
     @entries[above].ways = modular.subtract(@entries[above].ways, source.ways, modulus)
     completions = @entries[above].completions
@@ -149,7 +317,12 @@ fn Half.undo_add(edit self, step: Key, modulus: Modulus) -> Residue {
       sets = modular.add(sets, modular.multiply(source.ways, completions, modulus), modulus)
       @entries[at].completions = modular.add(source.completions, completions, modulus)
     }
+
+    proof undo.move_ways(@others, at, above, before, sets_before, @entries, sets)
   }
 
+  proof undo.finish_undoing(@others, position, @entries, sets)
+  @entries.retain(entry => entry.first_reached <= earlier_items)
+  @others = proof_only(@others + [problem.items[position]])
   sets
 }
