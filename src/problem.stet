@@ -143,16 +143,39 @@ pub fn Problem.heaviest_sums(self) -> List<i128> {
 
 // An upper bound on the number of sets, which counts every set of a size that could fit.
 pub fn Problem.max_sets(self) -> Nat {
-  largest_size = @picks else (@lightest_sums().count(sum => sum <= @target) - 1)
+  proved require @is_ready()
+  claim result.value() >= @sets(no_pin)
+
+  largest_size = @picks else @most_that_fit()
   var of_size = nat(1), up_to_size = nat(1)
-  for size in 1..=largest_size {
+  for size in 1..largest_size + 1 {
+    invariant of_size.value() == choose(@items.size, size - 1)
+    invariant up_to_size.value() == choose_up_to(@items.size, size - 1)
+
+    proof next_choice(@items.size, size)
     division =
       of_size.mul(nat(@items.size - size + 1)).div_rem(nat(size)) else panic("a size isn't zero")
+    proof exact_quotient(
+      division.quotient.value(),
+      choose(@items.size, size),
+      size,
+      division.remainder.value(),
+    )
     of_size = division.quotient
     up_to_size = up_to_size.add(of_size)
   }
 
+  proof sized_sets_at_most(@items, @target, largest_size)
+  proof if @picks is none { light_sets_at_most(@items, @target, largest_size) }
   if @picks is none { up_to_size } else { of_size }
+}
+
+fn Problem.most_that_fit(self) -> Int {
+  proved require @target >= 0
+  claim 0 <= result <= @items.size
+  claim result == @items.size or weight_of(@items[..result + 1]) > @target
+
+  (@lightest_sums().find_where(sum => sum > @target) else (@items.size + 1)) - 1
 }
 
 fn running_sums(items: [Item]) -> List<i128> {

@@ -2,9 +2,12 @@
 import big { Integer, Nat }
 import ./cost { Cost }
 import ./dense
-import ./modular { Modulus, nat }
-import ./problem { Item, Problem, Residues }
+import ./modular { Modulus, Number, Rebuilder, nat, product_of, small_residue }
+import ./problem { Item, Problem, Residues, doubled, rules_out }
 import ./sparse
+import ./ways { holders, no_pin, sets_of, take_out, unit_of, ways }
+
+part proofs/tally
 
 // `uses` has, for each amount, the number of explanations that it's in.
 pub data Tally { explanations: Nat, uses: List<Nat> }
@@ -18,6 +21,8 @@ pub fn count(
   budget: Cost,
   forecast: fn(i128) = no_forecast,
 ) -> Tally {
+  // The counts are exact, however large they are, and whichever method made them.
+  claim if succeeds { result.is_exact(amounts, total, item_count) }
   claim if succeeds { result.balances(amounts, total, item_count) }
 
   var tally = Tally { explanations: Nat.zero(), uses: List.filled(amounts.size, Nat.zero()) }
@@ -27,6 +32,16 @@ pub fn count(
 
   if not tally.balances(amounts, total, item_count) { panic("the counts don't add up") }
   tally
+}
+
+pub spec fn Tally.is_exact(self, amounts: [Int], total: Int, item_count: Int?) -> Bool {
+  unit = unit_of(item_count)
+  size = item_count else 0
+  @explanations.value() == sets_of(amounts, unit, total, size, no_pin)
+    and @uses.size == amounts.size
+    and every position, times in @uses {
+      times.value() == sets_of(amounts, unit, total, size, position)
+    }
 }
 
 pub fn no_forecast(_steps: i128) {}
@@ -53,24 +68,41 @@ type Method = dense | sparse
 
 fn count_sets(problem: Problem, budget: Cost, forecast: fn(i128)) -> Counts {
   proved require problem.is_ready()
+  claim if succeeds { result.are_of(problem) }
 
   moduli = modular.moduli_above(problem.max_sets())
   pass_budget = Cost { ..budget, steps: budget.steps / moduli.size }
   (method, first_pass) =
     try_methods(problem, moduli[0], pass_budget, steps => forecast(steps * moduli.size))
 
-  var rebuilder = modular.Rebuilder.new(problem.items.size + 1)
-  rebuilder.learn([first_pass.sets] + first_pass.sets_with, moduli[0])
-  for modulus in moduli[1..] {
+  var rebuilder = Rebuilder.new(problem.items.size + 1)
+  learn(edit rebuilder, proof_only(problem), first_pass, moduli[0])
+  prove moduli[..1][..0].is_empty()
+  for at in 1..moduli.size {
+    invariant is_rebuilding(rebuilder, problem)
+      and rebuilder.product.value() == product_of(moduli[..at])
+
+    modulus = moduli[at]
     pass = match method {
       :dense => dense.count(problem, modulus)
       :sparse => sparse.count(problem, modulus, pass_budget)
     }
 
-    rebuilder.learn([pass.sets] + pass.sets_with, modulus)
+    learn(edit rebuilder, proof_only(problem), pass, modulus)
+    prove moduli[..at + 1][..at] == moduli[..at]
   }
 
+  prove moduli[..moduli.size] == moduli
+  proof rebuilt(rebuilder, problem)
   Counts { sets: rebuilder.numbers[0], sets_with: copy rebuilder.numbers[1..] }
+}
+
+fn learn(edit rebuilder: Rebuilder, problem: ProofOnly<Problem>, pass: Residues, modulus: Modulus) {
+  proved require is_rebuilding(rebuilder, problem) and pass.are_of(problem, modulus)
+  claim is_rebuilding(rebuilder, problem)
+  claim rebuilder.product.value() == (old rebuilder).product.value() * modulus
+
+  rebuilder.learn([pass.sets] + pass.sets_with, modulus)
 }
 
 // The dense method's cost is known in advance, but the sparse one's only shows as it runs. So that
@@ -82,6 +114,7 @@ fn try_methods(
   forecast: fn(i128),
 ) -> (Method, Residues) {
   proved require problem.is_ready()
+  claim if succeeds { result.1.are_of(problem, modulus) }
 
   dense_steps = dense.steps_within(problem, budget) catch dense_shortage {
     residues = sparse.count(problem, modulus, budget) catch sparse_shortage {
@@ -102,11 +135,50 @@ fn try_methods(
 
 // Maps the problem's counts back to the original amounts.
 fn Tally.fill(edit self, problem: Problem, counts: Counts) {
+  proved require counts.are_of(problem)
+  proved require every at: Int {
+    problem.items_at(at) == if 0 <= at < @uses.size { 1 } else { 0 }
+  }
+
+  claim @explanations.value() == problem.explanations(no_pin) and @uses.size == (old @uses).size
+  claim every position in 0..@uses.size { @is_right_about(problem, position) }
+
   doublings = problem.optional.size
   @explanations = counts.sets.shl(doublings)
-  for at, item in problem.items { @set_uses(item, counts.sets_with[at].shl(doublings)) }
-  for item in problem.optional { @set_uses(item, @explanations.shr(1)) }
-  for item in problem.never_picked { @set_uses(item, Nat.zero()) }
+  proof all_explanations(problem)
+  for at, item in problem.items {
+    invariant @explanations.value() == problem.explanations(no_pin)
+      and @uses.size == (old @uses).size
+    invariant every i in 0..at { @is_right_about(problem, problem.items[i].position) }
+
+    proof counted_item(problem, at)
+    @set_uses(item, counts.sets_with[at].shl(doublings))
+  }
+
+  for at, item in problem.optional {
+    invariant @explanations.value() == problem.explanations(no_pin)
+      and @uses.size == (old @uses).size
+    invariant every done in problem.items { @is_right_about(problem, done.position) }
+    invariant every i in 0..at { @is_right_about(problem, problem.optional[i].position) }
+
+    proof optional_item(problem, at)
+    @set_uses(item, @explanations.shr(1))
+  }
+
+  for at, item in problem.never_picked {
+    invariant @explanations.value() == problem.explanations(no_pin)
+      and @uses.size == (old @uses).size
+    invariant every done in problem.items { @is_right_about(problem, done.position) }
+    invariant every done in problem.optional { @is_right_about(problem, done.position) }
+    invariant every i in 0..at { @is_right_about(problem, problem.never_picked[i].position) }
+
+    proof never_picked_item(problem, at)
+    @set_uses(item, Nat.zero())
+  }
+
+  prove every position in 0..@uses.size { @is_right_about(problem, position) } by {
+    prove problem.items_at(position) == 1
+  }
 }
 
 fn Tally.set_uses(edit self, item: Item, times_picked: Nat) {

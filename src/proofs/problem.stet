@@ -225,3 +225,80 @@ proof fn Problem.drop_from(self, start: Int, end: Int, pin: Int) {
     prove @items[start..end] == @items[start..end - 1] + [@items[end - 1]]
   }
 }
+
+// Pascal's triangle.
+spec fn choose(items: Int, size: Int) -> Int {
+  decreases items
+  claim result >= 0
+  claim if size <= 0 {
+    result == if size == 0 { 1 } else { 0 }
+  }
+
+  if items <= 0 {
+    return if size == 0 { 1 } else { 0 }
+  }
+
+  choose(items - 1, size) + choose(items - 1, size - 1)
+}
+
+spec fn choose_up_to(items: Int, size: Int) -> Int {
+  decreases items
+  claim result >= 0
+  claim if size <= 0 {
+    result == if size == 0 { 1 } else { 0 }
+  }
+
+  if items <= 0 {
+    return if size >= 0 { 1 } else { 0 }
+  }
+
+  choose_up_to(items - 1, size) + choose_up_to(items - 1, size - 1)
+}
+
+proof fn next_choice(items: Int, size: Int) {
+  require items >= 0
+  decreases items
+  claim choose(items, size) * size == choose(items, size - 1) * (items - size + 1)
+  claim choose_up_to(items, size) == choose_up_to(items, size - 1) + choose(items, size)
+
+  if items > 0 {
+    next_choice(items - 1, size)
+    next_choice(items - 1, size - 1)
+  }
+}
+
+proof fn exact_quotient(quotient: Int, exact: Int, divisor: Int, remainder: Int) {
+  require 0 <= remainder < divisor, quotient * divisor + remainder == exact * divisor
+  claim quotient == exact
+}
+
+proof fn sized_sets_at_most(items: [Item], sum: Int, size: Int) {
+  decreases items.size
+  claim ways(items, 1, sum, size, no_pin) <= choose(items.size, size)
+
+  if items.last() is some(item) {
+    sized_sets_at_most(items[..items.size - 1], sum, size)
+    sized_sets_at_most(items[..items.size - 1], sum - item.weight, size - 1)
+  }
+}
+
+// If no more than `most` items fit, every set is one of that many items or fewer.
+proof fn light_sets_at_most(items: [Item], sum: Int, most: Int) {
+  require is_lightest_first(items), every item in items { item.weight >= 0 }
+  require most >= -1, most >= items.size or weight_of(items[..most + 1]) > sum
+  decreases items.size
+  claim ways(items, 0, sum, 0, no_pin) <= choose_up_to(items.size, most)
+
+  sum_in_range(items, 0, sum, 0, no_pin)
+  if items.last() is some(item) and most >= 0 {
+    rest = items[..items.size - 1]
+    if most < rest.size { prove rest[..most + 1] == items[..most + 1] }
+    if most < items.size {
+      prove rest[..most] == items[..most]
+      prove weight_of(items[..most + 1]) == weight_of(items[..most]) + items[most].weight
+    }
+
+    light_sets_at_most(rest, sum, most)
+    light_sets_at_most(rest, sum - item.weight, most - 1)
+  }
+}
