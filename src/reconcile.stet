@@ -2,9 +2,16 @@
 import big { Nat }
 import ./books { Batch, Books, Record }
 import ./cost { Cost, Shortage }
+import ./explanations {
+  count_explanations, explanations_among, is_in_all, is_in_any, is_increasing, narrow, same_members,
+  subset_members, uses_in_all_or_any, uses_of, window_members, window_of,
+}
 import ./ledger { Demand, Ledger }
 import ./modular { nat }
 import ./tally
+import ./ways { no_pin }
+
+part rules, proofs/reconcile
 
 // `uses` has each record that's in any explanation, and how many it's in.
 pub data Explanations { count: Nat, uses: Map<Size, Nat> }
@@ -54,48 +61,61 @@ pub fn reconcile(
     if entry.owner is some(batch) { is_in_window(books, batch, record) }
   }
 
-  var findings = List<Finding>()
-  for at, batch in books.batches {
-    invariant findings.size == at and stay_in_windows(findings, books)
-
-    candidates = batch.candidates(books.records)
-    outcome = count(batch, candidates, books.records, budget, forecast)
-    findings.push(Finding { candidates, outcome, first_count: outcome.count() })
+  // Each batch's count is of the explanations that remain when the rounds stop, and so is the
+  // number that each record is in. Its first count is of all that it ever had.
+  claim result.findings.size == books.batches.size
+    and result.ledger.entries.size == books.records.size
+  claim every batch, finding in result.findings {
+    finding.candidates == window_of(books.records, books.batches[batch])
+      and finding.outcome.is_count_of(remaining(books, result.ledger, batch))
+      and (finding.first_count is not some(first)
+        or first.value() == all_explanations(books, batch).size)
   }
 
-  var ledger = Ledger.new(books.records.size), round = 1
-  var just_counted = List.filled_by(findings.size, batch => Size(batch))
+  // Statuses and verdicts mean what they say about those explanations.
+  claim every batch in 0..books.batches.size {
+    result.is_true_status(books, batch, result.status(batch))
+  }
+
+  claim every batch in 0..books.batches.size {
+    every record in 0..books.records.size {
+      result.is_true_verdict(books, batch, record, result.verdict(batch, record))
+    }
+  }
+
+  var findings = List<Finding>(), ledger = Ledger.new(books.records.size)
+  for at, batch in books.batches {
+    invariant findings.size == at and every i, finding in findings {
+      finding.is_sound(books, ledger, i) and is_free(ledger, i, finding.outcome.pool())
+    }
+
+    candidates = batch.candidates(books.records)
+    proof candidates_are_window(books, at, candidates)
+    outcome = count(batch, candidates, books.records, budget, forecast)
+    findings.push(Finding { candidates, outcome, first_count: outcome.count() })
+    proof first_finding(books, ledger, at, findings[at])
+  }
+
+  var round = 1, just_counted = List.filled_by(findings.size, batch => Size(batch))
   loop {
+    invariant round >= 1 and are_current(books, ledger, findings)
     invariant every record, entry in ledger.entries {
       every batch in entry.required_by { is_in_window(books, batch, record) }
     }
 
+    spec before = ledger
+    proof pools_are_in_windows(books, ledger, findings)
     ledger.settle(demands_of(findings, just_counted))
+    proof stay_sound(books, before, ledger, findings)
     just_counted = recount(edit findings, ledger, round + 1, books, budget, forecast)
-    if just_counted.is_empty() { return Reconciliation { findings, ledger, rounds: round } }
+    if just_counted.is_empty() { break }
     round += 1
   }
-}
 
-spec fn is_in_window(books: Books, batch: Int, record: Int) -> Bool {
-  0 <= batch < books.batches.size
-    and 0 <= record < books.records.size
-    and books.batches[batch].covers(books.records[record].date)
-}
-
-spec fn Outcome.has(self, record: Size) -> Bool {
-  match self {
-    :counted(explanations) => explanations.uses.has(record)
-    :too_large(_, pool) => pool.has(record)
-  }
-}
-
-spec fn stay_in_windows(findings: [Finding], books: Books) -> Bool {
-  every batch, finding in findings {
-    every record: Size {
-      if finding.outcome.has(record) { is_in_window(books, batch, record) }
-    }
-  }
+  found = Reconciliation { findings, ledger, rounds: round }
+  proof current_counts(books, found.ledger, found.findings)
+  proof found.reads_its_counts(books)
+  found
 }
 
 pub fn no_forecast(_batch: Batch, _steps: i128) {}
@@ -136,35 +156,45 @@ fn recount(
   budget: Cost,
   forecast: fn(Batch, i128),
 ) -> List<Size> {
-  proved require stay_in_windows(findings, books)
-  claim stay_in_windows(findings, books)
+  proved require are_sound(books, ledger, findings) and round > 1
+  claim are_current(books, ledger, findings)
 
   var recounted = List<Size>()
   for batch in 0..findings.size {
-    invariant stay_in_windows(findings, books)
+    invariant are_sound(books, ledger, findings)
+    invariant every done in 0..batch { is_free(ledger, done, findings[done].outcome.pool()) }
 
     possible = findings[batch].outcome.possible_records()
     pool = possible.filter(record => ledger.is_open_to(batch, record))
+    proof smaller_pool(books, ledger, batch, findings[batch], pool)
     if pool.size == possible.size { continue }
 
     findings[batch].outcome = count(books.batches[batch], pool, books.records, budget, forecast)
     findings[batch].round = round
     recounted.push(batch)
-    for record in possible {
-      if ledger.entries[record].owner is some(rival) and rival != batch {
-        findings[batch].rivals.add(rival)
-        findings[rival].rivals.add(batch)
-      }
-    }
+    note_rivals(edit findings, ledger, batch, possible)
   }
 
   recounted
 }
 
+fn note_rivals(edit findings: [Finding], ledger: Ledger, batch: Size, possible: [Size]) {
+  claim every at, finding in findings {
+    identical(finding, Finding { ..(old findings)[at], rivals: finding.rivals })
+  }
+
+  for record in possible {
+    if ledger.entries[record].owner is some(rival) and rival != batch {
+      findings[batch].rivals.add(rival)
+      findings[rival].rivals.add(batch)
+    }
+  }
+}
+
 // Losing records only ever removes explanations, so a record that's in none can be left out for
 // good.
 fn Outcome.possible_records(self) -> List<Size> {
-  claim every record in result { @has(record) }
+  claim result == @pool()
 
   match self {
     :counted(explanations) => explanations.uses.keys()
@@ -175,7 +205,7 @@ fn Outcome.possible_records(self) -> List<Size> {
 // The records that are in every explanation of one of these batches.
 fn demands_of(findings: [Finding], batches: [Size]) -> List<Demand> {
   claim every demand in result {
-    demand.batch < findings.size and findings[demand.batch].outcome.has(demand.record)
+    demand.batch < findings.size and findings[demand.batch].outcome.pool().has(demand.record)
   }
 
   var demands = List<Demand>()
@@ -196,21 +226,52 @@ fn count(
   budget: Cost,
   forecast: fn(Batch, i128),
 ) -> Outcome {
-  claim every record: Size {
-    if result.has(record) { pool.has(record) }
-  }
+  proved require is_increasing(pool)
+  claim result.stands_for(records, batch, explanations_among(records, pool, batch))
+  claim is_within(result.pool(), pool)
 
   amounts = pool.map(record => records[record].amount.units)
   found = tally.count(amounts, batch.total.units, batch.item_count, budget, steps => {
     forecast(batch, steps)
   }) catch shortage {
+    proof within_pool(records, pool, batch)
     return :too_large(shortage, pool)
   }
 
-  var by_record = Map<Size, Nat>()
-  for at, times in found.uses {
-    if not times.is_zero() { by_record[pool[at]] = times }
+  spec sets = explanations_among(records, pool, batch)
+  proof count_explanations(records, pool, amounts, batch, no_pin)
+  prove every at, record in pool { found.uses[at].value() == uses_of(sets, record) } by {
+    count_explanations(records, pool, amounts, batch, at)
   }
 
-  :counted(Explanations { count: found.explanations, uses: by_record })
+  outcome =
+    Outcome.counted(Explanations { count: found.explanations, uses: by_record(pool, found.uses) })
+  proof within_pool(records, pool, batch)
+  prove every record: Size { pool.has(record) or uses_of(sets, record) == 0 } by {
+    uses_in_all_or_any(sets, record)
+  }
+
+  proof drop_unused(records, pool, batch, outcome)
+  outcome
+}
+
+// Leaves out the records that are in no explanation.
+fn by_record(pool: [Size], uses: [Nat]) -> Map<Size, Nat> {
+  proved require is_increasing(pool) and uses.size == pool.size
+  claim is_increasing(result.keys()) and is_within(result.keys(), pool)
+  claim every at, record in pool {
+    result.get(record) == if uses[at].value() == 0 { none } else { some(uses[at]) }
+  }
+
+  var found = Map<Size, Nat>()
+  for at, times in uses {
+    invariant is_increasing(found.keys()) and is_within(found.keys(), pool[..at])
+    invariant every i in 0..at {
+      found.get(pool[i]) == if uses[i].value() == 0 { none } else { some(uses[i]) }
+    }
+
+    if not times.is_zero() { found[pool[at]] = times }
+  }
+
+  found
 }

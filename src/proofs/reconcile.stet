@@ -1,0 +1,206 @@
+// Why the rounds keep their counts up to date.
+part of reconcile
+
+// The records that the next count would start from.
+spec fn Outcome.pool(self) -> [Size] {
+  match self {
+    :counted(explanations) => explanations.uses.keys()
+    :too_large(_, pool) => pool
+  }
+}
+
+spec fn is_within(set: [Size], pool: [Size]) -> Bool { set.all(record => pool.has(record)) }
+
+// The outcome is right about its pool, which has every record of these sets.
+spec fn Outcome.stands_for(self, records: [Record], batch: Batch, sets: [List<Size>]) -> Bool {
+  is_increasing(@pool())
+    and @is_count_of(explanations_among(records, @pool(), batch))
+    and every set in sets { is_within(set, @pool()) }
+}
+
+// This stays true while records are handed out, even before the batch is counted again.
+spec fn Finding.is_sound(self, books: Books, ledger: Ledger, batch: Size) -> Bool {
+  batch < books.batches.size
+    and @outcome.stands_for(books.records, books.batches[batch], remaining(books, ledger, batch))
+    and @candidates == window_of(books.records, books.batches[batch])
+    and is_within(@outcome.pool(), @candidates)
+    and (@first_count is not some(first) or first.value() == all_explanations(books, batch).size)
+    and (@round != 1 or @outcome.count() == @first_count)
+}
+
+spec fn are_sound(books: Books, ledger: Ledger, findings: [Finding]) -> Bool {
+  findings.size == books.batches.size
+    and ledger.entries.size == books.records.size
+    and every batch, finding in findings { finding.is_sound(books, ledger, batch) }
+}
+
+spec fn are_current(books: Books, ledger: Ledger, findings: [Finding]) -> Bool {
+  are_sound(books, ledger, findings)
+    and every batch, finding in findings { is_free(ledger, batch, finding.outcome.pool()) }
+}
+
+spec fn keeps_owners(before: Ledger, after: Ledger) -> Bool {
+  after.entries.size == before.entries.size and every record, entry in before.entries {
+    entry.owner is none or after.entries[record].owner == entry.owner
+  }
+}
+
+proof fn candidates_are_window(books: Books, batch: Size, candidates: [Size]) {
+  require batch < books.batches.size,
+    every at in 1..candidates.size { candidates[at - 1] < candidates[at] }
+  require every record: Size { candidates.has(record) == is_in_window(books, batch, record) }
+  claim candidates == window_of(books.records, books.batches[batch]) and is_increasing(candidates)
+
+  window_members(books.records, books.batches[batch])
+  prove is_increasing(candidates)
+  same_members(candidates, window_of(books.records, books.batches[batch]))
+}
+
+// A record that's in no explanation makes no difference to them.
+proof fn drop_unused(records: [Record], pool: [Size], batch: Batch, outcome: Outcome) {
+  spec sets = explanations_among(records, pool, batch)
+
+  require is_increasing(pool), outcome.is_count_of(sets), outcome is :counted(_)
+  require is_increasing(outcome.pool()), is_within(outcome.pool(), pool)
+
+  claim outcome.stands_for(records, batch, sets)
+
+  prove every set in sets {
+    every record in set { outcome.pool().has(record) }
+  } by {
+    uses_in_all_or_any(sets, record)
+  }
+
+  narrow(records, pool, outcome.pool(), batch)
+  filter_all(sets, set => set.all(record => outcome.pool().has(record)))
+}
+
+proof fn within_pool(records: [Record], pool: [Size], batch: Batch) {
+  require is_increasing(pool)
+  claim every set in explanations_among(records, pool, batch) {
+    is_increasing(set) and is_within(set, pool)
+  }
+
+  subset_members(pool)
+}
+
+// A pool of free records that has all that the remaining explanations need gives just those.
+proof fn pool_is_enough(books: Books, ledger: Ledger, batch: Size, pool: [Size]) {
+  require batch < books.batches.size, is_increasing(pool), is_free(ledger, batch, pool)
+  require is_within(pool, window_of(books.records, books.batches[batch]))
+  require every set in remaining(books, ledger, batch) { is_within(set, pool) }
+  claim explanations_among(books.records, pool, books.batches[batch])
+    == remaining(books, ledger, batch)
+
+  window_members(books.records, books.batches[batch])
+  narrow(books.records, window_of(books.records, books.batches[batch]), pool, books.batches[batch])
+  filter_is(all_explanations(books, batch), set => is_free(ledger, batch, set))
+  filter_same(
+    all_explanations(books, batch),
+    set => set.all(record => pool.has(record)),
+    set => is_free(ledger, batch, set),
+  )
+}
+
+proof fn first_finding(books: Books, ledger: Ledger, batch: Size, finding: Finding) {
+  require batch < books.batches.size, ledger.entries.size == books.records.size
+  require every entry in ledger.entries { entry.owner is none }
+  require finding.candidates == window_of(books.records, books.batches[batch])
+  require finding.outcome.stands_for(
+    books.records,
+    books.batches[batch],
+    all_explanations(books, batch),
+  )
+  require is_within(finding.outcome.pool(), finding.candidates),
+    finding.outcome.count() == finding.first_count
+  claim finding.is_sound(books, ledger, batch) and is_free(ledger, batch, finding.outcome.pool())
+
+  window_members(books.records, books.batches[batch])
+  within_pool(books.records, finding.candidates, books.batches[batch])
+  filter_all(all_explanations(books, batch), set => is_free(ledger, batch, set))
+  pool_is_enough(books, ledger, batch, finding.outcome.pool())
+}
+
+proof fn fewer_remain(books: Books, before: Ledger, after: Ledger, batch: Size) {
+  require keeps_owners(before, after)
+  claim every set in remaining(books, after, batch) { remaining(books, before, batch).has(set) }
+
+  filter_is(all_explanations(books, batch), set => is_free(before, batch, set))
+  filter_is(all_explanations(books, batch), set => is_free(after, batch, set))
+}
+
+proof fn stay_sound(books: Books, before: Ledger, after: Ledger, findings: [Finding]) {
+  require are_sound(books, before, findings), keeps_owners(before, after)
+  claim are_sound(books, after, findings)
+
+  prove every batch, finding in findings { finding.is_sound(books, after, batch) } by {
+    prove finding.is_sound(books, before, batch)
+    fewer_remain(books, before, after, batch)
+  }
+}
+
+proof fn smaller_pool(books: Books, ledger: Ledger, batch: Size, finding: Finding, pool: [Size]) {
+  require finding.is_sound(books, ledger, batch)
+  require pool == finding.outcome.pool().filter(record => is_open(ledger, batch, record))
+  claim is_increasing(pool) and is_free(ledger, batch, pool) and is_within(pool, finding.candidates)
+  claim explanations_among(books.records, pool, books.batches[batch])
+    == remaining(books, ledger, batch)
+
+  filter_is(finding.outcome.pool(), record => is_open(ledger, batch, record))
+  pool_is_enough(books, ledger, batch, pool)
+}
+
+proof fn pools_are_in_windows(books: Books, ledger: Ledger, findings: [Finding]) {
+  require are_sound(books, ledger, findings)
+  claim every batch, finding in findings {
+    every record in finding.outcome.pool() { is_in_window(books, batch, record) }
+  }
+
+  prove every batch, finding in findings {
+    every record in finding.outcome.pool() { is_in_window(books, batch, record) }
+  } by {
+    window_members(books.records, books.batches[batch])
+  }
+}
+
+proof fn current_counts(books: Books, ledger: Ledger, findings: [Finding]) {
+  require are_current(books, ledger, findings)
+  claim every batch, finding in findings {
+    finding.outcome.is_count_of(remaining(books, ledger, batch))
+  }
+
+  prove every batch, finding in findings {
+    finding.outcome.is_count_of(remaining(books, ledger, batch))
+  } by {
+    pool_is_enough(books, ledger, batch, finding.outcome.pool())
+  }
+}
+
+proof fn Reconciliation.reads_its_counts(self, books: Books) {
+  require are_current(books, @ledger, @findings)
+  claim every batch in 0..books.batches.size { @is_true_status(books, batch, @status(batch)) }
+  claim every batch in 0..books.batches.size {
+    every record in 0..books.records.size {
+      @is_true_verdict(books, batch, record, @verdict(batch, record))
+    }
+  }
+
+  current_counts(books, @ledger, @findings)
+  prove every batch in 0..books.batches.size { @is_true_status(books, batch, @status(batch)) } by {
+    prove @findings[batch].is_sound(books, @ledger, batch)
+    if @findings[batch].outcome is :counted(found) { found.count.equals_by_value(nat(1)) }
+  }
+
+  prove every batch in 0..books.batches.size {
+    every record in 0..books.records.size {
+      @is_true_verdict(books, batch, record, @verdict(batch, record))
+    }
+  } by {
+    sets = remaining(books, @ledger, batch)
+    uses_in_all_or_any(sets, record)
+    prove if is_in_any(sets, record) { is_open(@ledger, batch, record) }
+    if @findings[batch].outcome is :counted(found) and found.uses.get(record) is some(times) {
+      times.equals_by_value(found.count)
+    }
+  }
+}

@@ -1,0 +1,66 @@
+// The terms that `reconcile`'s claims are stated in. None of this is compiled.
+part of reconcile
+
+spec fn is_in_window(books: Books, batch: Int, record: Int) -> Bool {
+  0 <= batch < books.batches.size
+    and 0 <= record < books.records.size
+    and books.batches[batch].covers(books.records[record].date)
+}
+
+// Every set of the records in a batch's window that explains it.
+spec fn all_explanations(books: Books, batch: Size) -> [List<Size>] {
+  given = books.batches.get(batch) else return []
+  explanations_among(books.records, window_of(books.records, given), given)
+}
+
+spec fn is_open(ledger: Ledger, batch: Size, record: Size) -> Bool {
+  ledger.entries.get(record) is some(entry) and (entry.owner is none or entry.owner == batch)
+}
+
+spec fn is_free(ledger: Ledger, batch: Size, set: [Size]) -> Bool {
+  every record in set { is_open(ledger, batch, record) }
+}
+
+// The explanations that have no record which went to another batch.
+spec fn remaining(books: Books, ledger: Ledger, batch: Size) -> [List<Size>] {
+  all_explanations(books, batch).filter(set => is_free(ledger, batch, set))
+}
+
+// A batch that's too large says nothing of its explanations.
+spec fn Outcome.is_count_of(self, sets: [List<Size>]) -> Bool {
+  :counted(found) = self else return true
+  found.count.value() == sets.size and every record: Size {
+    if found.uses.get(record) is some(times) {
+      times.value() == uses_of(sets, record) > 0
+    } else {
+      uses_of(sets, record) == 0
+    }
+  }
+}
+
+spec fn Reconciliation.is_true_status(self, books: Books, batch: Size, status: Status) -> Bool {
+  finding = @findings.get(batch) else return false
+  sets = remaining(books, @ledger, batch)
+  if @ledger.in_conflict.has(batch) { return status is :conflict }
+  if finding.outcome is :too_large(_, _) { return status is :not_counted }
+  if sets.size == 1 { return status is :resolved }
+  if sets.size > 1 { return status is :ambiguous }
+  status is :crowded_out or status is :unexplained and all_explanations(books, batch).is_empty()
+}
+
+spec fn Reconciliation.is_true_verdict(
+  self,
+  books: Books,
+  batch: Size,
+  record: Size,
+  verdict: Verdict,
+) -> Bool {
+  finding = @findings.get(batch) else return false
+  sets = remaining(books, @ledger, batch)
+  match verdict {
+    :must => is_in_all(sets, record)
+    :may => is_in_any(sets, record) and not is_in_all(sets, record)
+    :cannot => not is_in_any(sets, record)
+    :unknown => finding.outcome is :too_large(_, _) or sets.is_empty()
+  }
+}
