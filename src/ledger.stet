@@ -72,6 +72,9 @@ pub fn Ledger.settle(edit self, demands: [Demand]) {
     if entry.owner is not none { @entries[record].owner == entry.owner }
   }
 
+  // A conflict is never withdrawn.
+  claim every batch in old @in_conflict { @in_conflict.has(batch) }
+
   for demand in demands { @hear(demand) }
   for demand in demands { @grant(demand) }
 }

@@ -30,7 +30,12 @@ pub data Finding {
   rivals: Set<Size> = Set(),
 }
 
-pub data Reconciliation { findings: List<Finding>, ledger: Ledger, rounds: Int }
+pub data Reconciliation {
+  findings: List<Finding>,
+  ledger: Ledger,
+  rounds: Int,
+  history: ProofOnly<List<Round>>,
+}
 
 // A status is troubled if it casts doubt on the batches that competed with this one for records.
 pub table Status | label: Str    | is_troubled: Bool {
@@ -83,6 +88,29 @@ pub fn reconcile(
     }
   }
 
+  // If two counted batches both require one record, in any rounds, both are in conflict and neither
+  // receives it.
+  claim every a: Size {
+    every b: Size {
+      every record in 0..books.records.size {
+        if a != b
+            and has_required(books, result.history, a, record)
+            and has_required(books, result.history, b, record) {
+          result.ledger.in_conflict.has(a) and result.ledger.entries[record].owner is none
+        }
+      }
+    }
+  }
+
+  // The ledger has what the rounds required and nothing else, and so did the one that each round
+  // started from. The rounds only stop when there's nothing more to require.
+  claim result.history.size == result.rounds and follows_from(books, result.history, result.ledger)
+  claim every at, round in result.history {
+    follows_from(books, result.history[..at], round.ledger)
+  }
+
+  claim result.has_heard_all(books)
+
   var findings = List<Finding>(), ledger = Ledger.new(books.records.size)
   for at, batch in books.batches {
     invariant findings.size == at and every i, finding in findings {
@@ -97,8 +125,12 @@ pub fn reconcile(
   }
 
   var round = 1, just_counted = List.filled_by(findings.size, batch => Size(batch))
+  spec var history = List<Round>()
+  proof nothing_required(books, ledger)
   loop {
     invariant round >= 1 and are_current(books, ledger, findings)
+    invariant history.size == round - 1 and is_history_of(books, history, ledger)
+    invariant are_heard_but(findings, ledger, just_counted)
     invariant every record, entry in ledger.entries {
       every batch in entry.required_by { is_in_window(books, batch, record) }
     }
@@ -107,14 +139,18 @@ pub fn reconcile(
     proof pools_are_in_windows(books, ledger, findings)
     ledger.settle(demands_of(findings, just_counted))
     proof stay_sound(books, before, ledger, findings)
+    proof settled(books, history, Round { findings, ledger: before }, just_counted, ledger)
+    spec history = history + [Round { findings, ledger: before }]
     just_counted = recount(edit findings, ledger, round + 1, books, budget, forecast)
     if just_counted.is_empty() { break }
     round += 1
   }
 
-  found = Reconciliation { findings, ledger, rounds: round }
+  found = Reconciliation { findings, ledger, rounds: round, history: proof_only(history) }
   proof current_counts(books, found.ledger, found.findings)
   proof found.reads_its_counts(books)
+  proof found.hears_every_batch(books)
+  proof contests_are_conflicts(books, found.history, found.ledger)
   found
 }
 
@@ -158,10 +194,17 @@ fn recount(
 ) -> List<Size> {
   proved require are_sound(books, ledger, findings) and round > 1
   claim are_current(books, ledger, findings)
+  claim every batch, finding in findings {
+    result.has(batch) or identical(finding.outcome, (old findings)[batch].outcome)
+  }
 
   var recounted = List<Size>()
   for batch in 0..findings.size {
     invariant are_sound(books, ledger, findings)
+    invariant every other, finding in findings {
+      recounted.has(other) or identical(finding.outcome, (old findings)[other].outcome)
+    }
+
     invariant every done in 0..batch { is_free(ledger, done, findings[done].outcome.pool()) }
 
     possible = findings[batch].outcome.possible_records()
@@ -204,14 +247,27 @@ fn Outcome.possible_records(self) -> List<Size> {
 
 // The records that are in every explanation of one of these batches.
 fn demands_of(findings: [Finding], batches: [Size]) -> List<Demand> {
-  claim every demand in result {
-    demand.batch < findings.size and findings[demand.batch].outcome.pool().has(demand.record)
+  claim every demand: Demand {
+    result.has(demand)
+      == (batches.has(demand.batch) and is_demanded(findings, demand.batch, demand.record))
   }
 
   var demands = List<Demand>()
-  for batch in batches {
+  for at, batch in batches {
+    invariant every demand: Demand {
+      demands.has(demand)
+        == (batches[..at].has(demand.batch) and is_demanded(findings, demand.batch, demand.record))
+    }
+
     :counted(explanations) = findings[batch].outcome else continue
     for record, times in explanations.uses {
+      invariant every demand: Demand {
+        is_done = demand.batch == batch and not _rest.has(demand.record)
+        demands.has(demand)
+          == ((batches[..at].has(demand.batch) or is_done)
+            and is_demanded(findings, demand.batch, demand.record))
+      }
+
       if times == explanations.count { demands.push(Demand { batch, record }) }
     }
   }

@@ -64,3 +64,40 @@ spec fn Reconciliation.is_true_verdict(
     :unknown => finding.outcome is :too_large(_, _) or sets.is_empty()
   }
 }
+
+// How things stood when a round began.
+pub spec data Round { findings: List<Finding>, ledger: Ledger }
+
+// The batch is counted, and the record is in every explanation that it has left.
+spec fn Round.requires(self, books: Books, batch: Size, record: Size) -> Bool {
+  @findings.get(batch) is some(finding)
+    and finding.outcome is :counted(_)
+    and is_in_all(remaining(books, @ledger, batch), record)
+}
+
+spec fn has_required(books: Books, rounds: [Round], batch: Size, record: Size) -> Bool {
+  any round in rounds { round.requires(books, batch, record) }
+}
+
+// The ledger has exactly what these rounds required, and has handed over all of it, except to
+// batches in conflict. Its own claims say that nothing else is handed over, or in conflict.
+spec fn follows_from(books: Books, rounds: [Round], ledger: Ledger) -> Bool {
+  ledger.entries.size == books.records.size and every record, entry in ledger.entries {
+    every batch: Size {
+      entry.required_by.has(batch) == has_required(books, rounds, batch, record)
+        and if entry.required_by.has(batch) {
+          entry.owner == batch or ledger.in_conflict.has(batch)
+        }
+    }
+  }
+}
+
+// Another round would require nothing new.
+spec fn Reconciliation.has_heard_all(self, books: Books) -> Bool {
+  next = Round { findings: @findings, ledger: @ledger }
+  every record, entry in @ledger.entries {
+    every batch: Size {
+      if next.requires(books, batch, record) { entry.required_by.has(batch) }
+    }
+  }
+}

@@ -1,4 +1,4 @@
-// Why the rounds keep their counts up to date.
+// Why the rounds keep their counts up to date, and hand out just what's required.
 part of reconcile
 
 // The records that the next count would start from.
@@ -201,6 +201,114 @@ proof fn Reconciliation.reads_its_counts(self, books: Books) {
     prove if is_in_any(sets, record) { is_open(@ledger, batch, record) }
     if @findings[batch].outcome is :counted(found) and found.uses.get(record) is some(times) {
       times.equals_by_value(found.count)
+    }
+  }
+}
+
+spec fn is_demanded(findings: [Finding], batch: Size, record: Size) -> Bool {
+  findings.get(batch) is some(finding)
+    and finding.outcome is :counted(found)
+    and found.uses.get(record) == found.count
+}
+
+// The ledger has heard all that the batches demand, apart from those that are `waiting`.
+spec fn are_heard_but(findings: [Finding], ledger: Ledger, waiting: [Size]) -> Bool {
+  every record, entry in ledger.entries {
+    every batch: Size {
+      if is_demanded(findings, batch, record) { entry.required_by.has(batch) or waiting.has(batch) }
+    }
+  }
+}
+
+spec fn is_history_of(books: Books, history: [Round], ledger: Ledger) -> Bool {
+  opaque
+
+  follows_from(books, history, ledger)
+    and every at, round in history { follows_from(books, history[..at], round.ledger) }
+}
+
+// What `Ledger.settle` does with the demands of these batches.
+spec fn Round.is_settled_by(self, batches: [Size], after: Ledger) -> Bool {
+  keeps_owners(@ledger, after)
+    and (every batch in @ledger.in_conflict { after.in_conflict.has(batch) })
+    and every record, entry in after.entries {
+      every batch: Size {
+        is_new = batches.has(batch) and is_demanded(@findings, batch, record)
+        entry.required_by.has(batch) == (@ledger.entries[record].required_by.has(batch) or is_new)
+          and if is_new { entry.owner == batch or after.in_conflict.has(batch) }
+      }
+    }
+}
+
+proof fn nothing_required(books: Books, ledger: Ledger) {
+  require ledger.entries.size == books.records.size,
+    every entry in ledger.entries { entry.required_by.is_empty() }
+  claim is_history_of(books, [], ledger)
+}
+
+proof fn Round.demands_what_it_requires(self, books: Books) {
+  require are_current(books, @ledger, @findings)
+  claim every batch: Size {
+    every record: Size {
+      is_demanded(@findings, batch, record) == @requires(books, batch, record)
+    }
+  }
+
+  current_counts(books, @ledger, @findings)
+  prove every batch: Size {
+    every record: Size {
+      is_demanded(@findings, batch, record) == @requires(books, batch, record)
+    }
+  } by {
+    uses_in_all_or_any(remaining(books, @ledger, batch), record)
+    if @findings.get(batch) is some(finding)
+        and finding.outcome is :counted(found)
+        and found.uses.get(record) is some(times) {
+      times.equals_by_value(found.count)
+    }
+  }
+}
+
+proof fn settled(books: Books, history: [Round], round: Round, batches: [Size], after: Ledger) {
+  require are_current(books, round.ledger, round.findings),
+    is_history_of(books, history, round.ledger)
+  require are_heard_but(round.findings, round.ledger, batches), round.is_settled_by(batches, after)
+  claim is_history_of(books, history + [round], after) and are_heard_but(round.findings, after, [])
+
+  round.demands_what_it_requires(books)
+  longer = history + [round]
+  prove longer[history.size] == round
+  prove every batch: Size {
+    every record: Size {
+      has_required(books, longer, batch, record)
+        == (has_required(books, history, batch, record) or round.requires(books, batch, record))
+    }
+  }
+
+  prove follows_from(books, longer, after)
+  prove every at, earlier in longer { follows_from(books, longer[..at], earlier.ledger) } by {
+    prove longer[..at] == history[..at] and history[..history.size] == history
+  }
+}
+
+proof fn Reconciliation.hears_every_batch(self, books: Books) {
+  require are_current(books, @ledger, @findings), are_heard_but(@findings, @ledger, [])
+  claim @has_heard_all(books)
+
+  Round { findings: @findings, ledger: @ledger }.demands_what_it_requires(books)
+}
+
+proof fn contests_are_conflicts(books: Books, history: [Round], ledger: Ledger) {
+  require is_history_of(books, history, ledger)
+  claim every a: Size {
+    every b: Size {
+      every record in 0..ledger.entries.size {
+        if a != b
+            and has_required(books, history, a, record)
+            and has_required(books, history, b, record) {
+          ledger.in_conflict.has(a) and ledger.entries[record].owner is none
+        }
+      }
     }
   }
 }
