@@ -3,10 +3,10 @@ import big { Nat }
 import ./books { Batch, Books, Record }
 import ./cost { Cost, Shortage }
 import ./explanations {
-  count_explanations, explanations_among, is_in_all, is_in_any, is_increasing, narrow, same_members,
-  subset_members, uses_in_all_or_any, uses_of, window_members, window_of,
+  count_explanations, explains, explanations_among, is_in_all, is_in_any, is_increasing, narrow,
+  same_members, subset_members, uses_in_all_or_any, uses_of, window_members, window_of,
 }
-import ./ledger { Demand, Ledger }
+import ./ledger { Demand, Entry, Ledger }
 import ./modular { nat }
 import ./tally
 import ./ways { no_pin }
@@ -61,57 +61,108 @@ pub fn reconcile(
   budget: Cost,
   forecast: fn(Batch, i128) = no_forecast,
 ) -> Reconciliation {
+  claim result.findings.size == books.batches.size
+  claim result.ledger.entries.size == books.records.size
+
   // A record only goes to a batch whose window it's in.
   claim every record, entry in result.ledger.entries {
     if entry.owner is some(batch) { is_in_window(books, batch, record) }
+  } by {
+    owners_cover_their_records(books, result.history, result.ledger)
   }
 
   // Each batch's count is of the explanations that remain when the rounds stop, and so is the
   // number that each record is in. Its first count is of all that it ever had.
-  claim result.findings.size == books.batches.size
-    and result.ledger.entries.size == books.records.size
   claim every batch, finding in result.findings {
-    finding.candidates == window_of(books.records, books.batches[batch])
-      and finding.outcome.is_count_of(remaining(books, result.ledger, batch))
-      and (finding.first_count is not some(first)
-        or first.value() == all_explanations(books, batch).size)
+    finding.is_true(books, result.ledger, batch)
+  } by {
+    current_findings(books, result.ledger, result.findings)
   }
 
   // Statuses and verdicts mean what they say about those explanations.
   claim every batch in 0..books.batches.size {
     result.is_true_status(books, batch, result.status(batch))
+      and every record in 0..books.records.size {
+        result.is_true_verdict(books, batch, record, result.verdict(batch, record))
+      }
+  } by {
+    result.reads_its_counts(books)
   }
 
-  claim every batch in 0..books.batches.size {
-    every record in 0..books.records.size {
-      result.is_true_verdict(books, batch, record, result.verdict(batch, record))
+  // A resolved batch has received the one explanation that remains, and nothing else. So its
+  // records add up to its total, in the known number of items.
+  claim every at, batch in books.batches {
+    if result.status(at) is :resolved {
+      records = received(result.ledger.entries, at)
+      remaining(books, result.ledger, at) == [records] and explains(books.records, records, batch)
     }
+  } by {
+    result.resolves_whole_batches(books)
   }
+
+  // The ledger has what counted batches required and nothing else, and so did the one that each
+  // round started from. The rounds only stop when there's nothing more to require.
+  claim result.history.size == result.rounds and is_history_of(books, result.history, result.ledger)
+  claim result.has_heard_all(books) by { result.hears_every_batch(books) }
 
   // If two counted batches both require one record, in any rounds, both are in conflict and neither
   // receives it.
-  claim every a: Size {
-    every b: Size {
-      every record in 0..books.records.size {
+  claim every record, entry in result.ledger.entries {
+    every a: Size {
+      every b: Size {
         if a != b
             and has_required(books, result.history, a, record)
             and has_required(books, result.history, b, record) {
-          result.ledger.in_conflict.has(a) and result.ledger.entries[record].owner is none
+          result.ledger.in_conflict.has(a) and entry.owner is none
         }
       }
     }
+  } by {
+    contests_are_conflicts(books, result.history, result.ledger)
   }
 
-  // The ledger has what the rounds required and nothing else, and so did the one that each round
-  // started from. The rounds only stop when there's nothing more to require.
-  claim result.history.size == result.rounds and follows_from(books, result.history, result.ledger)
-  claim every at, round in result.history {
-    follows_from(books, result.history[..at], round.ledger)
+  // If the books are sound, then whichever way the records really were divided, none goes to the
+  // wrong batch, no batch is in conflict, and no batch loses its true explanation.
+  claim every truth: Truth {
+    if truth.fits(books) { truth.is_respected_by(books, result.ledger) }
+  } by {
+    sound_books(books, result.history, result.ledger)
   }
 
-  claim result.has_heard_all(books)
+  var ledger = Ledger.new(books.records.size), round = 1
+  var findings = first_findings(books, proof_only(ledger), budget, forecast)
+  var just_counted = List.filled_by(findings.size, batch => Size(batch))
+  spec var history = List<Round>()
+  proof nothing_required(books, ledger, findings, just_counted)
+  loop {
+    invariant history.size == round - 1 and is_history_of(books, history, ledger)
+    invariant are_current(books, ledger, findings) and are_still_required(books, ledger)
+    invariant are_heard_but(findings, ledger, just_counted)
 
-  var findings = List<Finding>(), ledger = Ledger.new(books.records.size)
+    spec this_round = Round { findings, ledger }
+    ledger.settle(demands_of(findings, just_counted))
+    proof after_round(books, history, this_round, just_counted, ledger)
+    spec history = history + [this_round]
+    just_counted = recount(edit findings, ledger, round + 1, books, budget, forecast)
+    if just_counted.is_empty() {
+      return Reconciliation { findings, ledger, rounds: round, history: proof_only(history) }
+    }
+
+    round += 1
+  }
+}
+
+fn first_findings(
+  books: Books,
+  ledger: ProofOnly<Ledger>,
+  budget: Cost,
+  forecast: fn(Batch, i128),
+) -> List<Finding> {
+  proved require ledger.entries.size == books.records.size
+  proved require every entry in ledger.entries { entry.owner is none }
+  claim are_current(books, ledger, result)
+
+  var findings = List<Finding>()
   for at, batch in books.batches {
     invariant findings.size == at and every i, finding in findings {
       finding.is_sound(books, ledger, i) and is_free(ledger, i, finding.outcome.pool())
@@ -124,34 +175,7 @@ pub fn reconcile(
     proof first_finding(books, ledger, at, findings[at])
   }
 
-  var round = 1, just_counted = List.filled_by(findings.size, batch => Size(batch))
-  spec var history = List<Round>()
-  proof nothing_required(books, ledger)
-  loop {
-    invariant round >= 1 and are_current(books, ledger, findings)
-    invariant history.size == round - 1 and is_history_of(books, history, ledger)
-    invariant are_heard_but(findings, ledger, just_counted)
-    invariant every record, entry in ledger.entries {
-      every batch in entry.required_by { is_in_window(books, batch, record) }
-    }
-
-    spec before = ledger
-    proof pools_are_in_windows(books, ledger, findings)
-    ledger.settle(demands_of(findings, just_counted))
-    proof stay_sound(books, before, ledger, findings)
-    proof settled(books, history, Round { findings, ledger: before }, just_counted, ledger)
-    spec history = history + [Round { findings, ledger: before }]
-    just_counted = recount(edit findings, ledger, round + 1, books, budget, forecast)
-    if just_counted.is_empty() { break }
-    round += 1
-  }
-
-  found = Reconciliation { findings, ledger, rounds: round, history: proof_only(history) }
-  proof current_counts(books, found.ledger, found.findings)
-  proof found.reads_its_counts(books)
-  proof found.hears_every_batch(books)
-  proof contests_are_conflicts(books, found.history, found.ledger)
-  found
+  findings
 }
 
 pub fn no_forecast(_batch: Batch, _steps: i128) {}

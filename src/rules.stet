@@ -38,6 +38,13 @@ spec fn Outcome.is_count_of(self, sets: [List<Size>]) -> Bool {
   }
 }
 
+spec fn Finding.is_true(self, books: Books, ledger: Ledger, batch: Size) -> Bool {
+  batch < books.batches.size
+    and @candidates == window_of(books.records, books.batches[batch])
+    and @outcome.is_count_of(remaining(books, ledger, batch))
+    and (@first_count is not some(first) or first.value() == all_explanations(books, batch).size)
+}
+
 spec fn Reconciliation.is_true_status(self, books: Books, batch: Size, status: Status) -> Bool {
   finding = @findings.get(batch) else return false
   sets = remaining(books, @ledger, batch)
@@ -92,6 +99,13 @@ spec fn follows_from(books: Books, rounds: [Round], ledger: Ledger) -> Bool {
   }
 }
 
+spec fn is_history_of(books: Books, history: [Round], ledger: Ledger) -> Bool {
+  opaque
+
+  follows_from(books, history, ledger)
+    and every at, round in history { follows_from(books, history[..at], round.ledger) }
+}
+
 // Another round would require nothing new.
 spec fn Reconciliation.has_heard_all(self, books: Books) -> Bool {
   next = Round { findings: @findings, ledger: @ledger }
@@ -100,4 +114,33 @@ spec fn Reconciliation.has_heard_all(self, books: Books) -> Bool {
       if next.requires(books, batch, record) { entry.required_by.has(batch) }
     }
   }
+}
+
+// The positions of the records that went to a batch.
+spec fn received(entries: [Entry], batch: Size) -> [Size] {
+  entry = entries.last() else return []
+  received(entries[..entries.size - 1], batch)
+    + if entry.owner == batch { [Size(entries.size - 1)] } else { [] }
+}
+
+// The records that each batch really had.
+spec data Truth { sets: List<List<Size>> }
+
+// Each batch's records explain it, and no record is in two batches.
+spec fn Truth.fits(self, books: Books) -> Bool {
+  @sets.size == books.batches.size and every batch in 0..books.batches.size {
+    all_explanations(books, batch).has(@sets[batch]) and every other in 0..books.batches.size {
+      other == batch or every record in @sets[batch] { not @sets[other].has(record) }
+    }
+  }
+}
+
+spec fn Truth.is_respected_by(self, books: Books, ledger: Ledger) -> Bool {
+  (every batch: Size { not ledger.in_conflict.has(batch) })
+    and (every record, entry in ledger.entries {
+      if entry.owner is some(batch) { @sets.get(batch) is some(set) and set.has(record) }
+    })
+    and every batch in 0..books.batches.size {
+      @sets.get(batch) is some(set) and remaining(books, ledger, batch).has(set)
+    }
 }

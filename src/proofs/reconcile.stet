@@ -150,28 +150,11 @@ proof fn smaller_pool(books: Books, ledger: Ledger, batch: Size, finding: Findin
   pool_is_enough(books, ledger, batch, pool)
 }
 
-proof fn pools_are_in_windows(books: Books, ledger: Ledger, findings: [Finding]) {
-  require are_sound(books, ledger, findings)
-  claim every batch, finding in findings {
-    every record in finding.outcome.pool() { is_in_window(books, batch, record) }
-  }
-
-  prove every batch, finding in findings {
-    every record in finding.outcome.pool() { is_in_window(books, batch, record) }
-  } by {
-    window_members(books.records, books.batches[batch])
-  }
-}
-
-proof fn current_counts(books: Books, ledger: Ledger, findings: [Finding]) {
+proof fn current_findings(books: Books, ledger: Ledger, findings: [Finding]) {
   require are_current(books, ledger, findings)
-  claim every batch, finding in findings {
-    finding.outcome.is_count_of(remaining(books, ledger, batch))
-  }
+  claim every batch, finding in findings { finding.is_true(books, ledger, batch) }
 
-  prove every batch, finding in findings {
-    finding.outcome.is_count_of(remaining(books, ledger, batch))
-  } by {
+  prove every batch, finding in findings { finding.is_true(books, ledger, batch) } by {
     pool_is_enough(books, ledger, batch, finding.outcome.pool())
   }
 }
@@ -185,7 +168,7 @@ proof fn Reconciliation.reads_its_counts(self, books: Books) {
     }
   }
 
-  current_counts(books, @ledger, @findings)
+  current_findings(books, @ledger, @findings)
   prove every batch in 0..books.batches.size { @is_true_status(books, batch, @status(batch)) } by {
     prove @findings[batch].is_sound(books, @ledger, batch)
     if @findings[batch].outcome is :counted(found) { found.count.equals_by_value(nat(1)) }
@@ -220,13 +203,6 @@ spec fn are_heard_but(findings: [Finding], ledger: Ledger, waiting: [Size]) -> B
   }
 }
 
-spec fn is_history_of(books: Books, history: [Round], ledger: Ledger) -> Bool {
-  opaque
-
-  follows_from(books, history, ledger)
-    and every at, round in history { follows_from(books, history[..at], round.ledger) }
-}
-
 // What `Ledger.settle` does with the demands of these batches.
 spec fn Round.is_settled_by(self, batches: [Size], after: Ledger) -> Bool {
   keeps_owners(@ledger, after)
@@ -240,10 +216,13 @@ spec fn Round.is_settled_by(self, batches: [Size], after: Ledger) -> Bool {
     }
 }
 
-proof fn nothing_required(books: Books, ledger: Ledger) {
+proof fn nothing_required(books: Books, ledger: Ledger, findings: [Finding], waiting: [Size]) {
   require ledger.entries.size == books.records.size,
     every entry in ledger.entries { entry.required_by.is_empty() }
+  require waiting.size == findings.size, every batch in 0..waiting.size { waiting[batch] == batch }
   claim is_history_of(books, [], ledger)
+    and are_still_required(books, ledger)
+    and are_heard_but(findings, ledger, waiting)
 }
 
 proof fn Round.demands_what_it_requires(self, books: Books) {
@@ -254,7 +233,7 @@ proof fn Round.demands_what_it_requires(self, books: Books) {
     }
   }
 
-  current_counts(books, @ledger, @findings)
+  current_findings(books, @ledger, @findings)
   prove every batch: Size {
     every record: Size {
       is_demanded(@findings, batch, record) == @requires(books, batch, record)
@@ -300,15 +279,214 @@ proof fn Reconciliation.hears_every_batch(self, books: Books) {
 
 proof fn contests_are_conflicts(books: Books, history: [Round], ledger: Ledger) {
   require is_history_of(books, history, ledger)
-  claim every a: Size {
-    every b: Size {
-      every record in 0..ledger.entries.size {
+  claim every record, entry in ledger.entries {
+    every a: Size {
+      every b: Size {
         if a != b
             and has_required(books, history, a, record)
             and has_required(books, history, b, record) {
-          ledger.in_conflict.has(a) and ledger.entries[record].owner is none
+          ledger.in_conflict.has(a) and entry.owner is none
         }
       }
     }
+  }
+}
+
+spec fn are_still_required(books: Books, ledger: Ledger) -> Bool {
+  opaque
+
+  every record, entry in ledger.entries {
+    every batch in entry.required_by {
+      every set in remaining(books, ledger, batch) { set.has(record) }
+    }
+  }
+}
+
+proof fn stay_required(books: Books, round: Round, batches: [Size], after: Ledger) {
+  require are_current(books, round.ledger, round.findings), are_still_required(books, round.ledger)
+  require round.is_settled_by(batches, after)
+  claim are_still_required(books, after)
+
+  round.demands_what_it_requires(books)
+  prove every record, entry in after.entries {
+    every batch in entry.required_by {
+      every set in remaining(books, after, batch) { set.has(record) }
+    }
+  } by {
+    fewer_remain(books, round.ledger, after, batch)
+    prove round.ledger.entries[record].required_by.has(batch)
+      or round.requires(books, batch, record)
+  }
+}
+
+proof fn after_round(books: Books, history: [Round], round: Round, batches: [Size], after: Ledger) {
+  require are_current(books, round.ledger, round.findings), are_still_required(books, round.ledger)
+  require is_history_of(books, history, round.ledger),
+    are_heard_but(round.findings, round.ledger, batches)
+  require round.is_settled_by(batches, after)
+  claim are_sound(books, after, round.findings) and are_still_required(books, after)
+  claim is_history_of(books, history + [round], after) and are_heard_but(round.findings, after, [])
+
+  stay_sound(books, round.ledger, after, round.findings)
+  stay_required(books, round, batches, after)
+  settled(books, history, round, batches, after)
+}
+
+proof fn owners_cover_their_records(books: Books, history: [Round], ledger: Ledger) {
+  require is_history_of(books, history, ledger)
+  claim every record, entry in ledger.entries {
+    if entry.owner is some(batch) { is_in_window(books, batch, record) }
+  }
+
+  prove every round in history {
+    every batch: Size {
+      every record: Size {
+        if round.requires(books, batch, record) { is_in_window(books, batch, record) }
+      }
+    }
+  } by {
+    prove all_explanations(books, batch).has(remaining(books, round.ledger, batch)[0])
+    given = books.batches[batch]
+    window_members(books.records, given)
+    within_pool(books.records, window_of(books.records, given), given)
+  }
+
+  prove every record, entry in ledger.entries {
+    if entry.owner is some(batch) { has_required(books, history, batch, record) }
+  }
+}
+
+proof fn received_members(entries: [Entry], batch: Size) {
+  require entries.size <= Size.max_items()
+  decreases entries.size
+  claim is_increasing(received(entries, batch))
+  claim every record: Size {
+    received(entries, batch).has(record)
+      == (record < entries.size and entries[record].owner == batch)
+  }
+
+  if not entries.is_empty() { received_members(entries[..entries.size - 1], batch) }
+}
+
+proof fn Reconciliation.receives_the_last_set(self, books: Books, batch: Size) {
+  require are_current(books, @ledger, @findings), are_still_required(books, @ledger)
+  require @has_heard_all(books), follows_from(books, @history, @ledger), batch < books.batches.size
+
+  spec sets = remaining(books, @ledger, batch)
+
+  require sets.size == 1,
+    @findings[batch].outcome is :counted(_),
+    not @ledger.in_conflict.has(batch)
+
+  claim sets == [received(@ledger.entries, batch)]
+    and explains(books.records, sets[0], books.batches[batch])
+
+  given = books.batches[batch]
+  prove all_explanations(books, batch).has(sets[0]) and is_free(@ledger, batch, sets[0])
+  window_members(books.records, given)
+  within_pool(books.records, window_of(books.records, given), given)
+  received_members(@ledger.entries, batch)
+  prove every record in sets[0] { @ledger.entries[record].owner == batch } by {
+    prove Round { findings: @findings, ledger: @ledger }.requires(books, batch, record)
+    prove @ledger.entries[record].required_by.has(batch)
+  }
+
+  prove every record, entry in @ledger.entries {
+    if entry.owner == batch { sets[0].has(record) }
+  } by {
+    prove entry.required_by[0] == batch
+  }
+
+  same_members(sets[0], received(@ledger.entries, batch))
+}
+
+proof fn Reconciliation.resolves_whole_batches(self, books: Books) {
+  require are_current(books, @ledger, @findings), are_still_required(books, @ledger)
+  require @has_heard_all(books), is_history_of(books, @history, @ledger)
+  claim every at, batch in books.batches {
+    if @status(at) is :resolved {
+      records = received(@ledger.entries, at)
+      remaining(books, @ledger, at) == [records] and explains(books.records, records, batch)
+    }
+  }
+
+  current_findings(books, @ledger, @findings)
+  prove every at, batch in books.batches {
+    if @status(at) is :resolved {
+      records = received(@ledger.entries, at)
+      remaining(books, @ledger, at) == [records] and explains(books.records, records, batch)
+    }
+  } by {
+    @receives_the_last_set(books, at)
+  }
+}
+
+spec fn Truth.bears_out(self, books: Books, rounds: [Round]) -> Bool {
+  every batch: Size {
+    every record: Size {
+      if has_required(books, rounds, batch, record) {
+        @sets.get(batch) is some(set) and set.has(record)
+      }
+    }
+  }
+}
+
+proof fn Truth.survives(self, books: Books, rounds: [Round], ledger: Ledger) {
+  require @fits(books), @bears_out(books, rounds), follows_from(books, rounds, ledger)
+  claim @is_respected_by(books, ledger)
+
+  prove every record, entry in ledger.entries {
+    every batch in entry.required_by { @sets.get(batch) is some(set) and set.has(record) }
+  }
+
+  prove every record, entry in ledger.entries {
+    if entry.owner is some(batch) { @sets.get(batch) is some(set) and set.has(record) }
+  }
+
+  prove every batch in 0..books.batches.size {
+    remaining(books, ledger, batch).has(@sets[batch])
+  } by {
+    given = books.batches[batch]
+    window_members(books.records, given)
+    within_pool(books.records, window_of(books.records, given), given)
+    prove is_free(ledger, batch, @sets[batch])
+    filter_is(all_explanations(books, batch), set => is_free(ledger, batch, set))
+  }
+}
+
+// A batch's true explanation remains in each round, so it has whatever the round requires.
+proof fn Truth.is_never_contradicted(self, books: Books, history: [Round], rounds: Int) {
+  require @fits(books), 0 <= rounds <= history.size
+  require every at, round in history { follows_from(books, history[..at], round.ledger) }
+  decreases rounds
+  claim @bears_out(books, history[..rounds])
+
+  if rounds > 0 {
+    round = history[rounds - 1]
+    @is_never_contradicted(books, history, rounds - 1)
+    @survives(books, history[..rounds - 1], round.ledger)
+    prove every batch: Size {
+      every record: Size {
+        if has_required(books, history[..rounds], batch, record) {
+          has_required(books, history[..rounds - 1], batch, record)
+            or round.requires(books, batch, record)
+        }
+      }
+    }
+  }
+}
+
+proof fn sound_books(books: Books, history: [Round], ledger: Ledger) {
+  require is_history_of(books, history, ledger)
+  claim every truth: Truth {
+    if truth.fits(books) { truth.is_respected_by(books, ledger) }
+  }
+
+  prove history[..history.size] == history
+  prove every truth: Truth {
+    if truth.fits(books) { truth.is_respected_by(books, ledger) }
+  } by {
+    truth.is_never_contradicted(books, history, history.size)
+    truth.survives(books, history, ledger)
   }
 }
