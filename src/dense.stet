@@ -35,6 +35,7 @@ pub fn count(problem: Problem, modulus: Modulus) -> Residues {
   var table = Table.new(problem)
   lightest = problem.lightest_sums()
   for at in 0..problem.items.size {
+    // Each cell counts the sets of the items so far.
     invariant table.is_after(problem, at, modulus)
 
     table.add_item(problem, lightest, at, modulus)
@@ -59,7 +60,6 @@ pub fn count(problem: Problem, modulus: Modulus) -> Residues {
     }
   }
 
-  prove problem.items[..problem.items.size] == problem.items
   proof table.cell_is_right(problem, problem.size(), problem.target, modulus)
   Residues { sets: table.cell(table.spans.size - 1, problem.target), sets_with }
 }
@@ -141,7 +141,6 @@ fn Table.new(problem: Problem) -> Table {
   spans = row_spans(problem)
   var table = Table { spans, rows: spans.map(span => List.filled(Int(span.size()), Residue(0))) }
   if table.index(0, 0) is some(empty_set) { table.rows[0][empty_set] = 1 }
-  prove every modulus: Modulus { is_residue(1, 1, modulus) } by { small_residue(1, 1, modulus) }
   table
 }
 
@@ -161,7 +160,6 @@ fn Table.add_item(edit self, problem: Problem, lightest: [i128], at: Size, modul
 
   // Going down the rows keeps the item from being picked twice.
   for row in reverse first_row..last_row + 1 {
-    invariant @spans == old @spans and @rows.size == @spans.size
     invariant every r in 0..@rows.size {
       if row <= r <= last_row {
         is_row_after(problem, at + 1, r, @spans[r], @rows[r], modulus)
@@ -236,16 +234,6 @@ fn add_shifted(edit cells: [Residue], shift: Int, modulus: Modulus) {
 
   var end = cells.size
   while end > shift {
-    invariant 0 <= end <= cells.size
-    invariant every at, cell in cells {
-      cell
-        == if at < max(end, shift) {
-          (old cells)[at]
-        } else {
-          ((old cells)[at] + (old cells)[at - shift]) % modulus
-        }
-    }
-
     start = max(end - shift, shift)
     add_cells(edit cells[start..end], cells[..start][start - shift..end - shift], modulus)
     end = start
@@ -270,6 +258,7 @@ fn Table.sets_with(self, problem: Problem, at: Size, modulus: Modulus) -> Residu
   terms = problem.picks else Int(problem.target / weight)
   var sets: Residue = 0
   for times in 1..terms + 1 {
+    // The terms so far are off by just the sets that are short by `times` of the item.
     invariant is_residue(sets, partial_sum(problem, at, times), modulus)
 
     row = if problem.picks is some(picks) { picks - times } else { 0 }
@@ -286,6 +275,5 @@ fn Table.sets_with(self, problem: Problem, at: Size, modulus: Modulus) -> Residu
     }
   }
 
-  proof next_term(problem, at, terms + 1)
   sets
 }

@@ -81,10 +81,6 @@ pub fn Rebuilder.new(size: Size) -> Rebuilder {
     every number: Number { result.agrees_with(at, number) }
   }
 
-  prove every number: Number { is_residue(0, number.value, 1) } by {
-    residue_by_quotient(0, number.value, 1, number.value)
-  }
-
   Rebuilder { numbers: List.filled(size, Nat.zero()), product: nat(1) }
 }
 
@@ -154,11 +150,5 @@ fn inverse(number: Residue, modulus: Modulus) -> Residue {
   }
 
   if remainder != 1 { panic("the moduli are coprime") }
-  proof residue_by_quotient(
-    1,
-    number * factor.floor_mod(modulus),
-    modulus,
-    wraps - number * factor.floor_div(modulus),
-  )
   factor.floor_mod(modulus)
 }

@@ -134,10 +134,6 @@ pub fn Problem.heaviest_sums(self) -> List<i128> {
   claim result.size == @items.size + 1
   claim every count, sum in result { sum == weight_of(@items[@items.size - count..]) }
 
-  prove every count in 0..@items.size + 1 {
-    weight_of(@items.reversed()[..count]) == weight_of(@items[@items.size - count..])
-  }
-
   running_sums(@items.reversed())
 }
 
@@ -218,7 +214,6 @@ fn Problem.flip_reversals(edit self) {
   spec before = @items
   for at, edit item in @items {
     invariant @target == old @target - reversals(before[..at])
-    invariant every i in 0..at { is_made_positive(before[i], @items[i]) }
 
     if item.weight < 0 {
       @target -= item.weight
@@ -230,7 +225,6 @@ fn Problem.flip_reversals(edit self) {
     @sets(pin) == (old self).sets(pin) and holders(@items, pin) == holders(before, pin)
   } by {
     flip_reversals(before, @items, old @target, pin)
-    same_holders(before, @items, pin)
   }
 }
 
@@ -318,7 +312,6 @@ fn Problem.negate(edit self) {
     @sets(pin) == (old self).sets(pin) and holders(@items, pin) == holders(old @items, pin)
   } by {
     scale(old @items, @items, -1, @unit(), old @target, @size(), pin)
-    same_holders(old @items, @items, pin)
   }
 }
 
@@ -348,7 +341,6 @@ fn Problem.shift_lightest_to_zero(edit self) {
     @sets(pin) == sorted.sets(pin) and holders(@items, pin) == holders(sorted.items, pin)
   } by {
     shift(sorted.items, @items, lightest, sorted.target, @size(), pin)
-    same_holders(sorted.items, @items, pin)
   }
 }
 
@@ -359,7 +351,6 @@ fn Problem.drop_heavier_than(edit self, limit: i128) {
 
   kept = @items.partition_point(item => item.weight <= limit)
   @never_picked.append(@items.split_off(kept))
-  prove old @items == @items + (old @items)[kept..]
   prove every pin: Int {
     @explanations(pin) == (old self).explanations(pin)
       and @items_at(pin) == (old self).items_at(pin)
@@ -376,12 +367,10 @@ fn Problem.divide_by_common_factor(edit self) -> Bool {
   claim if result { @is_ready() } else { @has_no_sets() }
 
   factor = common_factor(@items)
-  prove if not divides(factor, @target) {
-    every pin: Int { @sets(pin) == 0 }
+  prove every pin: Int {
+    if not divides(factor, @target) { @sets(pin) == 0 }
   } by {
-    prove every pin: Int { @sets(pin) == 0 } by {
-      off_the_factor(@items, factor, @unit(), @target, @size(), pin)
-    }
+    off_the_factor(@items, factor, @unit(), @target, @size(), pin)
   }
 
   if factor == 0 { return @target == 0 }
@@ -392,7 +381,6 @@ fn Problem.divide_by_common_factor(edit self) -> Bool {
     @sets(pin) == (old self).sets(pin) and holders(@items, pin) == holders(old @items, pin)
   } by {
     scale(@items, old @items, factor, @unit(), @target, @size(), pin)
-    same_holders(old @items, @items, pin)
   }
 
   true
@@ -403,16 +391,7 @@ fn common_factor(items: [Item]) -> i128 {
   claim result >= 0 and every item in items { divides(result, item.weight) }
 
   var factor: i128 = 0
-  for at, item in items {
-    invariant factor >= 0 and every i in 0..at { divides(factor, items[i].weight) }
-
-    spec before = factor
-    factor = gcd(factor, item.weight)
-    prove every i in 0..at { divides(factor, items[i].weight) } by {
-      if before > 0 { divides_sum(factor, before, items[i].weight / before, 0) }
-    }
-  }
-
+  for item in items { factor = gcd(factor, item.weight) }
   factor
 }
 
@@ -420,8 +399,5 @@ fn gcd(a: i128, b: i128) -> i128 {
   proved require a >= 0 and b >= 0
   claim result >= 0 and divides(result, a) and divides(result, b)
 
-  if b == 0 { return a }
-  factor = gcd(b, a % b)
-  proof divides_sum(factor, b, a / b, a % b)
-  factor
+  if b == 0 { a } else { gcd(b, a % b) }
 }

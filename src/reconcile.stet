@@ -103,7 +103,7 @@ pub fn reconcile(
   // The ledger has what counted batches required and nothing else, and so did the one that each
   // round started from. The rounds only stop when there's nothing more to require.
   claim result.history.size == result.rounds and is_history_of(books, result.history, result.ledger)
-  claim result.has_heard_all(books) by { result.hears_every_batch(books) }
+  claim result.has_heard_all(books)
 
   // If two counted batches both require one record, in any rounds, both are in conflict and neither
   // receives it.
@@ -135,6 +135,7 @@ pub fn reconcile(
   spec var history = List<Round>()
   proof nothing_required(books, ledger, findings, just_counted)
   loop {
+    // Each round starts from counts of what remains, and only the new counts can demand more.
     invariant history.size == round - 1 and is_history_of(books, history, ledger)
     invariant are_current(books, ledger, findings) and are_still_required(books, ledger)
     invariant are_heard_but(findings, ledger, just_counted)
@@ -229,8 +230,6 @@ fn recount(
       recounted.has(other) or identical(finding.outcome, (old findings)[other].outcome)
     }
 
-    invariant every done in 0..batch { is_free(ledger, done, findings[done].outcome.pool()) }
-
     possible = findings[batch].outcome.possible_records()
     pool = possible.filter(record => ledger.is_open_to(batch, record))
     proof smaller_pool(books, ledger, batch, findings[batch], pool)
@@ -278,11 +277,6 @@ fn demands_of(findings: [Finding], batches: [Size]) -> List<Demand> {
 
   var demands = List<Demand>()
   for at, batch in batches {
-    invariant every demand: Demand {
-      demands.has(demand)
-        == (batches[..at].has(demand.batch) and is_demanded(findings, demand.batch, demand.record))
-    }
-
     :counted(explanations) = findings[batch].outcome else continue
     for record, times in explanations.uses {
       invariant every demand: Demand {

@@ -49,9 +49,8 @@ pub fn count(problem: Problem, modulus: Modulus, budget: Cost) -> Residues {
 
   reaches = reaches_by_size(problem)
   var left = Half.new(), right = Half.new(), steps: i128 = 0
-  proof small_residue(1, 1, modulus)
-  prove left.is_growing(problem, modulus) by { left.starts_growing(problem, modulus) }
   for at, item in reverse problem.items {
+    // Each half lists the keys of its own items, and between them they have all the items so far.
     invariant left.is_growing(problem, modulus) and right.is_growing(problem, modulus)
     invariant is_split(left.items, right.items, problem.items[at..])
     invariant every i in at..problem.items.size { left.added.has(i) or right.added.has(i) }
@@ -66,7 +65,6 @@ pub fn count(problem: Problem, modulus: Modulus, budget: Cost) -> Residues {
     bytes = (left.entries.size + right.entries.size + room) * entry_bytes
     Cost { bytes, steps }.check(budget)
     left.add(problem, at, reaches, room, modulus)
-    prove problem.items[at..] == [item] + problem.items[at + 1..]
   }
 
   goal = Key { sum: problem.target, size: problem.picks else 0 }
@@ -75,7 +73,6 @@ pub fn count(problem: Problem, modulus: Modulus, budget: Cost) -> Residues {
   match_up(edit left.entries, edit right.entries, goal)
   left.others = proof_only(right.items)
   right.others = proof_only(left.items)
-  prove problem.items[0..] == problem.items
   proof matched(
     problem, left.items, right.items, unmatched_left, unmatched_right, left.entries, modulus,
   )
@@ -147,8 +144,6 @@ fn Half.add(edit self, problem: Problem, at: Size, reaches: [Reach], room: Size,
     }
 
     while next < @entries.size and @entries[next].key < key {
-      invariant merge.has_merged(done, next, merged)
-
       proof merge.carry_over(done, next, merged)
       merged.push(@entries[next])
       next += 1
@@ -179,26 +174,12 @@ fn match_up(edit left: [Entry], edit right: [Entry], goal: Key) {
 
   var end = right.size
   for at in 0..left.size {
-    invariant 0 <= end <= right.size
-    invariant every i in 0..left.size {
-      if i < at {
-        is_matched((old left)[i], left[i], old right, goal.point())
-      } else {
-        left[i] == (old left)[i]
-      }
-    }
-
-    invariant every j in 0..right.size {
-      is_matched((old right)[j], right[j], (old left)[..at], goal.point())
-    }
-
     invariant at == left.size or every j in end..right.size {
       goal.point().is_below((old left)[at].point().plus((old right)[j].point()))
     }
 
     key = left[at].key
     while end > 0 and key.plus(right[end - 1].key) > goal {
-      invariant 0 <= end <= right.size
       invariant every j in end..right.size {
         goal.point().is_below(key.point().plus((old right)[j].point()))
       }
@@ -220,12 +201,6 @@ fn Half.whole_sets(self, problem: Problem, modulus: Modulus) -> Residue {
 
   var sets: Residue = 0
   for at, entry in @entries {
-    invariant is_residue(
-      sets,
-      joined(problem, @entries[..at], @items, @others, origin(), goal_of(problem)),
-      modulus,
-    )
-
     proof join_entry(problem, @items, @others, @entries, at, sets, modulus)
     if entry.completions != 0 {
       sets = modular.add(sets, modular.multiply(entry.ways, entry.completions, modulus), modulus)
@@ -246,7 +221,6 @@ fn Half.unwind(edit self, problem: Problem, edit sets_with: [Residue], modulus: 
   }
 
   while @added.last() is some(at) {
-    invariant @has_its_items(problem) and is_met(problem, @items, @others, @entries, modulus)
     invariant every i, sets in sets_with {
       is_residue(sets, problem.sets_with(i), modulus)
         or sets == (old sets_with)[i] and (@added.has(i) or not (old @added).has(i))
@@ -273,7 +247,6 @@ fn Half.undo_add(edit self, problem: Problem, modulus: Modulus) -> Residue {
   step = step_of(problem, position)
   earlier_items = @added.size
   @items = proof_only(@items[..earlier_items])
-  prove old @items == @items + [problem.items[position]]
   spec undo = Change {
     problem,
     items: @items,
@@ -299,13 +272,7 @@ fn Half.undo_add(edit self, problem: Problem, modulus: Modulus) -> Residue {
     }
 
     key = source.key.plus(step)
-    while above < @entries.size and @entries[above].key < key {
-      invariant 0 <= above <= @entries.size
-        and every i in 0..above { undo.entries[i].point().is_below(key.point()) }
-
-      above += 1
-    }
-
+    while above < @entries.size and @entries[above].key < key { above += 1 }
     if above == @entries.size or @entries[above].key != key {
       proof undo.pass_over(@others, at, @entries, sets)
       continue

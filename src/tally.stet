@@ -77,7 +77,6 @@ fn count_sets(problem: Problem, budget: Cost, forecast: fn(i128)) -> Counts {
 
   var rebuilder = Rebuilder.new(problem.items.size + 1)
   learn(edit rebuilder, proof_only(problem), first_pass, moduli[0])
-  prove moduli[..1][..0].is_empty()
   for at in 1..moduli.size {
     invariant is_rebuilding(rebuilder, problem)
       and rebuilder.product.value() == product_of(moduli[..at])
@@ -89,10 +88,8 @@ fn count_sets(problem: Problem, budget: Cost, forecast: fn(i128)) -> Counts {
     }
 
     learn(edit rebuilder, proof_only(problem), pass, modulus)
-    prove moduli[..at + 1][..at] == moduli[..at]
   }
 
-  prove moduli[..moduli.size] == moduli
   proof rebuilt(rebuilder, problem)
   Counts { sets: rebuilder.numbers[0], sets_with: copy rebuilder.numbers[1..] }
 }

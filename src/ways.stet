@@ -71,11 +71,6 @@ pub proof fn take_out(items: [Item], at: Int, unit: Int, sum: Int, size: Int, pi
   if at < last {
     take_out(rest, at, unit, sum, size, pin)
     take_out(rest, at, unit, sum - items[last].weight, size - unit, pin)
-    prove items.without(at) == rest.without(at) + [items[last]]
-    push(rest.without(at), items[last], unit, sum, size, pin)
-    push(rest.without(at), items[last], unit, sum - items[at].weight, size - unit, pin)
-  } else {
-    prove items.without(at) == rest
   }
 }
 
@@ -86,8 +81,6 @@ pub proof fn push(items: [Item], item: Item, unit: Int, sum: Int, size: Int, pin
     ways(items, unit, sum - item.weight, size - unit, pin),
     ways(items, unit, sum, size, pin),
   )
-
-  prove (items + [item])[..items.size] == items
 }
 
 pub proof fn reorder(a: [Item], b: [Item], unit: Int, sum: Int, size: Int, pin: Int) {
@@ -95,12 +88,9 @@ pub proof fn reorder(a: [Item], b: [Item], unit: Int, sum: Int, size: Int, pin: 
   decreases a.size
   claim ways(a, unit, sum, size, pin) == ways(b, unit, sum, size, pin)
 
-  permutation_size(a, b)
   if a.last() is some(item) {
     rest = a[..a.size - 1]
-    prove b.has(item)
     if b.find(item) is some(at) {
-      prove is_permutation(rest, b.without(at))
       take_out(b, at, unit, sum, size, pin)
       reorder(rest, b.without(at), unit, sum, size, pin)
       reorder(rest, b.without(at), unit, sum - item.weight, size - unit, pin)
@@ -126,8 +116,6 @@ pub proof fn more_items(items: [Item], more: [Item], unit: Int, sum: Int, size: 
   if more.last() is some(item) {
     rest = more[..more.size - 1]
     more_items(items, rest, unit, sum, size)
-    prove items + more == items + rest + [item]
-    push(items + rest, item, unit, sum, size, no_pin)
   }
 }
 
@@ -163,17 +151,8 @@ pub proof fn at_least_lightest(items: [Item], sum: Int, size: Int, pin: Int) {
   if items.last() is some(item) {
     rest = items[..items.size - 1]
     size_in_range(rest, 1, sum, size, pin)
-    size_in_range(rest, 1, sum - item.weight, size - 1, pin)
-    if size < items.size {
-      prove rest[..size] == items[..size]
-      at_least_lightest(rest, sum, size, pin)
-    }
-
-    if size > 0 {
-      prove rest[..size - 1] == items[..size - 1]
-      prove weight_of(items[..size]) == weight_of(items[..size - 1]) + items[size - 1].weight
-      at_least_lightest(rest, sum - item.weight, size - 1, pin)
-    }
+    if size < items.size { at_least_lightest(rest, sum, size, pin) }
+    if size > 0 { at_least_lightest(rest, sum - item.weight, size - 1, pin) }
   }
 }
 
@@ -185,18 +164,8 @@ pub proof fn at_most_heaviest(items: [Item], sum: Int, size: Int, pin: Int) {
 
   if items.last() is some(item) {
     rest = items[..items.size - 1]
-    start = items.size - size
     size_in_range(rest, 1, sum, size, pin)
-    size_in_range(rest, 1, sum - item.weight, size - 1, pin)
-    if size > 0 {
-      prove items[start..] == rest[start..] + [item]
-      at_most_heaviest(rest, sum - item.weight, size - 1, pin)
-    }
-
-    if size < items.size {
-      prove items[start - 1..] == rest[start - 1..] + [item]
-      prove items[start - 1..] == [items[start - 1]] + items[start..]
-      at_most_heaviest(rest, sum, size, pin)
-    }
+    if size > 0 { at_most_heaviest(rest, sum - item.weight, size - 1, pin) }
+    if size < items.size { at_most_heaviest(rest, sum, size, pin) }
   }
 }

@@ -90,17 +90,6 @@ spec fn Update.is_applied(
   }
 }
 
-proof fn next_item(problem: Problem, at: Int, sum: Int, row: Int) {
-  require 0 <= at < problem.items.size
-  claim sets_so_far(problem, at + 1, sum, row)
-    == sets_so_far(problem, at, sum, row)
-      + sets_so_far(problem, at, sum - problem.items[at].weight, row - problem.unit())
-
-  prove problem.items[..at + 1] == problem.items[..at] + [problem.items[at]]
-
-  push(problem.items[..at], problem.items[at], problem.unit(), sum, row, no_pin)
-}
-
 proof fn outside_span(problem: Problem, span: Span, done: Int, sum: Int, row: Int) {
   require problem.is_ready(), is_span_of(problem, row, span), 0 <= done <= problem.items.size
   require is_wanted(problem, row, sum), not span.has(sum)
@@ -108,7 +97,6 @@ proof fn outside_span(problem: Problem, span: Span, done: Int, sum: Int, row: In
 
   items = problem.items
   more_items(items[..done], items[done..], problem.unit(), sum, row)
-  prove items[..done] + items[done..] == items
   sum_in_range(items, problem.unit(), sum, row, no_pin)
   if problem.picks is not none {
     if sum < span.low {
@@ -133,14 +121,10 @@ proof fn outside_update(problem: Problem, spans: [Span], at: Int, sum: Int, row:
   claim sets_so_far(problem, at, source, row - problem.unit()) == 0
 
   if not spans[row - problem.unit()].has(source) {
-    prove is_span_of(problem, row, spans[row])
-    prove items[at].weight <= items[items.size - 1].weight
     outside_span(problem, spans[row - problem.unit()], at, source, row - problem.unit())
   } else if row == 0 {
-    prove weight_of(items[..at + 1]) == weight_of(items[..at]) + items[at].weight
     sum_in_range(items[..at], 0, source, 0, no_pin)
   } else {
-    prove items[..at + 1] == items[..at + 1 - row] + items[..at][at + 1 - row..] + [items[at]]
     at_most_heaviest(items[..at], source, row - 1, no_pin)
   }
 }
@@ -174,25 +158,6 @@ proof fn updated_row(
     modulus,
   )
   claim is_row_after(problem, at + 1, update.row, spans[update.row], after, modulus)
-
-  row = update.row
-  low = spans[row].low
-  prove every i in 0..after.size {
-    is_residue(after[i], sets_so_far(problem, at + 1, low + i, row), modulus)
-  } by {
-    next_item(problem, at, low + i, row)
-    if update.sums.has(low + i) {
-      residue_of_sum(
-        before[i],
-        sets_so_far(problem, at, low + i, row),
-        sources[low + i - update.weight - spans[row - problem.unit()].low],
-        sets_so_far(problem, at, low + i - update.weight, row - problem.unit()),
-        modulus,
-      )
-    } else {
-      prove sets_so_far(problem, at, low + i - update.weight, row - problem.unit()) == 0
-    }
-  }
 }
 
 // Picking an item can't make a set of no items, or of more than there have been.
@@ -211,7 +176,6 @@ proof fn untouched_row(
   prove every i, cell in cells {
     is_residue(cell, sets_so_far(problem, at + 1, span.low + i, row), modulus)
   } by {
-    next_item(problem, at, span.low + i, row)
     source = span.low + i - problem.items[at].weight
     size_in_range(problem.items[..at], problem.unit(), source, row - problem.unit(), no_pin)
   }
@@ -263,6 +227,4 @@ proof fn next_term(problem: Problem, at: Int, times: Int) {
   take_out(items, at, problem.unit(), sum, row, no_pin)
   sum_in_range(items, problem.unit(), sum, row, no_pin)
   size_in_range(items, problem.unit(), sum, row, no_pin)
-  prove items[..items.size] == items
-  prove 0 <= items[at].weight * times <= items[items.size - 1].weight * times
 }

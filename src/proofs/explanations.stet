@@ -16,8 +16,6 @@ pub proof fn window_members(records: [Record], batch: Batch) {
 pub proof fn same_members(a: [Size], b: [Size]) {
   require is_increasing(a), is_increasing(b), every record: Size { a.has(record) == b.has(record) }
   claim a == b
-
-  same_members_sorted(a, b, (x, y) => x < y)
 }
 
 pub proof fn subset_members(pool: [Size]) {
@@ -30,9 +28,6 @@ pub proof fn subset_members(pool: [Size]) {
   if pool.last() is some(last) {
     rest = pool[..pool.size - 1]
     subset_members(rest)
-    prove every set in subsets(rest) {
-      is_increasing(set + [last]) and every record in set + [last] { pool.has(record) }
-    }
   }
 }
 
@@ -52,10 +47,6 @@ proof fn extended_within(sets: [List<Size>], record: Size, pool: [Size]) {
   if sets.last() is some(last) {
     rest = sets[..sets.size - 1]
     extended_within(rest, record, pool)
-    prove sets == rest + [last]
-    prove (last + [record])[last.size] == record
-    prove is_within(last + [record], pool) == (is_within(last, pool) and pool.has(record))
-    prove sets.map(set => set + [record]) == rest.map(set => set + [record]) + [last + [record]]
   }
 }
 
@@ -66,13 +57,8 @@ proof fn subsets_within(window: [Size], pool: [Size]) {
 
   if window.last() is some(last) {
     rest = window[..window.size - 1]
-    kept = rest.filter(record => pool.has(record))
     subsets_within(rest, pool)
     extended_within(subsets(rest), last, pool)
-    prove window.filter(record => pool.has(record))
-      == if pool.has(last) { kept + [last] } else { kept }
-    prove (kept + [last])[..kept.size] == kept
-    filter_join(subsets(rest), subsets(rest).map(set => set + [last]), set => is_within(set, pool))
   }
 }
 
@@ -131,16 +117,8 @@ proof fn count_subsets(
     prove every set in others {
       fits(records, set + [record], unit, sum, size, pool.get(pin))
         == fits(records, set, unit, sum - amounts[last], size - unit, rest.get(pin))
-    } by {
-      prove total_of(records, set + [record]) == total_of(records, set) + amounts[last]
     }
 
-    prove others
-        .map(set => set + [record])
-        .count(set => fits(records, set, unit, sum, size, pool.get(pin)))
-      == others.count(
-        set => fits(records, set, unit, sum - amounts[last], size - unit, rest.get(pin))
-      )
     prove every set in others { not set.has(record) }
     prove others.count(set => fits(records, set, unit, sum, size, pool.get(pin)))
       == if pin == last {

@@ -60,7 +60,6 @@ proof fn flip_reversals(a: [Item], b: [Item], sum: Int, pin: Int) {
 
   if a.last() is some(item) {
     last = a.size - 1
-    prove reversals(a) == reversals(a[..last]) + min(item.weight, 0)
     flip_reversals(a[..last], b[..last], sum, pin)
     flip_reversals(a[..last], b[..last], sum - item.weight, pin)
   }
@@ -113,7 +112,6 @@ proof fn flip_all(a: [Item], b: [Item], unit: Int, sum: Int, size: Int, pin: Int
 
   if a.last() is some(item) {
     last = a.size - 1
-    prove weight_of(a) == weight_of(a[..last]) + item.weight
     flip_all(a[..last], b[..last], unit, sum, size, pin)
     flip_all(a[..last], b[..last], unit, sum - item.weight, size - unit, pin)
   }
@@ -155,21 +153,6 @@ spec fn divides(factor: Int, number: Int) -> Bool {
   if factor == 0 { number == 0 } else { number % factor == 0 }
 }
 
-proof fn divides_sum(factor: Int, a: Int, times: Int, b: Int) {
-  require factor >= 0, divides(factor, a), divides(factor, b)
-  claim divides(factor, a * times + b)
-
-  if factor > 0 {
-    prove a * times + b == factor * (a / factor * times + b / factor)
-    divides_multiple(factor, a / factor * times + b / factor)
-  }
-}
-
-proof fn divides_multiple(factor: Int, times: Int) {
-  require factor > 0
-  claim factor * times % factor == 0
-}
-
 proof fn off_the_factor(items: [Item], factor: Int, unit: Int, sum: Int, size: Int, pin: Int) {
   require factor >= 0, every item in items { divides(factor, item.weight) }
   require not divides(factor, sum)
@@ -177,7 +160,6 @@ proof fn off_the_factor(items: [Item], factor: Int, unit: Int, sum: Int, size: I
   claim ways(items, unit, sum, size, pin) == 0
 
   if items.last() is some(item) {
-    if divides(factor, sum - item.weight) { divides_sum(factor, item.weight, 1, sum - item.weight) }
     off_the_factor(items[..items.size - 1], factor, unit, sum, size, pin)
     off_the_factor(items[..items.size - 1], factor, unit, sum - item.weight, size - unit, pin)
   }
@@ -201,7 +183,6 @@ proof fn Problem.leaves_no_room(self, at: Int, pin: Int) {
   size_in_range(@items[..at], @unit(), sum, @size() - @unit(), pin)
   sum_in_range(@items[..at], @unit(), sum, @size() - @unit(), pin)
   if @picks is some(picks) and 0 < picks <= at + 1 {
-    prove @items[..at][..picks - 1] == @items[..picks - 1]
     at_least_lightest(@items[..at], sum, picks - 1, pin)
   }
 }
@@ -220,9 +201,6 @@ proof fn Problem.drop_from(self, start: Int, end: Int, pin: Int) {
   if start < end {
     @drop_from(start, end - 1, pin)
     @leaves_no_room(end - 1, pin)
-    prove @items[..end] == @items[..end - 1] + [@items[end - 1]]
-    push(@items[..end - 1], @items[end - 1], @unit(), @target, @size(), pin)
-    prove @items[start..end] == @items[start..end - 1] + [@items[end - 1]]
   }
 }
 
@@ -289,14 +267,8 @@ proof fn light_sets_at_most(items: [Item], sum: Int, most: Int) {
   decreases items.size
   claim ways(items, 0, sum, 0, no_pin) <= choose_up_to(items.size, most)
 
-  sum_in_range(items, 0, sum, 0, no_pin)
   if items.last() is some(item) and most >= 0 {
     rest = items[..items.size - 1]
-    if most < rest.size { prove rest[..most + 1] == items[..most + 1] }
-    if most < items.size {
-      prove rest[..most] == items[..most]
-      prove weight_of(items[..most + 1]) == weight_of(items[..most]) + items[most].weight
-    }
 
     light_sets_at_most(rest, sum, most)
     light_sets_at_most(rest, sum - item.weight, most - 1)

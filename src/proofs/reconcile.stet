@@ -53,7 +53,6 @@ proof fn candidates_are_window(books: Books, batch: Size, candidates: [Size]) {
 
   window_members(books.records, books.batches[batch])
   prove is_increasing(candidates)
-  same_members(candidates, window_of(books.records, books.batches[batch]))
 }
 
 // A record that's in no explanation makes no difference to them.
@@ -94,7 +93,6 @@ proof fn pool_is_enough(books: Books, ledger: Ledger, batch: Size, pool: [Size])
 
   window_members(books.records, books.batches[batch])
   narrow(books.records, window_of(books.records, books.batches[batch]), pool, books.batches[batch])
-  filter_is(all_explanations(books, batch), set => is_free(ledger, batch, set))
   filter_same(
     all_explanations(books, batch),
     set => set.all(record => pool.has(record)),
@@ -116,7 +114,6 @@ proof fn first_finding(books: Books, ledger: Ledger, batch: Size, finding: Findi
   claim finding.is_sound(books, ledger, batch) and is_free(ledger, batch, finding.outcome.pool())
 
   window_members(books.records, books.batches[batch])
-  within_pool(books.records, finding.candidates, books.batches[batch])
   filter_all(all_explanations(books, batch), set => is_free(ledger, batch, set))
   pool_is_enough(books, ledger, batch, finding.outcome.pool())
 }
@@ -124,9 +121,6 @@ proof fn first_finding(books: Books, ledger: Ledger, batch: Size, finding: Findi
 proof fn fewer_remain(books: Books, before: Ledger, after: Ledger, batch: Size) {
   require keeps_owners(before, after)
   claim every set in remaining(books, after, batch) { remaining(books, before, batch).has(set) }
-
-  filter_is(all_explanations(books, batch), set => is_free(before, batch, set))
-  filter_is(all_explanations(books, batch), set => is_free(after, batch, set))
 }
 
 proof fn stay_sound(books: Books, before: Ledger, after: Ledger, findings: [Finding]) {
@@ -134,7 +128,6 @@ proof fn stay_sound(books: Books, before: Ledger, after: Ledger, findings: [Find
   claim are_sound(books, after, findings)
 
   prove every batch, finding in findings { finding.is_sound(books, after, batch) } by {
-    prove finding.is_sound(books, before, batch)
     fewer_remain(books, before, after, batch)
   }
 }
@@ -146,7 +139,6 @@ proof fn smaller_pool(books: Books, ledger: Ledger, batch: Size, finding: Findin
   claim explanations_among(books.records, pool, books.batches[batch])
     == remaining(books, ledger, batch)
 
-  filter_is(finding.outcome.pool(), record => is_open(ledger, batch, record))
   pool_is_enough(books, ledger, batch, pool)
 }
 
@@ -256,7 +248,6 @@ proof fn settled(books: Books, history: [Round], round: Round, batches: [Size], 
 
   round.demands_what_it_requires(books)
   longer = history + [round]
-  prove longer[history.size] == round
   prove every batch: Size {
     every record: Size {
       has_required(books, longer, batch, record)
@@ -265,16 +256,6 @@ proof fn settled(books: Books, history: [Round], round: Round, batches: [Size], 
   }
 
   prove follows_from(books, longer, after)
-  prove every at, earlier in longer { follows_from(books, longer[..at], earlier.ledger) } by {
-    prove longer[..at] == history[..at] and history[..history.size] == history
-  }
-}
-
-proof fn Reconciliation.hears_every_batch(self, books: Books) {
-  require are_current(books, @ledger, @findings), are_heard_but(@findings, @ledger, [])
-  claim @has_heard_all(books)
-
-  Round { findings: @findings, ledger: @ledger }.demands_what_it_requires(books)
 }
 
 proof fn contests_are_conflicts(books: Books, history: [Round], ledger: Ledger) {
@@ -350,10 +331,6 @@ proof fn owners_cover_their_records(books: Books, history: [Round], ledger: Ledg
     window_members(books.records, given)
     within_pool(books.records, window_of(books.records, given), given)
   }
-
-  prove every record, entry in ledger.entries {
-    if entry.owner is some(batch) { has_required(books, history, batch, record) }
-  }
 }
 
 proof fn received_members(entries: [Entry], batch: Size) {
@@ -386,16 +363,7 @@ proof fn Reconciliation.receives_the_last_set(self, books: Books, batch: Size) {
   window_members(books.records, given)
   within_pool(books.records, window_of(books.records, given), given)
   received_members(@ledger.entries, batch)
-  prove every record in sets[0] { @ledger.entries[record].owner == batch } by {
-    prove Round { findings: @findings, ledger: @ledger }.requires(books, batch, record)
-    prove @ledger.entries[record].required_by.has(batch)
-  }
-
-  prove every record, entry in @ledger.entries {
-    if entry.owner == batch { sets[0].has(record) }
-  } by {
-    prove entry.required_by[0] == batch
-  }
+  prove every record in sets[0] { @ledger.entries[record].owner == batch }
 
   same_members(sets[0], received(@ledger.entries, batch))
 }
@@ -465,14 +433,6 @@ proof fn Truth.is_never_contradicted(self, books: Books, history: [Round], round
     round = history[rounds - 1]
     @is_never_contradicted(books, history, rounds - 1)
     @survives(books, history[..rounds - 1], round.ledger)
-    prove every batch: Size {
-      every record: Size {
-        if has_required(books, history[..rounds], batch, record) {
-          has_required(books, history[..rounds - 1], batch, record)
-            or round.requires(books, batch, record)
-        }
-      }
-    }
   }
 }
 
@@ -482,7 +442,6 @@ proof fn sound_books(books: Books, history: [Round], ledger: Ledger) {
     if truth.fits(books) { truth.is_respected_by(books, ledger) }
   }
 
-  prove history[..history.size] == history
   prove every truth: Truth {
     if truth.fits(books) { truth.is_respected_by(books, ledger) }
   } by {

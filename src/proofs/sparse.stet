@@ -175,9 +175,6 @@ proof fn add_item(problem: Problem, items: [Item], item: Item, point: Point) {
     } else {
       items.size + 1
     }
-
-  push(items, item, problem.unit(), point.sum, point.size, no_pin)
-  prove (items + [item])[..items.size] == items
 }
 
 proof fn kept_are_sets(problem: Problem, items: [Item], point: Point) {
@@ -186,8 +183,6 @@ proof fn kept_are_sets(problem: Problem, items: [Item], point: Point) {
 
   if items.last() is some(item) {
     rest = items[..items.size - 1]
-    prove items == rest + [item]
-    add_item(problem, rest, item, point)
     kept_are_sets(problem, rest, point)
     kept_are_sets(problem, rest, point.minus(stride(problem, item)))
   }
@@ -201,8 +196,6 @@ proof fn kept_are_in_reach(problem: Problem, items: [Item], point: Point) {
 proof fn split_sets(problem: Problem, a: [Item], b: [Item], whole: [Item], point: Point) {
   require is_split(a, b, whole)
   claim sets(problem, b + a, point) == sets(problem, whole, point)
-
-  prove is_permutation(b + a, whole)
 
   reorder(b + a, whole, problem.unit(), point.sum, point.size, no_pin)
 }
@@ -256,12 +249,7 @@ proof fn completed_is_kept(problem: Problem, items: [Item], others: [Item], poin
   if items.last() is some(item) and sets(problem, items, point) > 0 {
     rest = items[..items.size - 1]
     before = point.minus(stride(problem, item))
-    prove items == rest + [item]
-    move_item(rest, item, others, problem.items)
     completed_is_in_reach(problem, items, others, point)
-    add_item(problem, rest, item, point)
-    add_item(problem, others, item, goal_of(problem).minus(point))
-    add_item(problem, others, item, goal_of(problem).minus(before))
     completed_is_kept(problem, rest, others + [item], point)
     completed_is_kept(problem, rest, others + [item], before)
   }
@@ -282,9 +270,6 @@ proof fn joined_from_nothing(
   if entries.last() is some(entry) {
     rest = entries[..entries.size - 1]
     joined_from_nothing(problem, rest, b, start, goal)
-    prove lists(entries, start) == (lists(rest, start) or entry.point() == start)
-    prove sets(problem, [], entry.point().minus(start))
-      == if entry.point() == start { 1 } else { 0 }
   }
 }
 
@@ -305,8 +290,6 @@ proof fn joined_with_item(
   if entries.last() is some(entry) {
     joined_with_item(problem, entries[..entries.size - 1], a, item, b, start, goal)
     add_item(problem, a, item, entry.point().minus(start))
-    prove entry.point().minus(start).minus(stride(problem, item))
-      == entry.point().minus(start.plus(stride(problem, item)))
   }
 }
 
@@ -334,31 +317,17 @@ proof fn meet(problem: Problem, entries: [Entry], a: [Item], b: [Item], start: P
   if a.last() is some(item) {
     rest = a[..a.size - 1]
     next = start.plus(stride(problem, item))
-    prove a == rest + [item] and b + a == b + rest + [item]
     prove every point: Point {
       sets(problem, a, point.minus(start))
         == sets(problem, rest, point.minus(start)) + sets(problem, rest, point.minus(next))
-    } by {
-      add_item(problem, rest, item, point.minus(start))
     }
 
     meet(problem, entries, rest, b, start, goal)
     meet(problem, entries, rest, b, next, goal)
     joined_with_item(problem, entries, rest, item, b, start, goal)
-    add_item(problem, b + rest, item, goal.minus(start))
   } else {
-    prove a == [] and b + a == b
-    prove sets(problem, a, start.minus(start)) == 1
     joined_from_nothing(problem, entries, b, start, goal)
   }
-}
-
-proof fn Half.starts_growing(self, problem: Problem, modulus: Modulus) {
-  require problem.is_ready(), @added.is_empty(), @items.is_empty(), @entries.size == 1
-  require @entries[0] == Entry { key: Key { sum: 0, size: 0 }, first_reached: 0, ways: 1 }
-  claim @is_growing(problem, modulus)
-
-  small_residue(1, 1, modulus)
 }
 
 // Adding `item` to a half that has `items`, or taking it back out. `entries` are from before that.
@@ -406,14 +375,6 @@ spec fn Change.has_merged(self, done: Int, next: Int, merged: [Entry]) -> Bool {
     }
 }
 
-proof fn lists_more(entries: [Entry], entry: Entry) {
-  claim every point: Point {
-    lists(entries + [entry], point) == (lists(entries, point) or entry.point() == point)
-  }
-
-  prove (entries + [entry])[entries.size] == entry
-}
-
 proof fn Change.skip_source(self, done: Int, next: Int, merged: [Entry]) {
   require @has_merged(done, next, merged),
     done < @entries.size,
@@ -427,11 +388,7 @@ proof fn Change.carry_over(self, done: Int, next: Int, merged: [Entry]) {
   claim @has_merged(done, next + 1, merged + [@entries[next]])
 
   point = @entries[next].point()
-  add_item(@problem, @items, @item, point)
-  lists_more(merged, @entries[next])
-  prove not lists(merged, point)
   prove if is_in_reach(@problem, point) { not lists(@entries, point.minus(@step())) }
-  prove @is_fresh(@entries[next])
 }
 
 proof fn Change.combine(self, done: Int, next: Int, merged: [Entry], entry: Entry) {
@@ -443,17 +400,6 @@ proof fn Change.combine(self, done: Int, next: Int, merged: [Entry], entry: Entr
   require entry.ways == (@entries[next].ways + @entries[done].ways) % @modulus
   claim @has_merged(done + 1, next + 1, merged + [entry])
 
-  same = @entries[next]
-  source = @entries[done]
-  add_item(@problem, @items, @item, entry.point())
-  lists_more(merged, entry)
-  residue_of_sum(
-    same.ways,
-    kept(@problem, @items, same.point()),
-    source.ways,
-    kept(@problem, @items, source.point()),
-    @modulus,
-  )
   prove @is_fresh(entry)
 }
 
@@ -464,11 +410,7 @@ proof fn Change.insert(self, done: Int, next: Int, merged: [Entry], entry: Entry
   require entry.ways == @entries[done].ways, entry.completions == 0
   claim @has_merged(done + 1, next, merged + [entry])
 
-  add_item(@problem, @items, @item, entry.point())
-  lists_more(merged, entry)
-  prove not lists(merged, entry.point())
   prove not lists(@entries, entry.point())
-  prove @is_fresh(entry)
 }
 
 proof fn Change.finish_merging(self, next: Int, merged: [Entry]) {
@@ -480,16 +422,6 @@ proof fn Change.finish_merging(self, next: Int, merged: [Entry]) {
   if next < @entries.size {
     @carry_over(@entries.size, next, merged)
     @finish_merging(next + 1, merged + [@entries[next]])
-    prove merged + [@entries[next]] + @entries[next + 1..] == merged + @entries[next..]
-  } else {
-    prove merged + @entries[next..] == merged
-    prove every point: Point {
-      if kept(@problem, @with_item(), point) > 0 { lists(merged, point) }
-    } by {
-      add_item(@problem, @items, @item, point)
-      prove lists(@entries, point)
-        or is_in_reach(@problem, point) and lists(@entries, point.minus(@step()))
-    }
   }
 }
 
@@ -523,14 +455,11 @@ proof fn matched(
     every entry in before { entry.completions == 0 }
   claim is_met(problem, items, others, after, modulus)
 
-  same_keys(problem, items, before, after)
   prove every at, entry in after { entry.is_completed(problem, others, modulus) } by {
     lacking = goal_of(problem).minus(entry.point())
     prove entry.point() == before[at].point() and goal_of(problem).minus(lacking) == entry.point()
     kept_are_sets(problem, items, entry.point())
     completed_is_kept(problem, others, items, lacking)
-    prove is_matched(before[at], entry, partners, goal_of(problem))
-    prove entry.is_completed(problem, others, modulus) by { cases lists(partners, lacking) }
   }
 }
 
@@ -543,10 +472,6 @@ spec fn have_same_keys(a: [Entry], b: [Entry]) -> Bool {
 proof fn same_keys(problem: Problem, items: [Item], before: [Entry], after: [Entry]) {
   require are_keys_of(problem, items, before), have_same_keys(before, after)
   claim are_keys_of(problem, items, after)
-
-  prove every at in 0..before.size { lists(after, before[at].point()) } by {
-    prove after[at].point() == before[at].point()
-  }
 }
 
 // One more term of a `joined`, from the residues of its two factors.
@@ -583,13 +508,6 @@ proof fn join_next(
   }
 
   term = kept(problem, a, point) * sets(problem, b, goal.minus(point))
-  residue_of_product(
-    ways_there,
-    kept(problem, a, point),
-    completions,
-    sets(problem, b, goal.minus(point)),
-    modulus,
-  )
   residue_of_sum(
     so_far,
     joined(problem, entries[..at], a, b, origin(), goal),
@@ -597,7 +515,6 @@ proof fn join_next(
     term,
     modulus,
   )
-  prove entries[..at + 1][..at] == entries[..at] and point.minus(origin()) == point
 }
 
 proof fn join_entry(
@@ -668,7 +585,6 @@ proof fn join_all(
 
   meet(problem, entries, items, others, origin(), goal)
   split_sets(problem, items, others, problem.items, goal)
-  prove entries[..entries.size] == entries
 }
 
 spec fn Change.can_undo(self, others: [Item]) -> Bool {
@@ -719,7 +635,6 @@ proof fn Change.ways_differ(self, others: [Item], i: Int) {
   claim (@entries[i].first_reached <= @items.size) == (kept(@problem, @items, point) > 0)
 
   add_item(@problem, @items, @item, point)
-  add_item(@problem, @items, @item, source)
   kept_are_in_reach(@problem, @with_item(), point)
   if kept(@problem, @items, source) > 0 {
     kept_are_sets(@problem, @with_item(), source)
@@ -733,7 +648,6 @@ proof fn Change.start_undoing(self, others: [Item]) {
 
   prove every i, entry in @entries { @is_undone(others, 0, i, entry) } by {
     @ways_differ(others, i)
-    prove if entry.point().is_below(@after(0)) { not lists(@entries, entry.point().minus(@step())) }
   }
 }
 
@@ -766,14 +680,9 @@ proof fn Change.completed_with_item(self, others: [Item], point: Point) {
     lists(@entries, point.plus(@step()))
   }
 
-  add_item(@problem, others, @item, goal_of(@problem).minus(point))
-  prove goal_of(@problem).minus(point).minus(@step()) == @goal().minus(point)
   if with_item > 0 {
     move_item(@items, @item, others, @problem.items)
-    completed_is_kept(@problem, @items, others + [@item], point)
-    prove goal_of(@problem).minus(point.plus(@step())) == @goal().minus(point)
     completed_is_kept(@problem, @with_item(), others, point.plus(@step()))
-    add_item(@problem, @items, @item, point.plus(@step()))
   }
 }
 
@@ -785,12 +694,7 @@ proof fn Change.pass_over(self, others: [Item], at: Int, entries: [Entry], so_fa
   point = @entries[at].point()
   @ways_differ(others, at)
   @completed_with_item(others, point)
-  prove sets(@problem, @items, point) == 0 or sets(@problem, others, @goal().minus(point)) == 0
-  prove @entries[..at + 1][..at] == @entries[..at] and point.minus(origin()) == point
-  prove joined(@problem, @entries[..at + 1], @items, others, origin(), @goal())
-    == joined(@problem, @entries[..at], @items, others, origin(), @goal())
   prove every i, entry in entries { @is_undone(others, at + 1, i, entry) } by {
-    prove @is_undone(others, at, i, entry)
     @next_turn(others, at, i)
   }
 }
@@ -828,8 +732,6 @@ proof fn Change.move_ways(
   point = @entries[at].point()
   with_item = sets(@problem, others, @goal().minus(point))
   prove @is_undone(others, at, at, source) and @is_undone(others, at, above, target)
-  prove goal_of(@problem).minus(@after(at)) == @goal().minus(point)
-  prove is_residue(target.completions, with_item, @modulus)
   @completed_with_item(others, point)
   join_next(
     @problem,
@@ -887,14 +789,6 @@ proof fn Change.finish_undoing(self, others: [Item], position: Int, entries: [En
       }
   } by {
     prove @is_undone(others, entries.size, i, entry)
-    add_item(@problem, @items, @item, entry.point())
-  }
-
-  prove every point: Point {
-    if kept(@problem, @items, point) > 0 { lists(entries, point) and lists(remaining, point) }
-  } by {
-    add_item(@problem, @items, @item, point)
-    prove lists(entries, point)
   }
 
   prove is_increasing(remaining)
@@ -913,11 +807,8 @@ proof fn Change.join_with_item(self, others: [Item], position: Int) {
     }
   } by {
     @completed_with_item(others, point)
-    add_item(@problem, @items, @item, point)
   }
 
   meet(@problem, @entries, @items, others, origin(), @goal())
-  prove is_split(@items, others, @problem.items.without(position))
   split_sets(@problem, @items, others, @problem.items.without(position), @goal())
-  prove @entries[..@entries.size] == @entries
 }

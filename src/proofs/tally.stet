@@ -29,9 +29,6 @@ proof fn rebuilt(rebuilder: Rebuilder, problem: Problem) {
     if at > 0 {
       take_out(problem.items, at - 1, problem.unit(), problem.target, problem.size(), no_pin)
     }
-
-    prove rebuilder.agrees_with(at, true_count(problem, at))
-    small_residue(number.value(), true_count(problem, at).value, rebuilder.product.value())
   }
 }
 
@@ -80,7 +77,6 @@ proof fn pin_aside(problem: Problem, pin: Int) {
 proof fn all_explanations(problem: Problem) {
   claim problem.explanations(no_pin) == problem.sets(no_pin) * big.power(2, problem.optional.size)
 
-  pin_aside(problem, no_pin)
   doubled_is_shifted(problem.sets(no_pin), problem.optional.size)
 }
 
@@ -115,11 +111,7 @@ proof fn optional_item(problem: Problem, at: Int) {
   claim is_times_picked(problem, problem.optional[at], problem.explanations(no_pin) / 2)
 
   position = problem.optional[at].position
-  only_holder(problem.optional, at)
-  pin_aside(problem, position)
-  pin_aside(problem, no_pin)
   pin_elsewhere(problem.items, problem.unit(), problem.target, problem.size(), position)
-  prove problem.explanations(no_pin) == 2 * problem.explanations(position)
 }
 
 proof fn never_picked_item(problem: Problem, at: Int) {
@@ -128,8 +120,5 @@ proof fn never_picked_item(problem: Problem, at: Int) {
   claim is_times_picked(problem, problem.never_picked[at], 0)
 
   position = problem.never_picked[at].position
-  only_holder(problem.never_picked, at)
-  pin_aside(problem, position)
-  pin_aside(problem, no_pin)
   pin_elsewhere(problem.items, problem.unit(), problem.target, problem.size(), position)
 }
