@@ -101,7 +101,8 @@ pub fn reconcile(
   }
 
   // The ledger has what counted batches required and nothing else, and so did the one that each
-  // round started from. The rounds only stop when there's nothing more to require.
+  // round started from. No record is taken back, and the rounds only stop when there's nothing more
+  // to require.
   claim result.history.size == result.rounds and is_history_of(books, result.history, result.ledger)
   claim result.has_heard_all(books)
 

@@ -99,11 +99,18 @@ spec fn follows_from(books: Books, rounds: [Round], ledger: Ledger) -> Bool {
   }
 }
 
+spec fn keeps_owners(before: Ledger, after: Ledger) -> Bool {
+  after.entries.size == before.entries.size and every record, entry in before.entries {
+    entry.owner is none or after.entries[record].owner == entry.owner
+  }
+}
+
 spec fn is_history_of(books: Books, history: [Round], ledger: Ledger) -> Bool {
   opaque
 
-  follows_from(books, history, ledger)
-    and every at, round in history { follows_from(books, history[..at], round.ledger) }
+  follows_from(books, history, ledger) and every at, round in history {
+    follows_from(books, history[..at], round.ledger) and keeps_owners(round.ledger, ledger)
+  }
 }
 
 // Another round would require nothing new.

@@ -39,12 +39,6 @@ spec fn are_current(books: Books, ledger: Ledger, findings: [Finding]) -> Bool {
     and every batch, finding in findings { is_free(ledger, batch, finding.outcome.pool()) }
 }
 
-spec fn keeps_owners(before: Ledger, after: Ledger) -> Bool {
-  after.entries.size == before.entries.size and every record, entry in before.entries {
-    entry.owner is none or after.entries[record].owner == entry.owner
-  }
-}
-
 proof fn candidates_are_window(books: Books, batch: Size, candidates: [Size]) {
   require batch < books.batches.size,
     every at in 1..candidates.size { candidates[at - 1] < candidates[at] }
