@@ -27,12 +27,17 @@ SPEC.md leaves these open. Each says what the program does today.
 4. No record goes to two batches, or to a batch whose dates it falls outside.
 5. If two counted batches both require one record, the conflict is reported and neither receives it.
 6. The order of the rows in the files never changes who receives what.
+7. If the records can be divided so that every batch is explained, no batch is in conflict, and no
+   record goes to the wrong batch.
+8. A batch that takes a record which an uncounted batch requires gets a caution.
 
 ## Other rules
 - All batches in a round are counted from the same records, and only then are any handed out.
 - A reversal is an ordinary record. It isn't tied to the payment that it reverses, and it counts as
   an item.
 - A conflict is never withdrawn, even if one of its batches later has no explanation left.
+- A batch that lost a possible record and has no explanation is crowded out, even if it wasn't
+  counted before and so may never have had one.
 - A batch with no explanation, or no count, lists its remaining candidates as "unknown".
 - A batch gets a caution if it took a possible record from, or lost one to, a batch that ends up in
   conflict, crowded out or not counted. Cautions aren't passed further along.

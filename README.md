@@ -61,22 +61,47 @@ longer than `--time-limit` (none by default). It's tried again whenever it loses
     tmp/main --memory 8G --time-limit 30s examples/records.csv examples/batches.csv
 
 ## What's proved, and what's tested
-**Proved:**
-- A record only goes to a batch that's been found to require it, and whose window it's in. It never
-  goes to a second batch, and is never taken back.
-- If two batches are found to require one record, both are in conflict and neither receives it. No
-  other batch is in conflict, and every other batch receives all that it's found to require.
-- A batch is only resolved if its latest count is 1 and it isn't in conflict.
+**Proved,** from the books as they were read to the findings that the report is written from. An
+explanation *remains* if none of its records went to another batch.
 - A batch's candidates are exactly the records in its window, once each.
+- The counts are exact, at any size and by either method. A batch's count is the number of
+  explanations that remain when the rounds stop, and each record's is the number of those that have
+  it. The first round's count is of all the explanations in the window.
+- A record "must belong" only if it's in every remaining explanation, "cannot belong" only if it's
+  in none, and "may belong" only if it's in some but not all. It's only "unknown" if the batch has
+  no count or no explanation.
+- A counted batch that isn't in conflict is resolved exactly when one explanation remains, and
+  ambiguous when several do. An unexplained batch never had one.
+- A resolved batch has received the records of that explanation and no others, so they add up to its
+  total, to the centime and in the known number of items.
+- If two counted batches both require one record, in any rounds, both are in conflict and neither
+  receives it. No other batch is in conflict, and every other counted batch receives all that it
+  requires.
+- A record only goes to a batch that requires it, and whose window it's in. It never goes to a
+  second batch, and is never taken back.
+- If the records can be divided so that every batch is explained, then no batch is in conflict, and
+  a record only goes to the batch that has it in every such division. That holds even if some
+  batches aren't counted.
 
-**Checked on every count:** the explanations, taken together, add up to that many totals and that
-many item counts. So a resolved batch's records add up to its total, to the centime.
+**Where the proofs stop:**
+- They don't say that a batch gets counted: one that's skipped meets them all. What a skipped batch
+  requires isn't known, so in contradictory books a conflict with it can go unseen.
+- They're about runs that finish. They don't rule out a crash, or limit time or memory.
 
-**Only tested:** the counts themselves, finding which records a batch requires, counting again when
-it loses one, reading the files and writing the report. The counts and the rounds are compared with
-a model that lists every subset of small books, and large counts with a separate program. Other
-tests deal records into batches and check that none goes to the wrong one, and that the order of the
-rows doesn't matter.
+**Checked on every count,** as well: the explanations, taken together, add up to that many totals
+and that many item counts.
+
+**Only tested:**
+- Reading the files, the options and the exit codes.
+- Which batches fit the budget, and that all do if there's none.
+- The report's text, its cautions and round numbers, and that a batch which lost no possible record
+  is called unexplained and not crowded out. On small drawn books, with and without a budget, every
+  line is compared with a model that lists all the subsets. On those books, an unseen conflict
+  always leaves a caution on the batch that took the record.
+- That the order of the rows doesn't matter, by shuffling them, with and without a budget.
+
+The counts are also compared with plain tables of the amounts as given, and test/large.py checks
+what the built program prints for each record of a large batch.
 
 ## The code
 | In src/ | |
@@ -88,5 +113,8 @@ rows doesn't matter.
 | ledger | decides who receives a record |
 | reconcile | runs the rounds |
 | report, main | print the result |
+| explanations, rules, ways | define what the claims say, and aren't compiled |
+| proofs/ | has each module's lemmas |
 
+The main claims are at the top of `reconcile` and of `tally.count`.
 [NOTES.md](NOTES.md) has the choices that the spec left open.
