@@ -134,11 +134,14 @@ pub fn reconcile(
   var findings = first_findings(books, proof_only(ledger), budget, forecast)
   var just_counted = List.filled_by(findings.size, batch => Size(batch))
   spec var history = List<Round>()
-  proof nothing_required(books, ledger, findings, just_counted)
   loop {
-    // Each round starts from counts of what remains, and only the new counts can demand more.
+    // The ledger is what the earlier rounds made it.
     invariant history.size == round - 1 and is_history_of(books, history, ledger)
+
+    // The counts are of what remains, and what a batch once required it still does.
     invariant are_current(books, ledger, findings) and are_still_required(books, ledger)
+
+    // Only the new counts can demand anything more.
     invariant are_heard_but(findings, ledger, just_counted)
 
     spec this_round = Round { findings, ledger }

@@ -179,13 +179,7 @@ fn match_up(edit left: [Entry], edit right: [Entry], goal: Key) {
     }
 
     key = left[at].key
-    while end > 0 and key.plus(right[end - 1].key) > goal {
-      invariant every j in end..right.size {
-        goal.point().is_below(key.point().plus((old right)[j].point()))
-      }
-
-      end -= 1
-    }
+    while end > 0 and key.plus(right[end - 1].key) > goal { end -= 1 }
 
     if end > 0 and key.plus(right[end - 1].key) == goal {
       left[at].completions = right[end - 1].ways

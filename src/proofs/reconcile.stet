@@ -202,15 +202,6 @@ spec fn Round.is_settled_by(self, batches: [Size], after: Ledger) -> Bool {
     }
 }
 
-proof fn nothing_required(books: Books, ledger: Ledger, findings: [Finding], waiting: [Size]) {
-  require ledger.entries.size == books.records.size,
-    every entry in ledger.entries { entry.required_by.is_empty() }
-  require waiting.size == findings.size, every batch in 0..waiting.size { waiting[batch] == batch }
-  claim is_history_of(books, [], ledger)
-    and are_still_required(books, ledger)
-    and are_heard_but(findings, ledger, waiting)
-}
-
 proof fn Round.demands_what_it_requires(self, books: Books) {
   require are_current(books, @ledger, @findings)
   claim every batch: Size {

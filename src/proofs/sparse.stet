@@ -317,11 +317,6 @@ proof fn meet(problem: Problem, entries: [Entry], a: [Item], b: [Item], start: P
   if a.last() is some(item) {
     rest = a[..a.size - 1]
     next = start.plus(stride(problem, item))
-    prove every point: Point {
-      sets(problem, a, point.minus(start))
-        == sets(problem, rest, point.minus(start)) + sets(problem, rest, point.minus(next))
-    }
-
     meet(problem, entries, rest, b, start, goal)
     meet(problem, entries, rest, b, next, goal)
     joined_with_item(problem, entries, rest, item, b, start, goal)
@@ -409,8 +404,6 @@ proof fn Change.insert(self, done: Int, next: Int, merged: [Entry], entry: Entry
   require entry.point() == @after(done), entry.first_reached == @items.size + 1
   require entry.ways == @entries[done].ways, entry.completions == 0
   claim @has_merged(done + 1, next, merged + [entry])
-
-  prove not lists(@entries, entry.point())
 }
 
 proof fn Change.finish_merging(self, next: Int, merged: [Entry]) {
@@ -506,15 +499,6 @@ proof fn join_next(
   claim if ways_there == 0 or completions == 0 {
     (so_far + ways_there * completions % modulus) % modulus == so_far
   }
-
-  term = kept(problem, a, point) * sets(problem, b, goal.minus(point))
-  residue_of_sum(
-    so_far,
-    joined(problem, entries[..at], a, b, origin(), goal),
-    ways_there * completions % modulus,
-    term,
-    modulus,
-  )
 }
 
 proof fn join_entry(
