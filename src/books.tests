@@ -21,6 +21,27 @@ test "columns are found by name, as a spreadsheet writes them" {
   expect read_records(text) == [Record { id: "R1", date: day("2026-03-01"), amount: -12.50 }]
 }
 
+fn only_record(text: Str) -> Text {
+  [record] = read_records(text) else return "not one record"
+  "{record.id} {record.date} {record.amount.units}"
+}
+
+test "columns that aren't used may share a name" {
+  headings = each("note,note", "Note,note", " , ")
+  expect only_record("id,date,amount,{headings}\nR1,2026-03-01,1,a,b") == "R1 2026-03-01 100"
+}
+
+test "a column that isn't used may be full of another separator" {
+  text = "id\tdate\tamount\tnom, prénom, ville, pays, code\nR1\t2026-03-01\t1\tAlami, Sara"
+  expect only_record(text) == "R1 2026-03-01 100"
+}
+
+test "a blank row is skipped, wherever it is and however many cells it has" {
+  blank = each(" ", ",", ",,", ",,,,")
+  expect only_record("id,date,amount\nR1,2026-03-01,1\n{blank}\n") == "R1 2026-03-01 100"
+  expect only_record("{blank}\nid,date,amount\nR1,2026-03-01,1\n") == "R1 2026-03-01 100"
+}
+
 test "a file may have only its header" {
   expect read_records(["id", "date", "amount"].join(each(",", ";", "\t"))).is_empty()
 }
