@@ -1,3 +1,4 @@
+import random
 import tasks
 
 fn day(text: Str) -> Date { Date.read(text) else panic("that's a date") }
@@ -40,6 +41,83 @@ test "a blank row is skipped, wherever it is and however many cells it has" {
   blank = each(" ", ",", ",,", ",,,,")
   expect only_record("id,date,amount\nR1,2026-03-01,1\n{blank}\n") == "R1 2026-03-01 100"
   expect only_record("{blank}\nid,date,amount\nR1,2026-03-01,1\n") == "R1 2026-03-01 100"
+}
+
+// Text for a column that isn't used. It never spells the heading of one that is.
+fn random_clutter(edit rng: random.Rng) -> Text {
+  pieces = [
+    "note", "Note", " ", ",", ", a, b, c, d, e", ";", ";;;;;;", "\t", "|", "\"", "\n", "1,5",
+  ]
+  List.filled_by(rng.below(3), _ => pieces[rng.below(pieces.size)]).join("")
+}
+
+// Writes a table with its columns in any order, among unused columns and blank rows.
+fn cluttered(edit rng: random.Rng, take rows: List<List<Text>>) -> Text {
+  for _ in 0..rng.below(4) {
+    for edit row in rows { row.push(random_clutter(edit rng)) }
+  }
+
+  var order = List.filled_by(rows[0].size, column => column)
+  rng.shuffle(edit order)
+  rows = rows.map(row => order.map(column => row[column]))
+  for _ in 0..rng.below(3) {
+    blank = List<Text>.filled(1 + rng.below(9), ["", " ", "\u{a0}"][rng.below(3)])
+    rows.insert(rng.below(rows.size + 1), blank)
+  }
+
+  separators: List<csv.Separator> = [',', ';', '\t']
+  var writer = csv.Writer.for_programs(separators[rng.below(3)])
+  for row in rows { writer.write_row(row) }
+  writer.take_text()
+}
+
+fn cells_of(text: Str) -> List<List<Text>> {
+  text.lines().map(line => line.split('/').map(cell => Text(cell)))
+}
+
+test "whatever else is in a file, its records and batches are read the same" (seed: u64) {
+  var rng = random.new(seed)
+  records = cells_of("id/date/amount\nR1/2026-03-01/-12,5\nR2/2026-03-02/7.05")
+  batches = cells_of("id/total/from/to/items\nA/1,05///\nB/2/2026-03-01/2026-03-02/3")
+  for _ in 0..10 {
+    expect read_records(cluttered(edit rng, records)) == [
+      Record { id: "R1", date: day("2026-03-01"), amount: -12.50 },
+      Record { id: "R2", date: day("2026-03-02"), amount: 7.05 },
+    ]
+    expect read_batches(cluttered(edit rng, batches)) == [
+      Batch { id: "A", total: 1.05, first_day: none, last_day: none, item_count: none },
+      Batch {
+        id: "B",
+        total: 2,
+        first_day: day("2026-03-01"),
+        last_day: day("2026-03-02"),
+        item_count: 3,
+      },
+    ]
+  }
+}
+
+test "whatever else is in a file, a column that's missing or doubled is refused" (seed: u64) {
+  var rng = random.new(seed)
+  (table, message) = each(
+    ("id/date\nR1/2026-03-01", "there's no column named amount"),
+    ("id/date/amount/Amount\nR1/2026-03-01/1/2", "two columns have the same name"),
+  )
+
+  _ = read_records(cluttered(edit rng, cells_of(table))) catch e {
+    expect e.message == message
+    return
+  }
+
+  panic("it was read")
+}
+
+test "a row that's shorter or longer than the header is refused" {
+  row = each("R1,2026-03-01,1", "R1,2026-03-01,1,50,a")
+  expect read_records("id,date,amount,note\n{row}") fails BadRow {
+    line: 2,
+    message: "a row has a different number of cells than the header",
+  }
 }
 
 test "a file may have only its header" {
