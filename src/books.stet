@@ -70,36 +70,66 @@ pub fn read_batches(text: Str) -> List<Batch> {
   batches
 }
 
-type Row { reader: csv.Reader }
+// `headings` are trimmed, and in lower case.
+type Row { reader: csv.Reader, headings: List<Text> = [] }
 
 // Checks the header and the ids. A column is required even if its cells may be blank, so that a
 // misspelled heading can't quietly drop a window or a count.
 fn for_each_row(text: Str, columns: [Str], handle: fn(Row) fails BadRow) {
-  {
-    var row = Row { reader: csv.named_reader(text, csv.guess_separator(text)) }
-    row.reader.rename_columns(name => unicode.trim(name).lower_ascii())
-    for column in columns {
-      if not row.reader.names.has(column) { fail row.error("there's no column named {column}") }
+  var row = Row.header(text, separator_of(text, columns))
+  for column in columns {
+    if not row.headings.has(column) { fail row.error("there's no column named {column}") }
+    if row.headings.count(heading => heading == column) > 1 {
+      fail row.error("two columns have the same name")
+    }
+  }
+
+  var lines_by_id = Map<Text, Size>()
+  while row.next() {
+    if row.reader.row.size != row.headings.size {
+      fail row.error("a row has a different number of cells than the header")
     }
 
-    var lines_by_id = Map<Text, Size>()
-    while row.reader.next() {
-      if row.reader.row.all(cell => cell.is_blank()) { continue }
-      id = row.cell("id")
-      if id.is_empty() { fail row.error("the id is blank") }
-      if lines_by_id.get(id) is some(line) { fail row.error("the id {id} is on line {line} too") }
-      lines_by_id[id] = row.reader.line
-      handle(row)
-    }
-  } catch csv.ParseError(e) {
-    fail BadRow { line: e.line, message: "{e.kind.message()}" }
+    id = row.cell("id")
+    if id.is_empty() { fail row.error("the id is blank") }
+    if lines_by_id.get(id) is some(line) { fail row.error("the id {id} is on line {line} too") }
+    lines_by_id[id] = row.reader.line
+    handle(row)
+  }
+}
+
+// The separator that finds the most of these columns in the header. The library's guess only breaks
+// a tie, since the text in other columns can mislead it.
+fn separator_of(text: Str, columns: [Str]) -> csv.Separator {
+  separators: List<csv.Separator> = [csv.guess_separator(text), ',', ';', '\t']
+  separators.max_by(separator => {
+    header = Row.header(text, separator) catch _ { return 0 }
+    columns.count(column => header.headings.has(column))
+  }) else panic("there are separators")
+}
+
+fn Row.header(text: Str, separator: csv.Separator) -> Row {
+  var row = Row { reader: csv.reader(text, separator) }
+  if row.next() {
+    row.headings = row.reader.row.map(name => unicode.trim(name).lower_ascii())
+  }
+
+  row
+}
+
+// Moves on to the next row that isn't blank, or returns false if there's none.
+fn Row.next(edit self) -> Bool {
+  loop {
+    has_row = @reader.next() catch e { fail BadRow { line: e.line, message: "{e.kind.message()}" } }
+
+    if not has_row or not @reader.row.all(cell => cell.is_blank()) { return has_row }
   }
 }
 
 fn Row.error(self, message: Str) -> BadRow { BadRow { line: @reader.line, message } }
 
 fn Row.cell(self, column: Str) -> Str {
-  unicode.trim(@reader.get(column) else panic("the header has been checked"))
+  unicode.trim(@reader.row[@headings.find(column) else panic("the header has been checked")])
 }
 
 fn Row.date(self, column: Str) -> Date? {
