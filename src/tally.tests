@@ -91,6 +91,12 @@ test "a count that doesn't fit the budget says what it lacks" {
   expect count(amounts, 90_000, none, Cost { ..cost.unlimited, steps: 1000 }) fails :time
 }
 
+// Each of these amounts is in a number of explanations that takes 2.5 KB to write down.
+test "the counts themselves have to fit in the memory allowed" {
+  amounts = List.filled(20_000, 0) + [5]
+  expect count(amounts, 5, none, Cost { ..cost.unlimited, bytes: 1 << 20 }) fails :memory
+}
+
 test "a forecast is the budget that the table needs" {
   amounts = List.filled_by(100, at => 1000 + at * at)
   var steps: i128 = 0
