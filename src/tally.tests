@@ -1,4 +1,5 @@
 import random
+import tasks
 import ./model { Question }
 
 fn expect_agrees_with_listing(question: Question) {
@@ -95,6 +96,36 @@ test "a count that doesn't fit the budget says what it lacks" {
 test "the counts themselves have to fit in the memory allowed" {
   amounts = List.filled(20_000, 0) + [5]
   expect count(amounts, 5, none, Cost { ..cost.unlimited, bytes: 1 << 20 }) fails :memory
+}
+
+// Up to 16,000 amounts, in a few runs that are each zeros, equal, close together or far apart.
+fn random_wide_question(edit rng: random.Rng) -> Question {
+  var amounts = List<Int>()
+  for _ in 0..1 + rng.below(2) {
+    lowest = [0, 0, 500, -500][rng.below(4)]
+    spread = [1, 1, 3, 1000, 1 << 40][rng.below(5)]
+    for _ in 0..[20, 300, 8000][rng.below(3)] { amounts.push(lowest + rng.below(spread)) }
+  }
+
+  rng.shuffle(edit amounts)
+  size = [2, 10, amounts.size / 2, amounts.size - 2][rng.below(4)]
+  item_count = if rng.below(2) == 0 { some(size) } else { none }
+  Question { amounts, total: amounts[..size].sum(), item_count }
+}
+
+// This goes by what the runtime hands out, and not by the program's estimates. The test fails if
+// the count is stopped.
+test "a count keeps to the memory allowed, apart from a little for each amount" (seed: u64) {
+  var rng = random.new(seed)
+  for _ in 0..8 {
+    question = random_wide_question(edit rng)
+    bytes = 1 << (16 + rng.below(6))
+    budget = Cost { bytes, steps: cost.steps_in(100ms) }
+    limits = tasks.Limits { memory: 2 * bytes + 300 * question.amounts.size + (1 << 18) }
+    _ = tasks.isolated(limits: limits, () => {
+      count(question.amounts, question.total, question.item_count, budget).uses.size catch _ { 0 }
+    })
+  }
 }
 
 test "a forecast is the budget that the table needs" {
