@@ -11,6 +11,12 @@ pub fn Cost.check(self, budget: Cost) {
   if @steps > budget.steps { fail Shortage.time }
 }
 
+// What's left of a budget. Fails with a Shortage if `spent` is over it.
+pub fn Cost.after(self, spent: Cost) -> Cost {
+  spent.check(self)
+  Cost { bytes: @bytes - spent.bytes, steps: @steps - spent.steps }
+}
+
 pub const unlimited = Cost { bytes: i128.max_value(), steps: i128.max_value() }
 
 pub fn steps_in(time: Duration) -> i128 { i128(time.micros()) * 1000 }

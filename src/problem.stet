@@ -166,6 +166,16 @@ pub fn Problem.max_sets(self) -> Nat {
   if @picks is none { up_to_size } else { of_size }
 }
 
+// At least as many bits as `max_sets` has, but quick to work out however large that is. Of n items,
+// there are at most 2^n sets, and at most (4n/k)^k that have up to k items.
+pub fn Problem.max_bits(self) -> Int {
+  proved require @is_ready()
+
+  largest_size = @picks else @most_that_fit()
+  if largest_size == 0 { return 1 }
+  1 + min(@items.size, largest_size * ((@items.size / largest_size).bit_width() + 2))
+}
+
 fn Problem.most_that_fit(self) -> Int {
   proved require @target >= 0
   claim 0 <= result <= @items.size

@@ -33,6 +33,14 @@ test "a restated problem has the same explanations" (seed: u64) {
   }
 }
 
+test "the quick bound on a count's bits is never too low, and at most about double" {
+  size = each(1, 2, 7, 64, 1000)
+  picks = each(0, 1, 2, 3, size / 10, size / 3, size / 2)
+  problem = Problem.of(List.filled(size, 1), picks, each(none, picks)) else return
+  bits = problem.max_sets().bit_length()
+  expect bits <= problem.max_bits() <= 2 * bits + 1
+}
+
 test "a total near the sum of all the amounts becomes a small target" {
   problem =
     Problem.of([700_00, 3_00, 900_00, 5_00, 2_00], 1605_00, none) else panic("it's possible")

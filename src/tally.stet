@@ -9,6 +9,8 @@ import ./ways { holders, no_pin, sets_of, take_out, unit_of, ways }
 
 part proofs/tally
 
+const bytes_per_word = 16  // A number is copied as it's handed on.
+
 // `uses` has, for each amount, the number of explanations that it's in.
 pub data Tally { explanations: Nat, uses: List<Nat> }
 
@@ -70,8 +72,9 @@ fn count_sets(problem: Problem, budget: Cost, forecast: fn(i128)) -> Counts {
   proved require problem.is_ready()
   claim if succeeds { result.are_of(problem) }
 
+  left = budget.after(cost_of_numbers(problem))
   moduli = modular.moduli_above(problem.max_sets())
-  pass_budget = Cost { ..budget, steps: budget.steps / moduli.size }
+  pass_budget = Cost { ..left, steps: left.steps / moduli.size }
   (method, first_pass) =
     try_methods(problem, moduli[0], pass_budget, steps => forecast(steps * moduli.size))
 
@@ -92,6 +95,17 @@ fn count_sets(problem: Problem, budget: Cost, forecast: fn(i128)) -> Counts {
 
   proof rebuilt(rebuilder, problem)
   Counts { sets: rebuilder.numbers[0], sets_with: copy rebuilder.numbers[1..] }
+}
+
+// Whatever the method, each amount that can be in an explanation gets an exact number. Its first
+// word is free, like the amount itself.
+fn cost_of_numbers(problem: Problem) -> Cost {
+  proved require problem.is_ready()
+
+  numbers: i128 =
+    problem.items.size + problem.optional.size + problem.never_picked.count(item => item.is_flipped)
+  words = numbers * ((problem.max_bits() + problem.optional.size) / 64)
+  Cost { bytes: words * bytes_per_word, steps: 0 }
 }
 
 fn learn(edit rebuilder: Rebuilder, problem: ProofOnly<Problem>, pass: Residues, modulus: Modulus) {
