@@ -92,6 +92,14 @@ test "a count that doesn't fit the budget says what it lacks" {
   expect count(amounts, 90_000, none, Cost { ..cost.unlimited, steps: 1000 }) fails :time
 }
 
+// The table is quick to fill, but each small amount's count is read from all along it. That takes
+// about 5 seconds.
+test "reading the counts from the table has to fit in the time allowed" {
+  amounts = List.filled_by(399, at => at + 1) + [20_000_000, 20_000_001, 20_000_002]
+  budget = Cost { ..cost.unlimited, steps: cost.steps_in(1s) }
+  expect count(amounts, 20_000_500, none, budget) fails :time
+}
+
 // Each of these amounts is in a number of explanations that takes 2.5 KB to write down.
 test "the counts themselves have to fit in the memory allowed" {
   amounts = List.filled(20_000, 0) + [5]

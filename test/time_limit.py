@@ -1,0 +1,74 @@
+#!/usr/bin/env python3
+# Checks that the built program, $PROGRAM, keeps to --time-limit. It goes by the processor's time and
+# not by the program's estimates, and allows for how fast this machine is.
+import os
+import random
+import resource
+import subprocess
+
+# There's memory to spare, so that only the time limit can stop a count.
+LIMITS = ["--time-limit", "200ms", "--memory", "1T"]
+
+
+def dirhams(centimes):
+    return "%s%d.%02d" % ("-" if centimes < 0 else "", *divmod(abs(centimes), 100))
+
+
+def write_records(amounts):
+    with open("records.csv", "w") as out:
+        out.write("id,date,amount\n")
+        out.writelines(f"R{at},2026-03-01,{dirhams(amount)}\n" for at, amount in enumerate(amounts))
+
+
+def run(total, items):
+    """Returns whether the one batch was counted, and the seconds that the run took."""
+    with open("batches.csv", "w") as out:
+        out.write(f"id,total,from,to,items\nB,{dirhams(total)},,,{items}\n")
+    command = [os.environ["PROGRAM"], "records.csv", "batches.csv", *LIMITS]
+    before = resource.getrusage(resource.RUSAGE_CHILDREN)
+    ended = subprocess.run(command, stdout=subprocess.DEVNULL, stderr=subprocess.PIPE, timeout=30)
+    after = resource.getrusage(resource.RUSAGE_CHILDREN)
+    assert ended.returncode in (0, 1), ended.stderr
+    return ended.returncode == 0, after.ru_utime + after.ru_stime - before.ru_utime - before.ru_stime
+
+
+def seconds_in_limit():
+    """Times a plain table that's estimated at nearly the whole limit."""
+    write_records([20_000 + 3 * at * at for at in range(100)])
+    is_counted, seconds = run(1_200_000, "")
+    assert is_counted
+    return max(seconds, 0.2)
+
+
+def check(amounts, total, items):
+    """Returns whether the batch was counted. The limit doesn't cover reading and printing."""
+    write_records(amounts)
+    _, overhead = run(1, 0)
+    is_counted, seconds = run(total, items)
+    allowed = 3 * (one_limit + overhead)
+    assert seconds <= allowed, f"{seconds:.1f} s for {len(amounts)} records and items={items!r}"
+    return is_counted
+
+
+def test_two_items_among_many_whole_dirhams():
+    assert check([100 * random.randint(1, 50_000) for _ in range(20_000)], 50_000_50, 2)
+
+
+def test_half_of_many_equal_amounts():
+    check([500] * 60_000, 500 * 30_000, 30_000)
+
+
+def test_half_of_many_different_amounts():
+    amounts = [random.randint(1, 10**6) for _ in range(250_000)]
+    check(amounts, sum(amounts) // 2, "")
+
+
+def test_many_amounts_of_zero():
+    check([0] * 80_000 + [5], 5, "")
+
+
+one_limit = seconds_in_limit()
+for name, test in list(globals().items()):
+    if name.startswith("test_"):
+        random.seed(1)
+        test()
