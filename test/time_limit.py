@@ -67,6 +67,28 @@ def test_many_amounts_of_zero():
     check([0] * 80_000 + [5], 5, "")
 
 
+def random_amounts():
+    """One or two runs of amounts that are each zeros, equal, close together or far apart."""
+    amounts = []
+    for _ in range(random.randint(1, 2)):
+        lowest = random.choice([0, 1, 500, -500, 2_000_000])
+        spread = random.choice([1, 3, 400, 50_000, 10**12])
+        size = random.choice([3, 40, 400, 3000, 40_000])
+        amounts += [lowest + random.randrange(spread) for _ in range(size)]
+    unit = random.choice([1, 100])
+    return [unit * amount for amount in random.sample(amounts, len(amounts))]
+
+
+def test_drawn_batches_are_counted_or_skipped_in_time():
+    outcomes = []
+    for _ in range(int(os.environ.get("DRAWS", 120))):
+        amounts = random_amounts()
+        size = random.choice([2, 3, len(amounts) // 10, len(amounts) // 2, len(amounts) - 2])
+        total = sum(amounts[:size]) + random.choice([0, 0, 1])
+        outcomes.append(check(amounts, total, random.choice([size, size, ""])))
+    assert 0.2 < sum(outcomes) / len(outcomes) < 0.9, "nearly all were counted, or were skipped"
+
+
 one_limit = seconds_in_limit()
 for name, test in list(globals().items()):
     if name.startswith("test_"):
