@@ -15,6 +15,7 @@ part proofs/dense
 const cell_bytes = 8
 const steps_to_allocate_cell = 6
 const steps_to_start_update = 20
+const steps_to_read_cell = 6
 
 // The sums from `low` to `high`. It's empty if `low` is the greater.
 data Span { low: i128, high: i128 }
@@ -72,14 +73,18 @@ pub fn steps_within(problem: Problem, budget: Cost) -> i128 {
   cells = spans.sum(span => span.size())
   var needed = Cost { bytes: cells * cell_bytes, steps: cells * steps_to_allocate_cell }
 
-  // Even listing the updates takes long for a table that's far too large.
-  needed.check(budget)
   lightest = problem.lightest_sums()
-  for at in 0..problem.items.size {
+  for at, item in problem.items {
+    // Even listing the updates takes long for a table that's far too large.
+    needed.check(budget)
     (first_row, last_row) = rows_changed_by(problem, at)
     for row in first_row..=last_row {
       size = Update.of(problem, spans, lightest, at, row).sums.size()
-      if size > 0 { needed.steps += steps_to_start_update + size }
+      needed.steps += steps_to_start_update + size
+    }
+
+    if at == 0 or problem.items[at - 1].weight != item.weight {
+      needed.steps += steps_to_read_cell * cells_to_read(problem, item.weight)
     }
   }
 
@@ -248,6 +253,11 @@ simd fn add_cells(edit cells: [Residue], sources: [Residue], modulus: Modulus) {
   for at in 0..cells.size { cells[at] = modular.add(cells[at], sources[at], modulus) }
 }
 
+// How many cells it takes to find the sets that have an item of this weight.
+fn cells_to_read(problem: Problem, weight: i128) -> i128 {
+  if problem.picks is some(picks) { picks } else { problem.target / weight }
+}
+
 // The sets that have an item are the sets without it that are short by its weight. Those are all
 // the sets that are short by its weight, less the ones that have it, and so on down to a sum of 0.
 fn Table.sets_with(self, problem: Problem, at: Size, modulus: Modulus) -> Residue {
@@ -255,7 +265,7 @@ fn Table.sets_with(self, problem: Problem, at: Size, modulus: Modulus) -> Residu
   claim is_residue(result, problem.sets_with(at), modulus)
 
   weight = problem.items[at].weight
-  terms = problem.picks else Int(problem.target / weight)
+  terms = Int(cells_to_read(problem, weight))
   var sets: Residue = 0
   for times in 1..terms + 1 {
     // The terms so far are off by just the sets that are short by `times` of the item.

@@ -288,9 +288,15 @@ fn Problem.reduce_sized(edit self) -> Bool {
       return false
     }
 
-    // An item has to leave room for the lightest companions that it could have.
     size_before = @items.size
-    @drop_heavier_than(if picks == 0 { -1 } else { @target - @lightest_sums()[picks - 1] })
+    if picks == 2 {
+      // Going by weight alone could take a whole pass for each item.
+      @drop_unpaired()
+    } else {
+      // An item has to leave room for the lightest companions that it could have.
+      @drop_heavier_than(if picks == 0 { -1 } else { @target - @lightest_sums()[picks - 1] })
+    }
+
     if @items.size == size_before { return true }
   }
 }
@@ -366,6 +372,35 @@ fn Problem.drop_heavier_than(edit self, limit: i128) {
       and @items_at(pin) == (old self).items_at(pin)
   } by {
     (old self).drop_from(kept, (old @items).size, pin)
+  }
+}
+
+// With two picks, an item needs a partner that makes up the rest of the target.
+fn Problem.drop_unpaired(edit self) {
+  proved require @is_in_order() and @picks == 2
+  claim @counts_the_same_as(old self) and @is_in_order()
+  claim @picks == old @picks and @target == old @target and @optional == old @optional
+
+  target = @target
+  weights = Set.of(@items.map(item => item.weight))
+  unpaired = @items.filter(item => not weights.has(target - item.weight))
+  @items.retain(item => weights.has(target - item.weight))
+  @never_picked.extend(unpaired)
+  prove @items == (old @items).filter(item => is_among(weights, target - item.weight))
+  prove unpaired == (old @items).filter(item => not is_among(weights, target - item.weight)) by {
+    filter_same(
+      old @items,
+      item => not weights.has(target - item.weight),
+      item => not is_among(weights, target - item.weight),
+    )
+  }
+
+  prove every item in old @items { is_among(weights, item.weight) }
+  prove every pin: Int {
+    @explanations(pin) == (old self).explanations(pin)
+      and @items_at(pin) == (old self).items_at(pin)
+  } by {
+    unpaired_are_unused(old @items, weights, target, target, 2, pin)
   }
 }
 

@@ -10,6 +10,7 @@ import ./ways { holders, no_pin, sets_of, take_out, unit_of, ways }
 part proofs/tally
 
 const bytes_per_word = 16  // A number is copied as it's handed on.
+const steps_per_word = 25
 
 // `uses` has, for each amount, the number of explanations that it's in.
 pub data Tally { explanations: Nat, uses: List<Nat> }
@@ -72,11 +73,16 @@ fn count_sets(problem: Problem, budget: Cost, forecast: fn(i128)) -> Counts {
   proved require problem.is_ready()
   claim if succeeds { result.are_of(problem) }
 
-  left = budget.after(cost_of_numbers(problem))
+  numbers = cost_of_numbers(problem)
+  left = budget.after(numbers)
   moduli = modular.moduli_above(problem.max_sets())
   pass_budget = Cost { ..left, steps: left.steps / moduli.size }
-  (method, first_pass) =
-    try_methods(problem, moduli[0], pass_budget, steps => forecast(steps * moduli.size))
+  (method, first_pass) = try_methods(
+    problem,
+    moduli[0],
+    pass_budget,
+    steps => forecast(numbers.steps + steps * moduli.size),
+  )
 
   var rebuilder = Rebuilder.new(problem.items.size + 1)
   learn(edit rebuilder, proof_only(problem), first_pass, moduli[0])
@@ -105,7 +111,11 @@ fn cost_of_numbers(problem: Problem) -> Cost {
   numbers: i128 =
     problem.items.size + problem.optional.size + problem.never_picked.count(item => item.is_flipped)
   words = numbers * ((problem.max_bits() + problem.optional.size) / 64)
-  Cost { bytes: words * bytes_per_word, steps: 0 }
+
+  // There's about one modulus for each word, and each goes over the words before it.
+  moduli: i128 = problem.max_bits() / 64
+  words_rebuilt = problem.items.size * moduli * moduli / 2
+  Cost { bytes: words * bytes_per_word, steps: (words + words_rebuilt) * steps_per_word }
 }
 
 fn learn(edit rebuilder: Rebuilder, problem: ProofOnly<Problem>, pass: Residues, modulus: Modulus) {

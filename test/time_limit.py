@@ -54,6 +54,11 @@ def test_two_items_among_many_whole_dirhams():
     assert check([100 * random.randint(1, 50_000) for _ in range(20_000)], 50_000_50, 2)
 
 
+def test_two_items_among_many_large_amounts():
+    amounts = [random.randint(1, 10**12) for _ in range(20_000)]
+    assert check(amounts, amounts[0] + amounts[1], 2)
+
+
 def test_half_of_many_equal_amounts():
     check([500] * 60_000, 500 * 30_000, 30_000)
 

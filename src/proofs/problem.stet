@@ -204,6 +204,55 @@ proof fn Problem.drop_from(self, start: Int, end: Int, pin: Int) {
   }
 }
 
+// With no pick left the sum has to be 0, and with one it has to be an item's weight.
+proof fn last_pick(items: [Item], sum: Int, size: Int, pin: Int) {
+  require size < 0
+    or size == 0 and sum != 0
+    or size == 1 and every item in items { item.weight != sum }
+  decreases items.size
+  claim ways(items, 1, sum, size, pin) == 0
+
+  if items.last() is some(item) {
+    last_pick(items[..items.size - 1], sum, size, pin)
+    last_pick(items[..items.size - 1], sum - item.weight, size - 1, pin)
+  }
+}
+
+spec fn is_among(weights: Set<i128>, weight: Int) -> Bool {
+  i128.min_value() <= weight <= i128.max_value() and weights.has(i128(weight))
+}
+
+// `sum` and `size` are what's left of a pair that reaches the target.
+proof fn unpaired_are_unused(
+  items: [Item],
+  weights: Set<i128>,
+  target: Int,
+  sum: Int,
+  size: Int,
+  pin: Int,
+) {
+  spec paired = items.filter(item => is_among(weights, target - item.weight))
+  spec unpaired = items.filter(item => not is_among(weights, target - item.weight))
+
+  require every item in items { is_among(weights, item.weight) }
+  require size <= 0 or size == 1 and is_among(weights, target - sum) or size == 2 and sum == target
+  decreases items.size
+
+  claim ways(items, 1, sum, size, pin)
+    == if rules_out(unpaired, pin) { 0 } else { ways(paired, 1, sum, size, pin) }
+  claim holders(items, pin) == holders(paired, pin) + holders(unpaired, pin)
+
+  if items.last() is some(item) {
+    rest = items[..items.size - 1]
+    unpaired_are_unused(rest, weights, target, sum, size, pin)
+    if is_among(weights, target - item.weight) {
+      unpaired_are_unused(rest, weights, target, sum - item.weight, size - 1, pin)
+    } else {
+      last_pick(rest, sum - item.weight, size - 1, pin)
+    }
+  }
+}
+
 // Pascal's triangle.
 spec fn choose(items: Int, size: Int) -> Int {
   decreases items
