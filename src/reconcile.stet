@@ -122,6 +122,22 @@ pub fn reconcile(
     contests_are_conflicts(books, result.history, result.ledger)
   }
 
+  // The same for the books as they were given, without relying on `history` to say who was counted.
+  claim every record, entry in result.ledger.entries {
+    every a: Size {
+      every b: Size {
+        if a != b
+            and required_at_first(books, result.findings, a, record)
+            and required_at_first(books, result.findings, b, record) {
+          result.ledger.in_conflict.has(a) and entry.owner is none
+        }
+      }
+    }
+  } by {
+    first_round_requires(books, result.history, result.ledger, result.findings)
+    contests_are_conflicts(books, result.history, result.ledger)
+  }
+
   // If the books are sound, then whichever way the records really were divided, none goes to the
   // wrong batch, no batch is in conflict, and no batch loses its true explanation.
   claim every truth: Truth {
@@ -140,6 +156,9 @@ pub fn reconcile(
 
     // The counts are of what remains, and what a batch once required it still does.
     invariant are_current(books, ledger, findings) and are_still_required(books, ledger)
+
+    // The first counts are the first round's.
+    invariant have_first_counts(findings, history.first()?.findings else findings)
 
     // Only the new counts can demand anything more.
     invariant are_heard_but(findings, ledger, just_counted)
@@ -165,13 +184,15 @@ fn first_findings(
 ) -> List<Finding> {
   proved require ledger.entries.size == books.records.size
   proved require every entry in ledger.entries { entry.owner is none }
-  claim are_current(books, ledger, result)
+  claim are_current(books, ledger, result) and have_first_counts(result, result)
 
   var findings = List<Finding>()
   for at, batch in books.batches {
     invariant findings.size == at and every i, finding in findings {
       finding.is_sound(books, ledger, i) and is_free(ledger, i, finding.outcome.pool())
     }
+
+    invariant have_first_counts(findings, findings)
 
     candidates = batch.candidates(books.records)
     proof candidates_are_window(books, at, candidates)
@@ -224,12 +245,17 @@ fn recount(
   proved require are_sound(books, ledger, findings) and round > 1
   claim are_current(books, ledger, findings)
   claim every batch, finding in findings {
+    finding.first_count == (old findings)[batch].first_count
+  }
+
+  claim every batch, finding in findings {
     result.has(batch) or identical(finding.outcome, (old findings)[batch].outcome)
   }
 
   var recounted = List<Size>()
   for batch in 0..findings.size {
     invariant are_sound(books, ledger, findings)
+    invariant every i, finding in findings { finding.first_count == (old findings)[i].first_count }
     invariant every other, finding in findings {
       recounted.has(other) or identical(finding.outcome, (old findings)[other].outcome)
     }

@@ -86,6 +86,13 @@ spec fn has_required(books: Books, rounds: [Round], batch: Size, record: Size) -
   any round in rounds { round.requires(books, batch, record) }
 }
 
+// The batch has a first count, and the record is in every explanation that it ever had.
+spec fn required_at_first(books: Books, findings: [Finding], batch: Size, record: Size) -> Bool {
+  findings.get(batch) is some(finding)
+    and finding.first_count is not none
+    and is_in_all(all_explanations(books, batch), record)
+}
+
 // The ledger has exactly what these rounds required, and has handed over all of it, except to
 // batches in conflict. Its own claims say that nothing else is handed over, or in conflict.
 spec fn follows_from(books: Books, rounds: [Round], ledger: Ledger) -> Bool {

@@ -258,6 +258,37 @@ proof fn contests_are_conflicts(books: Books, history: [Round], ledger: Ledger) 
   }
 }
 
+spec fn have_first_counts(findings: [Finding], first: [Finding]) -> Bool {
+  findings.size == first.size and every batch, finding in findings {
+    finding.first_count is none or first[batch].outcome is :counted(_)
+  }
+}
+
+// Nothing is handed out before the first round, so all of a batch's explanations remain.
+proof fn first_round_requires(books: Books, history: [Round], ledger: Ledger, findings: [Finding]) {
+  require is_history_of(books, history, ledger), not history.is_empty()
+  require have_first_counts(findings, history[0].findings)
+  claim every batch: Size {
+    every record: Size {
+      if required_at_first(books, findings, batch, record) {
+        has_required(books, history, batch, record)
+      }
+    }
+  }
+
+  start = history[0].ledger
+  prove follows_from(books, history[..0], start)
+  prove every entry in start.entries { entry.owner is none }
+  prove every batch in 0..books.batches.size {
+    remaining(books, start, batch) == all_explanations(books, batch)
+  } by {
+    given = books.batches[batch]
+    window_members(books.records, given)
+    within_pool(books.records, window_of(books.records, given), given)
+    filter_all(all_explanations(books, batch), set => is_free(start, batch, set))
+  }
+}
+
 spec fn are_still_required(books: Books, ledger: Ledger) -> Bool {
   opaque
 
