@@ -1,8 +1,20 @@
 # Notes
 
 ## Open questions
-SPEC.md leaves these open. Each says what the program does today.
+Each says what the program does today. The first falls short of SPEC.md, which leaves the rest open.
 
+- **Should a record be held back while a batch that's too large to count might require it?** It
+  isn't. No method can count every batch, so one that's over the budget is reported as not counted,
+  and the rest go on, since their matches may shrink it. Nobody knows what it requires meanwhile, so
+  a conflict with it isn't reported. Say that A is one large transfer, and B needs that transfer and
+  some of 60 others. A is resolved and receives it, with a caution, B is crowded out, and the exit
+  code is 0. With 6 others, both would be in conflict. The alternative is to hand out no candidate
+  of an uncounted batch. Then neither would receive the transfer, but one large batch with no dates
+  would stop every match, even in books with nothing wrong in them.
+- **Should a batch that's too large be tried again in every round?** It is, if it has lost a
+  candidate, so that it has its say as early as it can. Each try can fill `--memory`, which takes
+  about 5 seconds at 4G. Waiting until the other batches have settled would be quicker, but would
+  leave more conflicts unseen.
 - **Can a batch be empty?** Yes. With a total of 0.00 and no item count, the empty set is an
   explanation, so a payment and its reversal aren't handed over as a certain match.
 - **Is a record a certain match if its batch is still ambiguous?** Yes, if it's in every
@@ -13,11 +25,6 @@ SPEC.md leaves these open. Each says what the program does today.
 - **What if a batch needs one of two records, and each goes to another batch in the same round?**
   It required neither, so that isn't a conflict. The other batches keep their records, and it's
   reported as crowded out.
-- **What if a batch is too large to count?** SPEC.md gives no sizes, and no method can count every
-  batch. One that's over the budget is reported as not counted, and the rest go on, since their
-  matches may shrink it. Nobody knows what it requires meanwhile, so a conflict with it can't be
-  seen. A batch that takes one of its candidates gets a caution for as long as it stays uncounted, or
-  if it ends up crowded out.
 
 ## Rules that must always hold
 1. The count is exact: every set of candidates that reaches the total to the centime, with the known
@@ -42,8 +49,11 @@ SPEC.md leaves these open. Each says what the program does today.
 - A batch gets a caution if it took a possible record from, or lost one to, a batch that ends up in
   conflict, crowded out or not counted. Cautions aren't passed further along.
 - From a million explanations on, a record's share is shown as a percentage, but never 0% or 100%.
-- Every column has to be in the header, even if all its cells are blank. Headings ignore case, cells
-  are trimmed, and blank rows are skipped. The first bad row stops the run, with no report.
+- Each column that's used has to be in the header just once, even if all its cells are blank.
+  Headings ignore case, cells are trimmed, and blank rows are skipped wherever they are. Any other
+  row needs as many cells as the header. The first bad row stops the run, with no report.
+- `--memory` applies to each count, including the number that it keeps for each record. Neither
+  limit covers reading the files, sorting a batch's candidates, or the report and what's kept for it.
 - `--time-limit` applies to each count, and goes by an estimate and not the clock, so the same input
   and options always give the same report. A count that's known in advance to take a minute or more
   is announced on standard error.

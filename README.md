@@ -47,7 +47,8 @@ An amount has at most two decimals and no thousands separators. Nothing is round
 file, the one explanation can still be a coincidence.
 
 The exit code is 0 if every batch was counted, whatever the counts were. It's 1 if some weren't, 2
-for bad input or options, and 3 if the report couldn't be written.
+for bad input or options, and 3 if the report couldn't be written. A closed pipe, as with `| head`,
+ends it with 141.
 
 ## Large batches
 Counts are exact however many digits they have, but some are out of reach. About 50 candidates of
@@ -75,8 +76,9 @@ explanation *remains* if none of its records went to another batch.
 - A resolved batch has received the records of that explanation and no others, so they add up to its
   total, to the centime and in the known number of items.
 - If two counted batches both require one record, in any rounds, both are in conflict and neither
-  receives it. No other batch is in conflict, and every other counted batch receives all that it
-  requires.
+  receives it. That includes any two that have a count for round 1, and a record that's in all of
+  their explanations then. No other batch is in conflict, and every other counted batch receives all
+  that it requires.
 - A record only goes to a batch that requires it, and whose window it's in. It never goes to a
   second batch, and is never taken back.
 - If the records can be divided so that every batch is explained, then no batch is in conflict, and
@@ -92,8 +94,11 @@ explanation *remains* if none of its records went to another batch.
 and that many item counts.
 
 **Only tested:**
-- Reading the files, the options and the exit codes.
-- Which batches fit the budget, and that all do if there's none.
+- Reading the files, the options and the exit codes. Drawn files with unused columns and blank rows
+  have to give the same books.
+- Which batches fit the budget, and that all do if there's none. On drawn batches, a count's real
+  memory has to stay within about twice `--memory`, and its real time within about three times
+  `--time-limit` (test/time_limit.py).
 - The report's text, its cautions and round numbers, and that a batch which lost no possible record
   is called unexplained and not crowded out. On small drawn books, with and without a budget, every
   line is compared with a model that lists all the subsets. On those books, an unseen conflict
