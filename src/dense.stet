@@ -276,6 +276,8 @@ fn Table.sets_with(self, problem: Problem, at: Size, modulus: Modulus) -> Residu
     proof next_term(problem, at, times)
     proof @cell_is_right(problem, row, problem.target - weight * times, modulus)
     spec exact_term = short_by(problem, at, times) + short_by(problem, at, times + 1)
+
+    // The term is added or taken away, in turn.
     proof residue_of_sum(sets, partial_sum(problem, at, times), term, exact_term, modulus)
     proof residue_of_difference(sets, partial_sum(problem, at, times), term, exact_term, modulus)
     sets = if times % 2 == 1 {

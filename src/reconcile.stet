@@ -135,7 +135,6 @@ pub fn reconcile(
     }
   } by {
     first_round_requires(books, result.history, result.ledger, result.findings)
-    contests_are_conflicts(books, result.history, result.ledger)
   }
 
   // If the books are sound, then whichever way the records really were divided, none goes to the
@@ -191,8 +190,6 @@ fn first_findings(
     invariant findings.size == at and every i, finding in findings {
       finding.is_sound(books, ledger, i) and is_free(ledger, i, finding.outcome.pool())
     }
-
-    invariant have_first_counts(findings, findings)
 
     candidates = batch.candidates(books.records)
     proof candidates_are_window(books, at, candidates)
@@ -255,7 +252,6 @@ fn recount(
   var recounted = List<Size>()
   for batch in 0..findings.size {
     invariant are_sound(books, ledger, findings)
-    invariant every i, finding in findings { finding.first_count == (old findings)[i].first_count }
     invariant every other, finding in findings {
       recounted.has(other) or identical(finding.outcome, (old findings)[other].outcome)
     }

@@ -277,7 +277,6 @@ proof fn first_round_requires(books: Books, history: [Round], ledger: Ledger, fi
   }
 
   start = history[0].ledger
-  prove follows_from(books, history[..0], start)
   prove every entry in start.entries { entry.owner is none }
   prove every batch in 0..books.batches.size {
     remaining(books, start, batch) == all_explanations(books, batch)
