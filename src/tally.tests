@@ -124,6 +124,7 @@ fn random_wide_question(edit rng: random.Rng) -> Question {
 // This goes by what the runtime hands out, and not by the program's estimates. The test fails if
 // the count is stopped.
 test "a count keeps to the memory allowed, apart from a little for each amount" (seed: u64) {
+  set_time_limit(120s)
   var rng = random.new(seed)
   for _ in 0..8 {
     question = random_wide_question(edit rng)
