@@ -87,7 +87,7 @@ pub spec fn Residues.are_of(self, problem: Problem, modulus: Modulus) -> Bool {
 }
 
 // Returns none if it's already plain that there's no explanation.
-pub fn Problem.of(amounts: [Int], total: Int, item_count: Int?) -> Problem? {
+pub fn Problem.of(amounts: [Int], total: i128, item_count: Int?) -> Problem? {
   // The problem has as many explanations as the total, and as many with each amount.
   claim every pin: Int {
     sets_of(amounts, unit_of(item_count), total, item_count else 0, pin)
@@ -263,7 +263,7 @@ fn Problem.reduce_sized(edit self) -> Bool {
   loop {
     invariant @picks is not none and @counts_the_same_as(old self) and @optional == old @optional
 
-    if @known_picks() > @items.size {
+    if not (0 <= @known_picks() <= @items.size) {
       prove every pin: Int { @sets(pin) == 0 } by {
         size_in_range(@items, 1, @target, @size(), pin)
       }

@@ -19,7 +19,7 @@ pub data Tally { explanations: Nat, uses: List<Nat> }
 // known in advance, they're passed to `forecast` first.
 pub fn count(
   amounts: [Int],
-  total: Int,
+  total: i128,
   item_count: Int?,
   budget: Cost,
   forecast: fn(i128) = no_forecast,
@@ -51,7 +51,7 @@ pub fn no_forecast(_steps: i128) {}
 
 // Each explanation adds up to the total, so all of them together add up to that many totals, and
 // likewise for their sizes. With one explanation, this says that it's a true one.
-pub fn Tally.balances(self, amounts: [Int], total: Int, item_count: Int?) -> Bool {
+pub fn Tally.balances(self, amounts: [Int], total: i128, item_count: Int?) -> Bool {
   if @uses.size != amounts.size { return false }
   var all_amounts = Integer.from_int(0), all_items = Nat.zero()
   for position, uses_of_amount in @uses {
@@ -60,8 +60,9 @@ pub fn Tally.balances(self, amounts: [Int], total: Int, item_count: Int?) -> Boo
     all_items = all_items.add(uses_of_amount)
   }
 
-  if item_count is some(size) and all_items != @explanations.mul(nat(size)) { return false }
-  all_amounts == @explanations.to_integer().mul_int(total)
+  sets = @explanations.to_integer()
+  if item_count is some(size) and all_items.to_integer() != sets.mul_int(size) { return false }
+  all_amounts == sets.mul(Integer.from_i128(total))
 }
 
 // The exact numbers behind a problem's Residues.

@@ -67,6 +67,20 @@ test "no amounts explain only a total of zero" {
   })
 }
 
+test "a total may be larger than any amount can be" {
+  largest = each(Int.max_value(), Int.min_value())
+  tally = count([largest, largest, largest, 1], 2 * i128(largest), each(none, 2), cost.unlimited)
+  expect tally.explanations == nat(3) and tally.uses == [nat(2), nat(2), nat(2), nat(0)]
+}
+
+test "no set has fewer items than none" {
+  expect_agrees_with_listing(Question {
+    amounts: [-5, 0, 5],
+    total: each(-5, 0, 5),
+    item_count: each(-1, -4),
+  })
+}
+
 test "200 equal salaries explain half their sum in 200-choose-100 ways" {
   tally = count(List.filled(200, 8_500_00), 850_000_00, each(none, 100), cost.unlimited)
   expect tally.explanations.decimal()
