@@ -1,7 +1,8 @@
-// The old records and the migrated batches, and how they're read from CSV.
+// The old records, the migrated batches and the analyst's answers, and how they're read from CSV.
 import csv
 import time { Date }
 import unicode
+import ./answers { Answer, Answers }
 
 pub type Dirhams = Decimal(2)
 
@@ -11,7 +12,7 @@ pub data Record { id: Text, date: Date, amount: Dirhams }
 // A window with no `first_day` or no `last_day` is open at that end.
 pub data Batch { id: Text, total: Dirhams, first_day: Date?, last_day: Date?, item_count: Size? }
 
-pub data Books { records: List<Record>, batches: List<Batch> }
+pub data Books { records: List<Record>, batches: List<Batch>, answers: Answers = Answers() }
 
 pub data BadRow { line: Size, message: Text }
 
@@ -41,7 +42,7 @@ pub fn Batch.covers(self, date: Date) -> Bool {
 
 pub fn read_records(text: Str) -> List<Record> {
   var records = List<Record>()
-  for_each_row(text, ["id", "date", "amount"], row => {
+  for_each_named_row(text, ["id", "date", "amount"], row => {
     date = row.date("date") else fail row.error("the date is blank")
     records.push(Record { id: row.cell("id"), date, amount: row.amount("amount") })
   })
@@ -51,7 +52,7 @@ pub fn read_records(text: Str) -> List<Record> {
 
 pub fn read_batches(text: Str) -> List<Batch> {
   var batches = List<Batch>()
-  for_each_row(text, ["id", "total", "from", "to", "items"], row => {
+  for_each_named_row(text, ["id", "total", "from", "to", "items"], row => {
     first_day = row.date("from")
     last_day = row.date("to")
     if first_day is some(first) and last_day is some(last) and first > last {
@@ -70,11 +71,51 @@ pub fn read_batches(text: Str) -> List<Batch> {
   batches
 }
 
+// Adds a file's answers to those that have been read already.
+pub fn Books.read_answers(edit self, text: Str) {
+  batches = positions_of(@batches.map(batch => batch.id))
+  records = positions_of(@records.map(record => record.id))
+  for_each_row(text, ["batch", "record", "belongs"], row => {
+    belongs = row.yes_or_no("belongs") else return
+    batch = row.position("batch", batches)
+    record = row.position("record", records)
+    id = @records[record].id
+    if belongs and not @batches[batch].covers(@records[record].date) {
+      fail row.error("{id} is dated outside the window of {@batches[batch].id}")
+    }
+
+    @answers.add(Answer { batch, record, belongs }) catch earlier {
+      fail row.error(match earlier {
+        :confirmed_to(owner) => "an earlier answer confirms {id} to {@batches[owner].id}"
+        :ruled_out => "an earlier answer rules {id} out of {@batches[batch].id}"
+      })
+    }
+  })
+}
+
+fn positions_of(take ids: List<Text>) -> Map<Text, Size> {
+  var positions = Map<Text, Size>()
+  for at, id in take ids { positions[id] = at }
+  positions
+}
+
 // `headings` are trimmed, and in lower case.
 type Row { reader: csv.Reader, headings: List<Text> = [] }
 
-// Checks the header and the ids. A column is required even if its cells may be blank, so that a
-// misspelled heading can't quietly drop a window or a count.
+// Checks that each row has an id of its own.
+fn for_each_named_row(text: Str, columns: [Str], handle: fn(Row) fails BadRow) {
+  var lines_by_id = Map<Text, Size>()
+  for_each_row(text, columns, row => {
+    id = row.cell("id")
+    if id.is_empty() { fail row.error("the id is blank") }
+    if lines_by_id.get(id) is some(line) { fail row.error("the id {id} is on line {line} too") }
+    lines_by_id[id] = row.reader.line
+    handle(row)
+  })
+}
+
+// Checks the header. A column is required even if its cells may be blank, so that a misspelled
+// heading can't quietly drop a window or a count.
 fn for_each_row(text: Str, columns: [Str], handle: fn(Row) fails BadRow) {
   var row = Row.header(text, separator_of(text, columns))
   for column in columns {
@@ -84,16 +125,11 @@ fn for_each_row(text: Str, columns: [Str], handle: fn(Row) fails BadRow) {
     }
   }
 
-  var lines_by_id = Map<Text, Size>()
   while row.next() {
     if row.reader.row.size != row.headings.size {
       fail row.error("a row has a different number of cells than the header")
     }
 
-    id = row.cell("id")
-    if id.is_empty() { fail row.error("the id is blank") }
-    if lines_by_id.get(id) is some(line) { fail row.error("the id {id} is on line {line} too") }
-    lines_by_id[id] = row.reader.line
     handle(row)
   }
 }
@@ -143,6 +179,21 @@ fn Row.count(self, column: Str) -> Size? {
   if cell.is_empty() { return none }
   if cell.parse_digits(10) is some(number) and Size.of(number) is some(size) { return size }
   fail @error("{column}: \"{cell}\" isn't a number of items")
+}
+
+fn Row.yes_or_no(self, column: Str) -> Bool? {
+  cell = @cell(column)
+  match cell.lower_ascii() {
+    "" => none
+    "yes" => true
+    "no" => false
+    else => fail @error("{column}: \"{cell}\" isn't yes or no")
+  }
+}
+
+fn Row.position(self, column: Str, positions: Map<Text, Size>) -> Size {
+  id = @cell(column)
+  positions.get(id) else fail @error("there's no {column} with the id \"{id}\"")
 }
 
 fn Row.amount(self, column: Str) -> Dirhams {

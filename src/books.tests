@@ -183,3 +183,54 @@ test "damaged input is read or refused, and never hangs or crashes" (position: u
     read_batches(input.utf8_lossy()).size catch _ { 0 }
   })
 }
+
+// A covers only R1, and B covers both records.
+fn answers_in(files: [Text]) -> Answers {
+  var given = Books {
+    records: read_records("id,date,amount\nR1,2026-03-01,1\nR2,2026-03-02,2"),
+    batches: read_batches("id,total,from,to,items\nA,1,,2026-03-01,\nB,2,,,"),
+  }
+
+  for file in files { given.read_answers(file) }
+  given.answers
+}
+
+fn answers_error(rows: Str) -> Text {
+  _ = answers_in(["batch,record,belongs\n{rows}"]) catch e { return "{e.line}: {e.message}" }
+  "none"
+}
+
+test "answers are read like the other files, and count together" (seed: u64) {
+  var rng = random.new(seed)
+  files = [
+    "batch/record/belongs\nA/R1/YES\nB/R1/No\nB/R2/\nA/R1/yes",
+    "Batch/Record/Belongs\n A / R1 / yEs \nB/R1/no\nA/R2/no",
+  ]
+
+  found = answers_in(files.map(file => cluttered(edit rng, cells_of(file))))
+  expect found.confirmed_to.entry_list().map(entry => (entry.key, entry.value)) == [(0, 0)]
+  expect found.ruled_out.keys() == [(1, 0), (0, 1)]
+}
+
+test "a row with no answer is skipped, whatever it names" {
+  expect answers_in(["batch,record,belongs\nZ,R9,\n,R1, \nA,R2,"]) == Answers()
+}
+
+test "an answer that can't be right is refused with its line" {
+  expect answers_error("Z,R1,no") == `2: there's no batch with the id "Z"`
+  expect answers_error("A,r1,yes") == `2: there's no record with the id "r1"`
+  expect answers_error("A,,yes") == `2: there's no record with the id ""`
+  expect answers_error("A,R1,y") == `2: belongs: "y" isn't yes or no`
+  expect answers_error("A,R2,no\nA,R2,yes") == "3: R2 is dated outside the window of A"
+  expect answers_in(["batch,record\n"]) fails BadRow {
+    line: 1,
+    message: "there's no column named belongs",
+  }
+}
+
+test "of two answers that disagree, the later is refused" {
+  expect answers_error("A,R1,yes\n\nA,R1,no") == "4: an earlier answer confirms R1 to A"
+  expect answers_error("A,R1,no\nA,R1,yes") == "3: an earlier answer rules R1 out of A"
+  expect answers_error("B,R1,yes\nA,R1,yes") == "3: an earlier answer confirms R1 to B"
+  expect answers_error("B,R1,no\nA,R1,yes\nB,R1,no") == "none"
+}

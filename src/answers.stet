@@ -1,0 +1,41 @@
+// What the analyst has found on paper. Records and batches are named by their positions.
+
+pub data Answer { batch: Size, record: Size, belongs: Bool }
+
+pub type Answers {
+  pub readonly confirmed_to: Map<Size, Size> = Map(),  // from a record to its batch
+  pub readonly ruled_out: Set<(Size, Size)> = Set(),   // a batch, and a record
+}
+  claim every record, batch in @confirmed_to { not @ruled_out.has((batch, record)) }
+
+// The earlier answer that a new one disagrees with.
+pub type Disagreement = confirmed_to(batch: Size) | ruled_out
+
+pub fn Answers.new() -> Answers { Answers {} }
+
+pub fn Answers.confirms(self, batch: Size, record: Size) -> Bool {
+  @confirmed_to.get(record) == batch
+}
+
+pub fn Answers.excludes(self, batch: Size, record: Size) -> Bool {
+  (@confirmed_to.get(record) else batch) != batch or @ruled_out.has((batch, record))
+}
+
+pub fn Answers.leaves_open(self, batch: Size, record: Size) -> Bool {
+  not @confirms(batch, record) and not @excludes(batch, record)
+}
+
+pub fn Answers.add(edit self, answer: Answer) {
+  Answer { batch, record, belongs } = answer
+  if @confirmed_to.get(record) is some(owner) and belongs != (owner == batch) {
+    fail Disagreement.confirmed_to(owner)
+  }
+
+  if not belongs {
+    @ruled_out.add((batch, record))
+  } else if @ruled_out.has((batch, record)) {
+    fail Disagreement.ruled_out
+  } else {
+    @confirmed_to[record] = batch
+  }
+}
