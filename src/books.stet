@@ -40,6 +40,14 @@ pub fn Batch.covers(self, date: Date) -> Bool {
   (@first_day else date) <= date <= (@last_day else date)
 }
 
+pub fn Books.confirms_within_windows(self) -> Bool {
+  @answers.confirmed_to.all((record, batch) => {
+    batch < @batches.size
+      and record < @records.size
+      and @batches[batch].covers(@records[record].date)
+  })
+}
+
 pub fn read_records(text: Str) -> List<Record> {
   var records = List<Record>()
   for_each_named_row(text, ["id", "date", "amount"], row => {

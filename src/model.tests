@@ -91,9 +91,15 @@ pub fn residues(weights: [i128], target: i128, picks: Int?, modulus: Int) -> (In
 // Days count from 0, and amounts are in centimes.
 pub data PlainRecord { day: Int, amount: Int }
 pub data PlainBatch { total: Int, first_day: Int, last_day: Int, item_count: Int? }
+pub data PlainAnswer { batch: Int, record: Int, belongs: Bool }
 
 // `truth` has the batch that each record really came from, if any.
-pub data World { records: List<PlainRecord>, batches: List<PlainBatch>, truth: List<Int?> }
+pub data World {
+  records: List<PlainRecord>,
+  batches: List<PlainBatch>,
+  truth: List<Int?>,
+  answers: List<PlainAnswer> = [],
+}
 
 // Makes up to 9 records and deals most of them to up to 5 batches. If `is_damaged`, some totals are
 // then taken from any records, so that the batches may contradict each other, and a few are
@@ -129,10 +135,52 @@ pub fn random_world(edit rng: random.Rng, is_damaged: Bool) -> World {
   world
 }
 
+// Adds up to 8 answers that are to be accepted. If `is_damaged`, some of them are false.
+pub fn World.look_up_some(edit self, edit rng: random.Rng, is_damaged: Bool) {
+  if @records.is_empty() or @batches.is_empty() { return }
+  for _ in 0..1 + rng.below(8) {
+    record = rng.below(@records.size)
+    any_batch = rng.below(@batches.size)
+    batch = if rng.below(3) == 0 { @truth[record] else any_batch } else { any_batch }
+    is_false = is_damaged and rng.below(4) == 0
+    answer = PlainAnswer { batch, record, belongs: (@truth[record] == batch) != is_false }
+    if @accepts(answer) { @answers.push(answer) }
+  }
+}
+
+pub fn World.accepts(self, answer: PlainAnswer) -> Bool {
+  if answer.belongs and not @window(answer.batch).has(answer.record) { return false }
+  @answers.filter(earlier => earlier.record == answer.record).all(earlier => {
+    if earlier.batch == answer.batch {
+      earlier.belongs == answer.belongs
+    } else {
+      not (earlier.belongs and answer.belongs)
+    }
+  })
+}
+
+pub fn World.confirmed_to(self, record: Int) -> Int? {
+  @answers.first_where(answer => answer.record == record and answer.belongs)?.batch
+}
+
+pub fn World.rules_out(self, batch: Int, record: Int) -> Bool {
+  @answers.has(PlainAnswer { batch, record, belongs: false })
+}
+
+fn World.agrees_with(self, batch: Int, set: [Int]) -> Bool {
+  @answers.all(answer => {
+    if answer.batch == batch {
+      set.has(answer.record) == answer.belongs
+    } else {
+      not (answer.belongs and set.has(answer.record))
+    }
+  })
+}
+
 // How one batch ends.
 pub data Fate {
   explanations: List<List<Int>>,  // the sets of records that remain, even if it isn't counted
-  possible: List<Int>,            // the records that it isn't known to do without
+  possible: List<Int>,            // the unanswered records that it isn't known to do without
   is_counted: Bool = false,
   first_count: Int? = none,
   round: Int = 1,           // the one after it last lost a possible record
@@ -147,6 +195,7 @@ pub fn Fate.requires(self, record: Int) -> Bool {
 pub fn Fate.uses(self, record: Int) -> Int { @explanations.count(set => set.has(record)) }
 
 pub data Ending {
+  world: World,
   fates: List<Fate>,            // for each batch
   owners: List<Int?>,           // for each record
   required_by: List<Set<Int>>,  // for each record, the batches that were counted and required it
@@ -170,6 +219,8 @@ pub fn Ending.status(self, batch: Int) -> Str {
 
 pub fn Ending.verdict(self, batch: Int, record: Int) -> Str {
   fate = @fates[batch]
+  if @world.confirmed_to(record) == batch { return "must belong" }
+  if @world.rules_out(batch, record) { return "cannot belong" }
   if (@owners[record] else batch) != batch { return "cannot belong" }
   if not fate.is_counted or fate.explanations.is_empty() { return "unknown" }
   if fate.requires(record) { return "must belong" }
@@ -203,6 +254,17 @@ fn World.question(self, batch: Int, pool: [Int]) -> Question {
   }
 }
 
+// What's left to count, once the batch's confirmed records are taken off its total and its items.
+fn World.narrowed_question(self, batch: Int, pool: [Int]) -> Question {
+  var question = @question(batch, pool)
+  for record in @window(batch).filter(record => @confirmed_to(record) == batch) {
+    question.total -= @records[record].amount
+    question.item_count = question.item_count.map(size => size - 1)
+  }
+
+  question
+}
+
 fn Fate.count_if(edit self, fits_budget: Bool) {
   @is_counted = fits_budget
   if fits_budget { @possible = @possible.filter(record => @uses(record) > 0) }
@@ -212,16 +274,19 @@ fn Fate.count_if(edit self, fits_budget: Bool) {
 // a say while its question fits the budget.
 pub fn World.ending(self, fits_budget: fn(Question) -> Bool) -> Ending {
   var ending = Ending {
+    world: self,
     fates: List.filled_by(@batches.size, batch => {
       window = @window(batch)
-      question = @question(batch, window)
-      explanations = question.explanations().map(set => set.map(at => window[at]))
-      var fate = Fate { explanations, possible: window }
-      fate.count_if(fits_budget(question))
+      sets = @question(batch, window).explanations().map(set => set.map(at => window[at]))
+      explanations = sets.filter(set => @agrees_with(batch, set))
+      possible =
+        window.filter(record => @confirmed_to(record) is none and not @rules_out(batch, record))
+      var fate = Fate { explanations, possible }
+      fate.count_if(fits_budget(@narrowed_question(batch, fate.possible)))
       if fate.is_counted { fate.first_count = explanations.size }
       fate
     }),
-    owners: @records.map(_ => none),
+    owners: List.filled_by(@records.size, record => @confirmed_to(record)),
     required_by: @records.map(_ => Set<Int>()),
   }
 
@@ -235,7 +300,7 @@ pub fn World.ending(self, fits_budget: fn(Question) -> Bool) -> Ending {
       fate.unheard.append(lost.filter(record => fate.requires(record)))
       fate.explanations.retain(set => not set.any(record => lost.has(record)))
       fate.possible.retain(record => not lost.has(record))
-      fate.count_if(fits_budget(@question(batch, fate.possible)))
+      fate.count_if(fits_budget(@narrowed_question(batch, fate.possible)))
     }
   }
 

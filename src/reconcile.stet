@@ -1,5 +1,6 @@
 // Counts every batch, hands out the certain matches, and repeats until nothing changes.
 import big { Nat }
+import ./answers { Answers }
 import ./books { Batch, Books, Record }
 import ./cost { Cost, Shortage }
 import ./explanations {
@@ -13,7 +14,8 @@ import ./ways { no_pin }
 
 part rules, proofs/reconcile
 
-// `uses` has each record that's in any explanation, and how many it's in.
+// `uses` has each record that's in any explanation, and how many it's in. It leaves out the
+// confirmed records, which are in them all.
 pub data Explanations { count: Nat, uses: Map<Size, Nat> }
 
 // A batch that's too large keeps the pool of records that it was to be counted from.
@@ -22,9 +24,10 @@ pub type Outcome = counted(Explanations) | too_large(shortage: Shortage, pool: L
 // What's known of one batch. Records and batches are named by their positions in the books.
 pub data Finding {
   candidates: List<Size>,  // every record in its window
+  confirmed: List<Size>,   // those of them that are confirmed to it
   outcome: Outcome,        // of its latest count
   round: Int = 1,          // when that was
-  first_count: Nat?,       // from before any record was handed out
+  first_count: Nat?,       // from before any round handed out a record
 
   // The batches that it has lost a possible record to, or taken one from.
   rivals: Set<Size> = Set(),
@@ -61,6 +64,7 @@ pub fn reconcile(
   budget: Cost,
   forecast: fn(Batch, i128) = no_forecast,
 ) -> Reconciliation {
+  require books.confirms_within_windows()
   claim result.findings.size == books.batches.size
   claim result.ledger.entries.size == books.records.size
 
@@ -83,7 +87,7 @@ pub fn reconcile(
   claim every batch in 0..books.batches.size {
     result.is_true_status(books, batch, result.status(batch))
       and every record in 0..books.records.size {
-        result.is_true_verdict(books, batch, record, result.verdict(batch, record))
+        result.is_true_verdict(books, batch, record, result.verdict(books.answers, batch, record))
       }
   } by {
     result.reads_its_counts(books)
@@ -145,7 +149,7 @@ pub fn reconcile(
     sound_books(books, result.history, result.ledger)
   }
 
-  var ledger = Ledger.new(books.records.size), round = 1
+  var ledger = first_ledger(books), round = 1
   var findings = first_findings(books, proof_only(ledger), budget, forecast)
   var just_counted = List.filled_by(findings.size, batch => Size(batch))
   spec var history = List<Round>()
@@ -175,6 +179,13 @@ pub fn reconcile(
   }
 }
 
+// A batch receives its confirmed records before any is counted, so nothing can hold them back.
+fn first_ledger(books: Books) -> Ledger {
+  var ledger = Ledger.new(books.records.size)
+  ledger.settle(books.answers.confirmed_to.map((record, batch) => Demand { batch, record }))
+  ledger
+}
+
 fn first_findings(
   books: Books,
   ledger: ProofOnly<Ledger>,
@@ -193,8 +204,10 @@ fn first_findings(
 
     candidates = batch.candidates(books.records)
     proof candidates_are_window(books, at, candidates)
-    outcome = count(batch, candidates, books.records, budget, forecast)
-    findings.push(Finding { candidates, outcome, first_count: outcome.count() })
+    confirmed = candidates.filter(record => books.answers.confirms(at, record))
+    pool = candidates.filter(record => books.answers.leaves_open(at, record))
+    outcome = count(batch, confirmed, pool, books.records, budget, forecast)
+    findings.push(Finding { candidates, confirmed, outcome, first_count: outcome.count() })
     proof first_finding(books, ledger, at, findings[at])
   }
 
@@ -217,8 +230,9 @@ pub fn Reconciliation.status(self, batch: Size) -> Status {
   if finding.round == 1 { :unexplained } else { :crowded_out }
 }
 
-pub fn Reconciliation.verdict(self, batch: Size, record: Size) -> Verdict {
-  if not @ledger.is_open_to(batch, record) { return :cannot }
+pub fn Reconciliation.verdict(self, answers: Answers, batch: Size, record: Size) -> Verdict {
+  if answers.confirms(batch, record) { return :must }
+  if answers.excludes(batch, record) or not @ledger.is_open_to(batch, record) { return :cannot }
   :counted(explanations) = @findings[batch].outcome else return :unknown
   if explanations.count.is_zero() { return :unknown }
   times = explanations.uses.get(record) else return :cannot
@@ -261,7 +275,8 @@ fn recount(
     proof smaller_pool(books, ledger, batch, findings[batch], pool)
     if pool.size == possible.size { continue }
 
-    findings[batch].outcome = count(books.batches[batch], pool, books.records, budget, forecast)
+    findings[batch].outcome =
+      count(books.batches[batch], findings[batch].confirmed, pool, books.records, budget, forecast)
     findings[batch].round = round
     recounted.push(batch)
     note_rivals(edit findings, ledger, batch, possible)
@@ -319,8 +334,10 @@ fn demands_of(findings: [Finding], batches: [Size]) -> List<Demand> {
   demands
 }
 
+// Counts the ways to complete the confirmed records with some from the pool.
 fn count(
   batch: Batch,
+  confirmed: [Size],
   pool: [Size],
   records: [Record],
   budget: Cost,
@@ -331,7 +348,9 @@ fn count(
   claim is_within(result.pool(), pool)
 
   amounts = pool.map(record => records[record].amount.units)
-  found = tally.count(amounts, batch.total.units, batch.item_count, budget, steps => {
+  total = batch.total.units - confirmed.sum(record => i128(records[record].amount.units))
+  item_count = batch.item_count.map(size => size - confirmed.size)
+  found = tally.count(amounts, total, item_count, budget, steps => {
     forecast(batch, steps)
   }) catch shortage {
     proof within_pool(records, pool, batch)

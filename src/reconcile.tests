@@ -1,6 +1,6 @@
 import random
 import ./model { World }
-import ./worlds { books_of, date, ending_of, random_budget }
+import ./worlds { answers_file, books_of, date, ending_of, random_budget, random_world }
 
 // Every record is a candidate for every batch.
 fn open_books(amounts: [Int], totals: [Int]) -> Books {
@@ -26,11 +26,13 @@ fn Reconciliation.statuses(self) -> List<Status> {
 
 test "the rounds agree with listing explanations and crossing them out" (seed: u64) {
   var rng = random.new(seed)
+  has_answers = each(false, true)
   for _ in 0..15 {
-    world = model.random_world(edit rng, is_damaged: true)
+    world = random_world(edit rng, is_damaged: true, has_answers: has_answers)
     budget = random_budget(edit rng)
     ending = ending_of(world, budget)
-    found = reconcile(books_of(world), budget)
+    given = books_of(world)
+    found = reconcile(given, budget)
     expect found.owners() == ending.owners
     for batch, fate in ending.fates {
       sets = fate.explanations
@@ -46,8 +48,13 @@ test "the rounds agree with listing explanations and crossing them out" (seed: u
 
       expect fate.is_counted and explanations.count == nat(sets.size)
       for record in 0..world.records.size {
+        verdict = found.verdict(given.answers, batch, record)
+        if world.confirmed_to(record) == batch {
+          expect verdict is :must and not explanations.uses.has(record)
+          continue
+        }
+
         expect (explanations.uses.get(record) else nat(0)) == nat(fate.uses(record))
-        verdict = found.verdict(batch, record)
         expect (verdict is :must) == fate.requires(record)
         expect (verdict is :must | :may) == (fate.uses(record) > 0)
       }
@@ -57,13 +64,23 @@ test "the rounds agree with listing explanations and crossing them out" (seed: u
 
 test "in sound books, a record only goes to the batch that it really came from" (seed: u64) {
   var rng = random.new(seed)
-  world = model.random_world(edit rng, is_damaged: false)
+  world = random_world(edit rng, is_damaged: false, has_answers: each(false, true))
   found = reconcile(books_of(world), Cost { ..cost.unlimited, bytes: each(100, 1 << 30) })
   expect found.statuses().all(status => status is :resolved | :ambiguous | :not_counted)
   for record, owner in found.owners() {
     truth = world.truth[record]
     expect owner is none or owner == truth
     if truth is some(batch) and found.status(batch) is :resolved { expect owner == batch }
+  }
+}
+
+// This is about the harm, and doesn't use the model's rounds.
+test "no record goes to a batch against an answer, even a false one" (seed: u64) {
+  var rng = random.new(seed)
+  for _ in 0..15 {
+    world = random_world(edit rng, is_damaged: true, has_answers: true)
+    owners = reconcile(books_of(world), random_budget(edit rng)).owners()
+    expect world.answers.all(answer => (owners[answer.record] == answer.batch) == answer.belongs)
   }
 }
 
@@ -78,7 +95,7 @@ fn findings_by_id(given: Books, budget: Cost) -> Set<Text> {
     facts.add("{batch.id} is {found.status(at)} with {count} in round {finding.round}: {rivals}")
     for position, record in given.records {
       is_received = found.ledger.entries[position].owner == at
-      facts.add("{batch.id} {record.id} {found.verdict(at, position)} {is_received}")
+      facts.add("{batch.id} {record.id} {found.verdict(given.answers, at, position)} {is_received}")
     }
   }
 
@@ -97,6 +114,21 @@ test "the order of the rows doesn't change who receives what" (seed: u64) {
     rng.shuffle(edit given.records)
     rng.shuffle(edit given.batches)
     expect findings_by_id(given, budget) == expected
+  }
+}
+
+test "the order of the rows doesn't matter with answers either" (seed: u64) {
+  var rng = random.new(seed)
+  for _ in 0..10 {
+    var world = random_world(edit rng, is_damaged: true, has_answers: true)
+    budget = random_budget(edit rng)
+    given = books_of(world)
+    var shuffled = Books { records: given.records, batches: given.batches }
+    rng.shuffle(edit shuffled.records)
+    rng.shuffle(edit shuffled.batches)
+    rng.shuffle(edit world.answers)
+    shuffled.read_answers(answers_file(world.answers))
+    expect findings_by_id(shuffled, budget) == findings_by_id(given, budget)
   }
 }
 
@@ -149,4 +181,33 @@ test "a batch that was too large is counted once others have taken their records
   found = reconcile(given, Cost { ..cost.unlimited, bytes: 2000 })
   expect found.findings[20].first_count is none
   expect found.status(20) == :resolved and found.owners()[20..] == [none, 20, none, 20, 20]
+}
+
+fn answered(take given: Books, rows: Str) -> Books {
+  given.read_answers("batch,record,belongs\n{rows}") catch e { panic("{e.message}") }
+  given
+}
+
+test "an answer ends a conflict, and adds no round or rival" {
+  given = answered(open_books([100, 7], [100, 107]), each("B1,R0,yes", "B0,R0,no"))
+  found = reconcile(given, cost.unlimited)
+  expect found.statuses() == [:unexplained, :resolved] and found.owners() == [1, 1]
+  expect found.rounds == 1 and found.findings.all(finding => finding.rivals.is_empty())
+}
+
+test "confirmed records may add up to more than any total, if reversals make up for it" {
+  most = Int.max_value()
+  given = answered(open_books([most, most, -most, -most, 5], [5]), "B0,R0,yes\nB0,R1,yes")
+  found = reconcile(given, cost.unlimited)
+  expect found.statuses() == [:resolved] and found.owners() == [0, 0, 0, 0, 0]
+}
+
+// Each of them is in 2^2000 explanations, which would take 5 MB to write down for them all.
+test "confirmed records take none of the memory allowed" {
+  rows = List.filled_by(20_000, at => "B0,R{at},yes").join("\n")
+  given = answered(open_books(List.filled(22_000, 0), [0]), rows)
+  found = reconcile(given, Cost { ..cost.unlimited, bytes: 1 << 20 })
+  expect found.findings[0].outcome is :counted(sets)
+    and sets.count == nat(1).shl(2000)
+    and sets.uses.size == 2000
 }

@@ -35,7 +35,8 @@ fn Report.add_batch(edit self, batch: Size) {
     }
   }
 
-  records = finding.candidates.sorted_by(record => Int(@found.verdict(batch, record)))
+  records =
+    finding.candidates.sorted_by(record => Int(@found.verdict(@books.answers, batch, record)))
   rows = records.map(record => @record_row(batch, record))
   table = unicode.format_table(rows, [:left, :left, :left, :right])
   for line in table.lines() { @add_line("    {line.trim_end()}") }
@@ -69,7 +70,7 @@ fn outcome(finding: Finding) -> Text {
 fn Report.record_row(self, batch: Size, position: Size) -> List<Text> {
   record = @books.records[position]
   [
-    @found.verdict(batch, position).label,
+    @found.verdict(@books.answers, batch, position).label,
     record.id,
     "{record.date}",
     record.amount.text().with_commas(),

@@ -1,6 +1,7 @@
 // Puts the model's worlds into the program's terms.
 import random
 import time { Date }
+import ./answers { Answer, Answers }
 import ./books { Batch, Books, Dirhams, Record }
 import ./cost { Cost }
 import ./model { Ending, World }
@@ -25,7 +26,34 @@ pub fn books_of(world: World) -> Books {
         item_count: batch.item_count.map(size => Size(size)),
       }
     }),
+    answers: answers_of(world),
   }
+}
+
+fn answers_of(world: World) -> Answers {
+  var given = Answers()
+  for answer in world.answers {
+    given.add(Answer {
+      batch: Size(answer.batch),
+      record: Size(answer.record),
+      belongs: answer.belongs,
+    }) catch _ {
+      panic("the model accepts that answer")
+    }
+  }
+
+  given
+}
+
+pub fn answers_file(rows: [model.PlainAnswer]) -> Text {
+  lines = rows.map(row => "B{row.batch},R{row.record},{if row.belongs { "yes" } else { "no" }}\n")
+  "batch,record,belongs\n{lines.join("")}"
+}
+
+pub fn random_world(edit rng: random.Rng, is_damaged: Bool, has_answers: Bool) -> World {
+  var world = model.random_world(edit rng, is_damaged)
+  if has_answers { world.look_up_some(edit rng, is_damaged) }
+  world
 }
 
 // Either no budget, or one that only some of a small world's batches fit.

@@ -150,7 +150,7 @@ proof fn Reconciliation.reads_its_counts(self, books: Books) {
   claim every batch in 0..books.batches.size { @is_true_status(books, batch, @status(batch)) }
   claim every batch in 0..books.batches.size {
     every record in 0..books.records.size {
-      @is_true_verdict(books, batch, record, @verdict(batch, record))
+      @is_true_verdict(books, batch, record, @verdict(books.answers, batch, record))
     }
   }
 
@@ -162,7 +162,7 @@ proof fn Reconciliation.reads_its_counts(self, books: Books) {
 
   prove every batch in 0..books.batches.size {
     every record in 0..books.records.size {
-      @is_true_verdict(books, batch, record, @verdict(batch, record))
+      @is_true_verdict(books, batch, record, @verdict(books.answers, batch, record))
     }
   } by {
     sets = remaining(books, @ledger, batch)
