@@ -1,6 +1,6 @@
 // totals RECORDS BATCHES
 //
-// Reads the two files, reconciles them and prints the report.
+// Reads the two files and any answers, reconciles them and prints the report.
 import cli
 import io
 import settings
@@ -12,15 +12,17 @@ import ./report
 
 // Counts the sets of old records that could explain each migrated batch total.
 data Options {
-  records: cli.File,    // a CSV file with the columns id, date and amount
-  batches: cli.File,    // a CSV file with the columns id, total, from, to and items
+  records: cli.File,  // a CSV file with the columns id, date and amount
+  batches: cli.File,  // a CSV file with the columns id, total, from, to and items
+  // a CSV file with the columns batch, record and belongs (yes or no), which may be repeated
+  answers: List<cli.File> = [],
   memory: Text = "4G",  // skip a batch whose count needs more memory than this
   // skip a batch whose count would take about this long or more, such as 30s
   time_limit: Duration?,
 }
 
 Options is cli.Cli {
-  records as "RECORDS", batches as "BATCHES", memory as "--memory SIZE"
+  records as "RECORDS", batches as "BATCHES", answers as "--answers FILE", memory as "--memory SIZE"
 }
 
 data BadInput { message: Text }
@@ -33,10 +35,13 @@ fn read_file<T: Owned>(file: cli.File, parse: fn(Str) -> T fails BadRow) -> T {
 }
 
 fn read_books(options: Options) -> Books {
-  Books {
+  var given = Books {
     records: read_file(options.records, books.read_records),
     batches: read_file(options.batches, books.read_batches),
   }
+
+  for file in options.answers { read_file(file, text => given.read_answers(text)) }
+  given
 }
 
 fn budget_of(options: Options) -> Cost {

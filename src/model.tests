@@ -138,7 +138,11 @@ pub fn random_world(edit rng: random.Rng, is_damaged: Bool) -> World {
 // Adds up to 8 answers that are to be accepted. If `is_damaged`, some of them are false.
 pub fn World.look_up_some(edit self, edit rng: random.Rng, is_damaged: Bool) {
   if @records.is_empty() or @batches.is_empty() { return }
-  for _ in 0..1 + rng.below(8) {
+  if rng.below(2) == 0 {
+    @add_confirmed_record(rng.below(@batches.size), rng.below(12) - 3)
+  }
+
+  for _ in 0..rng.below(8) {
     record = rng.below(@records.size)
     any_batch = rng.below(@batches.size)
     batch = if rng.below(3) == 0 { @truth[record] else any_batch } else { any_batch }
@@ -146,6 +150,16 @@ pub fn World.look_up_some(edit self, edit rng: random.Rng, is_damaged: Bool) {
     answer = PlainAnswer { batch, record, belongs: (@truth[record] == batch) != is_false }
     if @accepts(answer) { @answers.push(answer) }
   }
+}
+
+// This leaves the batch as undecided as it was, which confirming one of its own records seldom
+// does.
+fn World.add_confirmed_record(edit self, batch: Int, amount: Int) {
+  @answers.push(PlainAnswer { batch, record: @records.size, belongs: true })
+  @records.push(PlainRecord { day: @batches[batch].first_day, amount })
+  @truth.push(batch)
+  @batches[batch].total += amount
+  @batches[batch].item_count = @batches[batch].item_count.map(size => size + 1)
 }
 
 pub fn World.accepts(self, answer: PlainAnswer) -> Bool {

@@ -79,11 +79,16 @@ fn Report.record_row(self, batch: Size, position: Size) -> List<Text> {
 }
 
 fn Report.remark(self, batch: Size, record: Size) -> Text {
+  if @books.answers.confirmed_to.get(record) is some(owner) {
+    return if owner == batch { "confirmed" } else { "confirmed to {@books.batches[owner].id}" }
+  }
+
   entry = @found.ledger.entries[record]
   if entry.owner is some(owner) {
     return if owner == batch { "received" } else { "went to {@books.batches[owner].id}" }
   }
 
+  if @books.answers.ruled_out.has((batch, record)) { return "ruled out" }
   if entry.required_by.has(batch) {
     return if entry.required_by.size > 1 { "contested" } else { "held back by the conflict" }
   }
@@ -127,5 +132,7 @@ fn Report.add_summary(edit self) {
   }
 
   placed = @found.ledger.entries.count(entry => entry.owner is not none)
-  @add_line("{placed.with_commas()} of {@books.records.size.with_noun("record")} placed")
+  confirmed = @books.answers.confirmed_to.size
+  of_those = if confirmed == 0 { "" } else { ", {confirmed.with_commas()} confirmed" }
+  @add_line("{placed.with_commas()} of {@books.records.size.with_noun("record")} placed{of_those}")
 }

@@ -1,7 +1,7 @@
 import random
 import ./cost
 import ./model { Ending, World }
-import ./worlds { books_of, date, ending_of, random_budget }
+import ./worlds { books_of, date, ending_of, random_budget, random_world }
 
 fn report_of(records: Str, batches: Str) -> Text {
   given = Books {
@@ -82,6 +82,11 @@ fn dirhams(centimes: Int) -> Text {
 }
 
 fn expected_remark(ending: Ending, batch: Int, record: Int) -> Text {
+  if ending.world.confirmed_to(record) is some(owner) {
+    return if owner == batch { "confirmed" } else { "confirmed to B{owner}" }
+  }
+
+  if ending.world.rules_out(batch, record) and ending.owners[record] is none { return "ruled out" }
   if ending.owners[record] is some(owner) {
     return if owner == batch { "received" } else { "went to B{owner}" }
   }
@@ -159,13 +164,17 @@ fn expected_summary(ending: Ending) -> List<Text> {
   }
 
   placed = ending.owners.count(owner => owner is not none)
-  lines + ["{placed} of {ending.owners.size.with_noun("record")} placed"]
+  var last = "{placed} of {ending.owners.size.with_noun("record")} placed"
+  confirmed = Set.of(ending.world.answers.filter(row => row.belongs).map(row => row.record))
+  if not confirmed.is_empty() { last += ", {confirmed.size} confirmed" }
+  lines + [last]
 }
 
 test "every line of the report says what the model does" (seed: u64) {
   var rng = random.new(seed)
+  has_answers = each(false, true)
   for _ in 0..15 {
-    world = model.random_world(edit rng, is_damaged: true)
+    world = random_world(edit rng, is_damaged: true, has_answers: has_answers)
     budget = random_budget(edit rng)
     ending = ending_of(world, budget)
     shortage = if budget.bytes < cost.unlimited.bytes { "memory" } else { "time" }
@@ -183,8 +192,9 @@ test "every line of the report says what the model does" (seed: u64) {
 // This is about the harm, and doesn't use the model's rule for cautions.
 test "a conflict with a batch that wasn't counted never passes without a caution" (seed: u64) {
   var rng = random.new(seed)
+  has_answers = each(false, true)
   for _ in 0..50 {
-    world = model.random_world(edit rng, is_damaged: true)
+    world = random_world(edit rng, is_damaged: true, has_answers: has_answers)
     budget = random_budget(edit rng)
     ending = ending_of(world, budget)
     if ending.fates.all(fate => fate.unheard.is_empty()) { continue }
@@ -220,4 +230,20 @@ test "drawn worlds end in every way" {
   }
 
   expect (seen.get("counted late") else 0) >= 10 and (seen.get("unheard") else 0) >= 5
+}
+
+test "drawn answers meet every way of ending" {
+  var rng = random.new(1), seen = Map<Text, Int>()
+  for _ in 0..4000 {
+    world = random_world(edit rng, is_damaged: true, has_answers: true)
+    ending = ending_of(world, random_budget(edit rng))
+    for answer in world.answers {
+      remark = expected_remark(ending, answer.batch, answer.record)
+      seen.increment(if answer.belongs { ending.status(answer.batch) } else { remark.cut(' ').0 })
+    }
+  }
+
+  for way in Status.all.map(status => status.label) + ["ruled", "went", "confirmed"] {
+    expect (seen.get(way) else 0) >= 5
+  }
 }

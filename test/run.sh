@@ -24,6 +24,12 @@ expect_exit 0 "$PROGRAM" records batches
 expect_text out 'Batch B1: resolved'
 expect_text out '2 of 3 records placed'
 
+printf 'batch,record,belongs\nB1,R1,yes\n' > monday
+printf 'batch,record,belongs\nB1,R3,no\n' > tuesday
+expect_exit 0 "$PROGRAM" --answers monday --answers=tuesday records batches
+expect_text out 'ruled out'
+expect_text out '2 of 3 records placed, 1 confirmed'
+
 expect_exit 2 "$PROGRAM" records missing
 expect_text err 'no such file or folder'
 
