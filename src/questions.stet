@@ -1,0 +1,71 @@
+// Chooses what's worth looking up in the archive next, and writes it as a sheet to fill in.
+import big { Nat }
+import csv
+import ./books { Books }
+import ./reconcile { Explanations, Reconciliation }
+
+// `if_yes` and `if_no` count the batch's remaining explanations with and without the record.
+data Question { batch: Size, record: Size, if_yes: Nat, if_no: Nat }
+
+// Ids are written just as they are, since the sheet has to be read back.
+pub fn render(books: Books, found: Reconciliation) -> Text {
+  var sheet = csv.Writer.for_programs(',', line_ending: :lf)
+  sheet.write_row(["batch", "record", "date", "amount", "if_yes", "if_no", "belongs"])
+  for question in choose(books, found) {
+    record = books.records[question.record]
+    sheet.write_row([
+      books.batches[question.batch].id,
+      record.id,
+      "{record.date}",
+      record.amount.text(),
+      question.if_yes.decimal(),
+      question.if_no.decimal(),
+      "",
+    ])
+  }
+
+  sheet.take_text()
+}
+
+// A record is only asked about once, or two yeses could confirm it to two batches.
+fn choose(books: Books, found: Reconciliation) -> List<Question> {
+  var picks = List<Question>(), askers = Map<Size, Size>()
+  for at, batch in books.batches {
+    if found.status(at) is not :ambiguous { continue }
+    pick = best_question(books, found, at)
+    if askers.get(pick.record) is not some(other) or batch.id < books.batches[other].id {
+      askers[pick.record] = at
+    }
+
+    picks.push(pick)
+  }
+
+  picks.filter(pick => askers.get(pick.record) == pick.batch)
+}
+
+fn best_question(books: Books, found: Reconciliation, batch: Size) -> Question {
+  finding = found.findings[batch]
+  :counted(explanations) = finding.outcome else panic("an ambiguous batch has been counted")
+  var best: Question? = none
+  for record in finding.candidates {
+    if found.verdict(books.answers, batch, record) is not :may { continue }
+    question = Question.about(explanations, batch, record)
+    if best is not some(other) or question.is_better_than(other, books) { best = question }
+  }
+
+  best else panic("two explanations differ in some record")
+}
+
+fn Question.about(explanations: Explanations, batch: Size, record: Size) -> Question {
+  if_yes = explanations.uses.get(record) else panic("the record may belong")
+  if_no = explanations.count.checked_sub(if_yes) else panic("a record is in at most every one")
+  Question { batch, record, if_yes, if_no }
+}
+
+// Texts compare by their UTF-8 bytes, which is the order of their code points.
+fn Question.is_better_than(self, other: Question, books: Books) -> Bool {
+  order = @gap().compare(other.gap())
+  order < 0 or order == 0 and books.records[@record].id < books.records[other.record].id
+}
+
+fn Question.gap(self) -> Nat { @if_yes.to_integer().sub(@if_no.to_integer()).magnitude }
