@@ -1,12 +1,13 @@
 // totals RECORDS BATCHES
 //
-// Reads the two files and any answers, reconciles them and prints the report.
+// Reads the two files and any answers, reconciles them and prints the report or the questions.
 import cli
 import io
 import settings
 import system
 import ./books { BadRow, Batch, Books }
 import ./cost { Cost }
+import ./questions
 import ./reconcile
 import ./report
 
@@ -14,8 +15,9 @@ import ./report
 data Options {
   records: cli.File,  // a CSV file with the columns id, date and amount
   batches: cli.File,  // a CSV file with the columns id, total, from, to and items
-  // a CSV file with the columns batch, record and belongs (yes or no), which may be repeated
+  // a CSV file with the columns batch, record and belongs (yes or no)
   answers: List<cli.File> = [],
+  questions: Bool,      // print a CSV sheet of what to look up next, in place of the report
   memory: Text = "4G",  // skip a batch whose count needs more memory than this
   // skip a batch whose count would take about this long or more, such as 30s
   time_limit: Duration?,
@@ -65,7 +67,13 @@ fn main() -> u8 {
   }
 
   found = reconcile.reconcile(given, budget, warn_if_slow)
-  io.with_stdout(add => add(report.render(given, found))) catch e {
+  output = if options.questions {
+    questions.render(given, found)
+  } else {
+    report.render(given, found)
+  }
+
+  io.with_stdout(add => add(output)) catch e {
     return io.report(3, "totals: the report is incomplete: {e}")
   }
 

@@ -282,7 +282,56 @@ test "a bad answer is refused with its file and line, and no report" with scenar
       ("--answers monday --answers x", "x: no such file or folder"),
     )
 
-    expect run_command("{options} records batches")
+    expect run_command("{options} records batches{each("", " --questions")}")
       == CommandResult { exit_code: 2, stderr: "totals: {message}\n" }
+  })
+}
+
+const sheet_header = "batch,record,date,amount,if_yes,if_no,belongs\n"
+
+test "a record that two batches pick is asked about once" with scenarios {
+  with_tool(() => {
+    write_round_amounts()
+    rows = "\"Rabat, 3\",R13,2026-03-16,100.00,2,2,\nB1,R10,2026-03-09,8500.00,1,1,\n"
+    expect run_command("--questions records batches")
+      == CommandResult { stdout: sheet_header + rows }
+  })
+}
+
+test "the next questions follow from all the answers so far" with scenarios {
+  with_tool(() => {
+    write_round_amounts()
+    write_file("monday", "batch,record,belongs\nB1,R10,no\n\"Rabat, 3\",R13,YES\n")
+    write_file("tuesday", "Record;Belongs;Batch;Box\nR13;yes;Rabat, 3;12\nR17;no;B2;12\n")
+    expect run_command("--answers monday --answers tuesday --questions records batches")
+      == CommandResult { stdout: sheet_header + "\"Rabat, 3\",R15,2026-03-16,300.00,1,1,\n" }
+  })
+}
+
+test "answers bring a batch within the memory allowed" with scenarios {
+  with_tool(() => {
+    amounts = [
+      "2634547.09", "3356643.83", "1207736.81", "7844007.55", "4352642.98", "5241917.60",
+      "1764002.14", "1067444.04", "814200.44", "312785.32", "4412050.69", "5999157.37",
+      "9956467.22", "3207148.42", "8694791.67", "8315870.94", "731865.45", "2482935.63",
+      "5687100.37", "5862557.71", "3968100.28", "3070857.26", "8472454.12", "1953971.22",
+      "8978467.06", "1240134.43", "2910192.56", "2402107.06", "375303.94", "9000461.23",
+      "6979341.88", "8761363.64", "2894457.60", "8694743.21", "3017869.35", "2176999.13",
+      "1869722.57", "3426988.56", "3209993.21", "6832099.24", "9412795.28", "7958659.53",
+      "9276716.81", "9211013.68", "9549473.00", "4098540.44", "1031130.10", "9170855.25",
+      "6605285.09", "3722831.45", "7312339.51", "4265386.51", "5532637.30", "2772259.31",
+      "2009007.44", "2755602.10", "5185111.21", "3106451.29", "1059347.53", "1059347.53",
+    ]
+    ids = List.filled_by(60, at => "R{(at + 1).zero_pad(2)}")
+    records = List.filled_by(60, at => "{ids[at]},2026-03-02,{amounts[at]}")
+    write_file("records", "id,date,amount\n{records.join("\n")}")
+    write_file("batches", "id,total,from,to,items\nB1,123186616.00,2026-03-02,2026-03-02,30\n")
+    ended = run_command("--memory 64M --questions records batches")
+    expect ended.exit_code == 1 and ended.stdout == sheet_header
+
+    rows = List.filled_by(54, at => "B1,{ids[at]},{if at < 28 { "yes" } else { "no" }}")
+    write_file("found", "batch,record,belongs\n{rows.join("\n")}")
+    expect run_command("--memory 64M --answers found --questions records batches")
+      == CommandResult { stdout: sheet_header + "B1,R59,2026-03-02,1059347.53,1,1,\n" }
   })
 }
