@@ -1,8 +1,10 @@
 #!/usr/bin/env python3
 # Runs the built program, $PROGRAM, on large books, and checks it against answers found another way.
 import collections
+import csv
 import datetime
 import fractions
+import math
 import os
 import random
 import re
@@ -154,6 +156,48 @@ def test_a_batch_that_is_out_of_reach_is_reported():
     records = [(0, amount) for amount in amounts]
     batches = [(sum(amounts[:40_000]), 0, 0, items) for items in ("", 40_000)]
     assert "2 not counted" in run(records, batches, ["--memory", "64M"], exit_code=1)
+
+
+def write_answers(name, rows):
+    """A row is (batch, record, whether it belongs), by their numbers."""
+    with open(name, "w") as out:
+        print("batch,record,belongs", file=out)
+        for batch, record, belongs in rows:
+            print(f"B{batch},R{record},{'yes' if belongs else 'no'}", file=out)
+    return ["--answers", name]
+
+
+def test_sheets_answered_from_the_truth_resolve_every_batch():
+    records, truth, batches = [], [], []
+    for day in range(2000):
+        for _ in range(2):
+            part = [10_000 * random.randint(1, 5) for _ in range(random.randint(1, 4))]
+            records += [(day, amount) for amount in part]
+            truth += [len(batches)] * len(part)
+            batches.append((sum(part), day, day, random.choice(["", len(part)])))
+    options = []
+    while rows := list(csv.DictReader(run(records, batches, options + ["--questions"]).split())):
+        pairs = [(int(row["batch"][1:]), int(row["record"][1:])) for row in rows]
+        answers = [(batch, record, truth[record] == batch) for batch, record in pairs]
+        options += write_answers(f"sheet{len(options)}.csv", answers)
+    report = run(records, batches, options)
+    assert "4,000 resolved" in report and len(options) > 4
+    for batch, section in enumerate(report.split("\n\n")[:-1]):
+        assert all(truth[int(at)] == batch for at in re.findall(r"must belong +R(\d+)", section))
+
+
+def test_100_000_answers_bring_a_batch_within_reach():
+    amounts = [random.randint(1, 10**12) for _ in range(99_900)] + [500] * 100
+    records = [(0, amount) for amount in amounts]
+    batches = [(sum(amounts[:40_000]) + 500 * 50, 0, 0, 40_050)]
+    options = write_answers("answers.csv", [(0, at, at < 40_000) for at in range(99_900)])
+    options += ["--memory", "64M"]
+    report = run(records, batches, options)
+    assert explanations(report) == math.comb(100, 50)
+    assert report.endswith("40,000 of 100,000 records placed, 40,000 confirmed\n")
+    half = math.comb(99, 49)
+    sheet = run(records, batches, options + ["--questions"])
+    assert sheet.split()[1:] == [f"B0,R99900,2000-01-01,5.00,{half},{half},"]
 
 
 for name, test in list(globals().items()):
