@@ -4,13 +4,14 @@ import ./answers { Answers }
 import ./books { Batch, Books, Record }
 import ./cost { Cost, Shortage }
 import ./explanations {
-  count_explanations, explains, explanations_among, is_in_all, is_in_any, is_increasing, narrow,
-  same_members, subset_members, uses_in_all_or_any, uses_of, window_members, window_of,
+  completes, count_completions, explains, explanations_among, is_in_all, is_in_any, is_increasing,
+  are_amounts_of, same_members, subset_members, total_of, uses_in_all_or_any, uses_of,
+  window_members, window_of,
 }
 import ./ledger { Demand, Entry, Ledger }
 import ./modular { nat }
 import ./tally
-import ./ways { no_pin }
+import ./ways { no_pin, sets_of, unit_of }
 
 part rules, proofs/reconcile
 
@@ -72,7 +73,16 @@ pub fn reconcile(
   claim every record, entry in result.ledger.entries {
     if entry.owner is some(batch) { is_in_window(books, batch, record) }
   } by {
-    owners_cover_their_records(books, result.history, result.ledger)
+    owners_are_allowed(books, result.history, result.ledger)
+  }
+
+  // A confirmed record is with its batch, whatever became of that, and no record is with a batch
+  // that it's ruled out of.
+  claim places_the_confirmed(books, result.ledger)
+  claim every record, entry in result.ledger.entries {
+    if entry.owner is some(batch) { not is_ruled_out(books, batch, record) }
+  } by {
+    owners_are_allowed(books, result.history, result.ledger)
   }
 
   // Each batch's count is of the explanations that remain when the rounds stop, and so is the
@@ -104,9 +114,9 @@ pub fn reconcile(
     result.resolves_whole_batches(books)
   }
 
-  // The ledger has what counted batches required and nothing else, and so did the one that each
-  // round started from. No record is taken back, and the rounds only stop when there's nothing more
-  // to require.
+  // The ledger has what's confirmed, what counted batches required and nothing else, and so did the
+  // one that each round started from. No record is taken back, and the rounds only stop when
+  // there's nothing more to require.
   claim result.history.size == result.rounds and is_history_of(books, result.history, result.ledger)
   claim result.has_heard_all(books)
 
@@ -141,8 +151,9 @@ pub fn reconcile(
     first_round_requires(books, result.history, result.ledger, result.findings)
   }
 
-  // If the books are sound, then whichever way the records really were divided, none goes to the
-  // wrong batch, no batch is in conflict, and no batch loses its true explanation.
+  // If the books are sound and the answers are true, then whichever way the records really were
+  // divided, none goes to the wrong batch, no batch is in conflict, and no batch loses its true
+  // explanation.
   claim every truth: Truth {
     if truth.fits(books) { truth.is_respected_by(books, result.ledger) }
   } by {
@@ -181,8 +192,21 @@ pub fn reconcile(
 
 // A batch receives its confirmed records before any is counted, so nothing can hold them back.
 fn first_ledger(books: Books) -> Ledger {
+  claim result.entries.size == books.records.size and places_the_confirmed(books, result)
+  claim every record, entry in result.entries {
+    every batch: Size {
+      entry.required_by.has(batch) == is_confirmed(books, batch, record)
+    }
+  }
+
   var ledger = Ledger.new(books.records.size)
-  ledger.settle(books.answers.confirmed_to.map((record, batch) => Demand { batch, record }))
+  demands = books.answers.confirmed_to.map((record, batch) => Demand { batch, record })
+  prove every demand: Demand {
+    demands.has(demand) == is_confirmed(books, demand.batch, demand.record)
+  }
+
+  ledger.settle(demands)
+  proof first_ledger_places(books, ledger, demands)
   ledger
 }
 
@@ -192,8 +216,7 @@ fn first_findings(
   budget: Cost,
   forecast: fn(Batch, i128),
 ) -> List<Finding> {
-  proved require ledger.entries.size == books.records.size
-  proved require every entry in ledger.entries { entry.owner is none }
+  proved require confirmed_are_candidates(books) and has_only_the_confirmed(books, ledger)
   claim are_current(books, ledger, result) and have_first_counts(result, result)
 
   var findings = List<Finding>()
@@ -206,7 +229,8 @@ fn first_findings(
     proof candidates_are_window(books, at, candidates)
     confirmed = candidates.filter(record => books.answers.confirms(at, record))
     pool = candidates.filter(record => books.answers.leaves_open(at, record))
-    outcome = count(batch, confirmed, pool, books.records, budget, forecast)
+    proof first_pool(books, at, confirmed, pool)
+    outcome = count(books, at, confirmed, pool, budget, forecast)
     findings.push(Finding { candidates, confirmed, outcome, first_count: outcome.count() })
     proof first_finding(books, ledger, at, findings[at])
   }
@@ -275,8 +299,7 @@ fn recount(
     proof smaller_pool(books, ledger, batch, findings[batch], pool)
     if pool.size == possible.size { continue }
 
-    findings[batch].outcome =
-      count(books.batches[batch], findings[batch].confirmed, pool, books.records, budget, forecast)
+    findings[batch].outcome = count(books, batch, findings[batch].confirmed, pool, budget, forecast)
     findings[batch].round = round
     recounted.push(batch)
     note_rivals(edit findings, ledger, batch, possible)
@@ -336,41 +359,43 @@ fn demands_of(findings: [Finding], batches: [Size]) -> List<Demand> {
 
 // Counts the ways to complete the confirmed records with some from the pool.
 fn count(
-  batch: Batch,
+  books: Books,
+  batch: Size,
   confirmed: [Size],
   pool: [Size],
-  records: [Record],
   budget: Cost,
   forecast: fn(Batch, i128),
 ) -> Outcome {
-  proved require is_increasing(pool)
-  claim result.stands_for(records, batch, explanations_among(records, pool, batch))
+  proved require are_the_confirmed(books, batch, confirmed) and is_pool(books, batch, pool)
+  claim result.stands_for(books, batch, drawn_from(books, batch, pool))
   claim is_within(result.pool(), pool)
 
-  amounts = pool.map(record => records[record].amount.units)
-  total = batch.total.units - confirmed.sum(record => i128(records[record].amount.units))
-  item_count = batch.item_count.map(size => size - confirmed.size)
+  given = books.batches[batch]
+  amounts = pool.map(record => books.records[record].amount.units)
+  total = given.total.units - confirmed.sum(record => i128(books.records[record].amount.units))
+  item_count = given.item_count.map(size => size - confirmed.size)
   found = tally.count(amounts, total, item_count, budget, steps => {
-    forecast(batch, steps)
+    forecast(given, steps)
   }) catch shortage {
-    proof within_pool(records, pool, batch)
     return :too_large(shortage, pool)
   }
 
-  spec sets = explanations_among(records, pool, batch)
-  proof count_explanations(records, pool, amounts, batch, no_pin)
+  spec sets = drawn_from(books, batch, pool)
+  prove total == given.total.units - total_of(books.records, confirmed)
+  proof count_drawn(books, batch, confirmed, pool, amounts, no_pin)
   prove every at, record in pool { found.uses[at].value() == uses_of(sets, record) } by {
-    count_explanations(records, pool, amounts, batch, at)
+    count_drawn(books, batch, confirmed, pool, amounts, at)
   }
 
   outcome =
     Outcome.counted(Explanations { count: found.explanations, uses: by_record(pool, found.uses) })
-  proof within_pool(records, pool, batch)
-  prove every record: Size { pool.has(record) or uses_of(sets, record) == 0 } by {
+  prove every record: Size {
+    pool.has(record) or is_confirmed(books, batch, record) or uses_of(sets, record) == 0
+  } by {
     uses_in_all_or_any(sets, record)
   }
 
-  proof drop_unused(records, pool, batch, outcome)
+  proof drop_unused(books, batch, pool, outcome)
   outcome
 }
 

@@ -7,10 +7,35 @@ spec fn is_in_window(books: Books, batch: Int, record: Int) -> Bool {
     and books.batches[batch].covers(books.records[record].date)
 }
 
-// Every set of the records in a batch's window that explains it.
-spec fn all_explanations(books: Books, batch: Size) -> [List<Size>] {
+// Every set of the records in a batch's window that makes its total and its items.
+spec fn matching_sets(books: Books, batch: Size) -> [List<Size>] {
   given = books.batches.get(batch) else return []
   explanations_among(books.records, window_of(books.records, given), given)
+}
+
+spec fn is_confirmed(books: Books, batch: Size, record: Size) -> Bool {
+  books.answers.confirmed_to.get(record) == batch
+}
+
+spec fn is_ruled_out(books: Books, batch: Size, record: Size) -> Bool {
+  books.answers.ruled_out.has((batch, record))
+}
+
+// The set has every record that's confirmed to the batch, and none that's ruled out of it or
+// confirmed to another.
+spec fn agrees_with_answers(books: Books, batch: Size, set: [Size]) -> Bool {
+  (every record, owner in books.answers.confirmed_to { set.has(record) == (owner == batch) })
+    and every record in set { not is_ruled_out(books, batch, record) }
+}
+
+spec fn all_explanations(books: Books, batch: Size) -> [List<Size>] {
+  matching_sets(books, batch).filter(set => agrees_with_answers(books, batch, set))
+}
+
+spec fn places_the_confirmed(books: Books, ledger: Ledger) -> Bool {
+  every record, batch in books.answers.confirmed_to {
+    record < ledger.entries.size and ledger.entries[record].owner == batch
+  }
 }
 
 spec fn is_open(ledger: Ledger, batch: Size, record: Size) -> Bool {
@@ -26,14 +51,14 @@ spec fn remaining(books: Books, ledger: Ledger, batch: Size) -> [List<Size>] {
   all_explanations(books, batch).filter(set => is_free(ledger, batch, set))
 }
 
-// A batch that's too large says nothing of its explanations.
-spec fn Outcome.is_count_of(self, sets: [List<Size>]) -> Bool {
+// A batch that's too large says nothing of its explanations. A confirmed record needs no number.
+spec fn Outcome.is_count_of(self, books: Books, batch: Size, sets: [List<Size>]) -> Bool {
   :counted(found) = self else return true
   found.count.value() == sets.size and every record: Size {
     if found.uses.get(record) is some(times) {
       times.value() == uses_of(sets, record) > 0
     } else {
-      uses_of(sets, record) == 0
+      uses_of(sets, record) == 0 or is_confirmed(books, batch, record)
     }
   }
 }
@@ -41,7 +66,7 @@ spec fn Outcome.is_count_of(self, sets: [List<Size>]) -> Bool {
 spec fn Finding.is_true(self, books: Books, ledger: Ledger, batch: Size) -> Bool {
   batch < books.batches.size
     and @candidates == window_of(books.records, books.batches[batch])
-    and @outcome.is_count_of(remaining(books, ledger, batch))
+    and @outcome.is_count_of(books, batch, remaining(books, ledger, batch))
     and (@first_count is not some(first) or first.value() == all_explanations(books, batch).size)
 }
 
@@ -64,6 +89,14 @@ spec fn Reconciliation.is_true_verdict(
 ) -> Bool {
   finding = @findings.get(batch) else return false
   sets = remaining(books, @ledger, batch)
+  if is_confirmed(books, batch, record) {
+    return verdict is :must and every set in sets { set.has(record) }
+  }
+
+  if is_ruled_out(books, batch, record) or books.answers.confirmed_to.has(record) {
+    return verdict is :cannot and not is_in_any(sets, record)
+  }
+
   match verdict {
     :must => is_in_all(sets, record)
     :may => is_in_any(sets, record) and not is_in_all(sets, record)
@@ -93,12 +126,14 @@ spec fn required_at_first(books: Books, findings: [Finding], batch: Size, record
     and is_in_all(all_explanations(books, batch), record)
 }
 
-// The ledger has exactly what these rounds required, and has handed over all of it, except to
-// batches in conflict. Its own claims say that nothing else is handed over, or in conflict.
+// The ledger has exactly what's confirmed or these rounds required, and has handed over all of it,
+// except to batches in conflict. Its own claims say that nothing else is handed over, or in
+// conflict.
 spec fn follows_from(books: Books, rounds: [Round], ledger: Ledger) -> Bool {
   ledger.entries.size == books.records.size and every record, entry in ledger.entries {
     every batch: Size {
-      entry.required_by.has(batch) == has_required(books, rounds, batch, record)
+      entry.required_by.has(batch)
+          == (is_confirmed(books, batch, record) or has_required(books, rounds, batch, record))
         and if entry.required_by.has(batch) {
           entry.owner == batch or ledger.in_conflict.has(batch)
         }
@@ -140,19 +175,26 @@ spec fn received(entries: [Entry], batch: Size) -> [Size] {
 // The records that each batch really had.
 spec data Truth { sets: List<List<Size>> }
 
-// Each batch's records explain it, and no record is in two batches.
+spec fn Truth.has(self, batch: Size, record: Size) -> Bool {
+  @sets.get(batch) is some(set) and set.has(record)
+}
+
+// Every answer is true, each batch's records explain it, and no record is in two batches.
 spec fn Truth.fits(self, books: Books) -> Bool {
-  @sets.size == books.batches.size and every batch in 0..books.batches.size {
-    all_explanations(books, batch).has(@sets[batch]) and every other in 0..books.batches.size {
-      other == batch or every record in @sets[batch] { not @sets[other].has(record) }
+  (every record, batch in books.answers.confirmed_to { @has(batch, record) })
+    and (every pair in books.answers.ruled_out { not @has(pair.0, pair.1) })
+    and @sets.size == books.batches.size
+    and every batch in 0..books.batches.size {
+      matching_sets(books, batch).has(@sets[batch]) and every other in 0..books.batches.size {
+        other == batch or every record in @sets[batch] { not @sets[other].has(record) }
+      }
     }
-  }
 }
 
 spec fn Truth.is_respected_by(self, books: Books, ledger: Ledger) -> Bool {
   (every batch: Size { not ledger.in_conflict.has(batch) })
     and (every record, entry in ledger.entries {
-      if entry.owner is some(batch) { @sets.get(batch) is some(set) and set.has(record) }
+      if entry.owner is some(batch) { @has(batch, record) }
     })
     and every batch in 0..books.batches.size {
       @sets.get(batch) is some(set) and remaining(books, ledger, batch).has(set)

@@ -1,4 +1,4 @@
-// Ties the listed explanations to the counts, and to the explanations among fewer records.
+// Ties the listed explanations to the counts.
 part of explanations
 
 pub proof fn window_members(records: [Record], batch: Batch) {
@@ -35,49 +35,18 @@ spec fn is_within(set: [Size], pool: [Size]) -> Bool {
   every record in set { pool.has(record) }
 }
 
-proof fn extended_within(sets: [List<Size>], record: Size, pool: [Size]) {
-  decreases sets.size
-  claim sets.map(set => set + [record]).filter(set => is_within(set, pool))
-    == if pool.has(record) {
-      sets.filter(set => is_within(set, pool)).map(set => set + [record])
-    } else {
-      []
-    }
-
-  if sets.last() is some(last) {
-    rest = sets[..sets.size - 1]
-    extended_within(rest, record, pool)
-  }
+// The set has all of the confirmed records, and its others are from the pool.
+pub spec fn completes(set: [Size], confirmed: [Size], pool: [Size]) -> Bool {
+  is_within(confirmed, set) and every record in set { confirmed.has(record) or pool.has(record) }
 }
 
-proof fn subsets_within(window: [Size], pool: [Size]) {
-  decreases window.size
-  claim subsets(window.filter(record => pool.has(record)))
-    == subsets(window).filter(set => is_within(set, pool))
-
-  if window.last() is some(last) {
-    rest = window[..window.size - 1]
-    subsets_within(rest, pool)
-    extended_within(subsets(rest), last, pool)
-  }
-}
-
-// Counting from fewer records just leaves out the explanations that have any of the others.
-pub proof fn narrow(records: [Record], window: [Size], pool: [Size], batch: Batch) {
-  require is_increasing(window), is_increasing(pool), every record in pool { window.has(record) }
-  claim explanations_among(records, pool, batch)
-    == explanations_among(records, window, batch).filter(set => set.all(record => pool.has(record)))
-
-  same_members(window.filter(record => pool.has(record)), pool)
-  subsets_within(window, pool)
-  swap_filters(records, subsets(window), pool, batch)
-}
-
-proof fn swap_filters(records: [Record], sets: [List<Size>], pool: [Size], batch: Batch) {
-  claim sets.filter(set => is_within(set, pool)).filter(set => explains(records, set, batch))
-    == sets
-      .filter(set => explains(records, set, batch))
-      .filter(set => set.all(record => pool.has(record)))
+spec fn are_parts_of(window: [Size], confirmed: [Size], pool: [Size]) -> Bool {
+  is_increasing(window)
+    and is_increasing(confirmed)
+    and is_increasing(pool)
+    and is_within(confirmed, window)
+    and is_within(pool, window)
+    and every record in pool { not confirmed.has(record) }
 }
 
 spec fn fits(
@@ -129,35 +98,176 @@ proof fn count_subsets(
   }
 }
 
+spec fn up_to(set: [Size], last: Size) -> [Size] {
+  if set.last() == last { set[..set.size - 1] } else { set }
+}
+
+proof fn drop_last(window: [Size], part: [Size]) {
+  require is_increasing(window), is_increasing(part), is_within(part, window), not window.is_empty()
+
+  spec last = window[window.size - 1]
+  claim part.has(last) == (part.last() == last)
+  claim is_increasing(up_to(part, last)) and is_within(up_to(part, last), window[..window.size - 1])
+  claim every record: Size {
+    up_to(part, last).has(record) == (part.has(record) and record != last)
+  }
+}
+
+// Confirmed records are in every set, so they can be taken off the sum and the size.
+proof fn take_off_confirmed(
+  records: [Record],
+  window: [Size],
+  confirmed: [Size],
+  pool: [Size],
+  unit: Int,
+  sum: Int,
+  size: Int,
+  pinned: Size?,
+) {
+  require are_parts_of(window, confirmed, pool), unit == 0 or unit == 1
+  require pinned is not some(record) or not confirmed.has(record)
+  decreases window.size
+  claim subsets(window)
+      .count(set => completes(set, confirmed, pool) and fits(records, set, unit, sum, size, pinned))
+    == subsets(pool).count(
+      set => fits(
+        records,
+        set,
+        unit,
+        sum - total_of(records, confirmed),
+        size - unit * confirmed.size,
+        pinned,
+      )
+    )
+
+  if window.last() is some(last) {
+    rest = window[..window.size - 1]
+    others = subsets(rest)
+    fewer = up_to(confirmed, last)
+    smaller = up_to(pool, last)
+    amount = centimes(records, last)
+    unpinned = if pinned == last { none } else { pinned }
+    drop_last(window, confirmed)
+    drop_last(window, pool)
+    subset_members(rest)
+    prove every set in others { not set.has(last) }
+    take_off_confirmed(records, rest, fewer, smaller, unit, sum, size, pinned)
+    take_off_confirmed(records, rest, fewer, smaller, unit, sum - amount, size - unit, unpinned)
+    prove every set in others {
+      completes(set, confirmed, pool)
+        == (not confirmed.has(last) and completes(set, fewer, smaller))
+    }
+
+    prove every set in others {
+      completes(set + [last], confirmed, pool)
+        == ((confirmed.has(last) or pool.has(last)) and completes(set, fewer, smaller))
+    }
+
+    prove every set in others {
+      fits(records, set + [last], unit, sum, size, pinned)
+        == fits(records, set, unit, sum - amount, size - unit, unpinned)
+    }
+
+    prove others.count(
+      set => completes(set, confirmed, pool) and fits(records, set, unit, sum, size, pinned)
+    )
+      == if confirmed.has(last) {
+        0
+      } else {
+        others.count(
+          set => completes(set, fewer, smaller) and fits(records, set, unit, sum, size, pinned)
+        )
+      }
+
+    prove others
+        .map(set => set + [last])
+        .count(
+          set => completes(set, confirmed, pool) and fits(records, set, unit, sum, size, pinned)
+        )
+      == if confirmed.has(last) or pool.has(last) {
+        others.count(
+          set => completes(set, fewer, smaller)
+            and fits(records, set, unit, sum - amount, size - unit, unpinned)
+        )
+      } else {
+        0
+      }
+
+    prove subsets(window) == others + others.map(set => set + [last])
+    if confirmed.has(last) {
+      prove smaller == pool and confirmed == fewer + [last] and unpinned == pinned
+      prove total_of(records, confirmed) == total_of(records, fewer) + amount
+      prove size - unit * confirmed.size == size - unit - unit * fewer.size
+    } else if not pool.has(last) {
+      prove smaller == pool and fewer == confirmed
+    } else {
+      left = sum - total_of(records, confirmed)
+      room = size - unit * confirmed.size
+      prove every set in subsets(smaller) {
+        fits(records, set + [last], unit, left, room, pinned)
+          == fits(records, set, unit, left - amount, room - unit, unpinned)
+      }
+
+      prove subsets(pool).count(set => fits(records, set, unit, left, room, pinned))
+        == subsets(smaller).count(set => fits(records, set, unit, left, room, pinned))
+          + subsets(smaller)
+            .count(set => fits(records, set, unit, left - amount, room - unit, unpinned))
+    }
+  }
+}
+
 pub spec fn are_amounts_of(records: [Record], pool: [Size], amounts: [Int]) -> Bool {
   amounts.size == pool.size
     and every at, record in pool { amounts[at] == centimes(records, record) }
 }
 
-pub proof fn count_explanations(
+pub proof fn count_completions(
   records: [Record],
+  window: [Size],
+  confirmed: [Size],
   pool: [Size],
   amounts: [Int],
   batch: Batch,
   pin: Int,
 ) {
-  require is_increasing(pool), are_amounts_of(records, pool, amounts)
+  require are_parts_of(window, confirmed, pool), are_amounts_of(records, pool, amounts)
 
-  spec sets = explanations_among(records, pool, batch)
+  spec sets =
+    explanations_among(records, window, batch).filter(set => completes(set, confirmed, pool))
   spec unit = if batch.item_count is none { 0 } else { 1 }
-  spec size = batch.item_count else 0
-  claim sets_of(amounts, unit, batch.total.units, size, pin)
+  spec sum = batch.total.units - total_of(records, confirmed)
+  spec size = (batch.item_count else 0) - unit * confirmed.size
+  claim sets_of(amounts, unit, sum, size, pin)
     == if pool.get(pin) is some(record) { uses_of(sets, record) } else { sets.size }
 
-  count_subsets(records, pool, amounts, unit, batch.total.units, size, pin)
-  count_fitting(records, subsets(pool), batch, pool.get(pin))
+  count_subsets(records, pool, amounts, unit, sum, size, pin)
+  take_off_confirmed(
+    records,
+    window,
+    confirmed,
+    pool,
+    unit,
+    batch.total.units,
+    batch.item_count else 0,
+    pool.get(pin),
+  )
+  count_fitting(records, subsets(window), confirmed, pool, batch, pool.get(pin))
 }
 
-proof fn count_fitting(records: [Record], sets: [List<Size>], batch: Batch, pinned: Size?) {
-  spec found = sets.filter(set => explains(records, set, batch))
+proof fn count_fitting(
+  records: [Record],
+  sets: [List<Size>],
+  confirmed: [Size],
+  pool: [Size],
+  batch: Batch,
+  pinned: Size?,
+) {
+  spec found =
+    sets.filter(set => explains(records, set, batch)).filter(set => completes(set, confirmed, pool))
   spec unit = if batch.item_count is none { 0 } else { 1 }
   claim sets.count(
-    set => fits(records, set, unit, batch.total.units, batch.item_count else 0, pinned)
+    set => completes(set, confirmed, pool)
+      and fits(records, set, unit, batch.total.units, batch.item_count else 0, pinned)
   ) == if pinned is some(record) { uses_of(found, record) } else { found.size }
 }
 

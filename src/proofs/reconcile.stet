@@ -11,19 +11,54 @@ spec fn Outcome.pool(self) -> [Size] {
 
 spec fn is_within(set: [Size], pool: [Size]) -> Bool { set.all(record => pool.has(record)) }
 
-// The outcome is right about its pool, which has every record of these sets.
-spec fn Outcome.stands_for(self, records: [Record], batch: Batch, sets: [List<Size>]) -> Bool {
-  is_increasing(@pool())
-    and @is_count_of(explanations_among(records, @pool(), batch))
-    and every set in sets { is_within(set, @pool()) }
+spec fn confirmed_are_candidates(books: Books) -> Bool {
+  every record, batch in books.answers.confirmed_to { is_in_window(books, batch, record) }
+}
+
+spec fn has_only_the_confirmed(books: Books, ledger: Ledger) -> Bool {
+  ledger.entries.size == books.records.size and every record, entry in ledger.entries {
+    entry.owner == books.answers.confirmed_to.get(record)
+  }
+}
+
+spec fn are_the_confirmed(books: Books, batch: Size, confirmed: [Size]) -> Bool {
+  batch < books.batches.size
+    and is_increasing(confirmed)
+    and (every record in confirmed { is_in_window(books, batch, record) })
+    and every record: Size { confirmed.has(record) == is_confirmed(books, batch, record) }
+}
+
+// Candidates that no answer has settled for this batch.
+spec fn is_pool(books: Books, batch: Size, pool: [Size]) -> Bool {
+  is_increasing(pool) and every record in pool {
+    is_in_window(books, batch, record)
+      and not books.answers.confirmed_to.has(record)
+      and not is_ruled_out(books, batch, record)
+  }
+}
+
+spec fn is_drawn_from(books: Books, batch: Size, set: [Size], pool: [Size]) -> Bool {
+  every record in set { pool.has(record) or is_confirmed(books, batch, record) }
+}
+
+// The explanations that need nothing but the confirmed records and the pool.
+spec fn drawn_from(books: Books, batch: Size, pool: [Size]) -> [List<Size>] {
+  all_explanations(books, batch).filter(set => is_drawn_from(books, batch, set, pool))
+}
+
+// The outcome is right about its pool, which has every unconfirmed record of these sets.
+spec fn Outcome.stands_for(self, books: Books, batch: Size, sets: [List<Size>]) -> Bool {
+  is_pool(books, batch, @pool())
+    and @is_count_of(books, batch, drawn_from(books, batch, @pool()))
+    and every set in sets { is_drawn_from(books, batch, set, @pool()) }
 }
 
 // This stays true while records are handed out, even before the batch is counted again.
 spec fn Finding.is_sound(self, books: Books, ledger: Ledger, batch: Size) -> Bool {
   batch < books.batches.size
-    and @outcome.stands_for(books.records, books.batches[batch], remaining(books, ledger, batch))
+    and @outcome.stands_for(books, batch, remaining(books, ledger, batch))
     and @candidates == window_of(books.records, books.batches[batch])
-    and is_within(@outcome.pool(), @candidates)
+    and are_the_confirmed(books, batch, @confirmed)
     and (@first_count is not some(first) or first.value() == all_explanations(books, batch).size)
     and (@round != 1 or @outcome.count() == @first_count)
 }
@@ -31,6 +66,7 @@ spec fn Finding.is_sound(self, books: Books, ledger: Ledger, batch: Size) -> Boo
 spec fn are_sound(books: Books, ledger: Ledger, findings: [Finding]) -> Bool {
   findings.size == books.batches.size
     and ledger.entries.size == books.records.size
+    and places_the_confirmed(books, ledger)
     and every batch, finding in findings { finding.is_sound(books, ledger, batch) }
 }
 
@@ -49,67 +85,180 @@ proof fn candidates_are_window(books: Books, batch: Size, candidates: [Size]) {
   prove is_increasing(candidates)
 }
 
-// A record that's in no explanation makes no difference to them.
-proof fn drop_unused(records: [Record], pool: [Size], batch: Batch, outcome: Outcome) {
-  spec sets = explanations_among(records, pool, batch)
+proof fn one_filter(
+  books: Books,
+  batch: Size,
+  sets: [List<Size>],
+  confirmed: [Size],
+  pool: [Size],
+) {
+  require every set in sets {
+    completes(set, confirmed, pool)
+      == (agrees_with_answers(books, batch, set) and is_drawn_from(books, batch, set, pool))
+  }
 
-  require is_increasing(pool), outcome.is_count_of(sets), outcome is :counted(_)
+  decreases sets.size
+  claim sets
+      .filter(set => agrees_with_answers(books, batch, set))
+      .filter(set => is_drawn_from(books, batch, set, pool))
+    == sets.filter(set => completes(set, confirmed, pool))
+
+  if not sets.is_empty() {
+    one_filter(books, batch, sets[..sets.size - 1], confirmed, pool)
+  }
+}
+
+proof fn count_drawn(
+  books: Books,
+  batch: Size,
+  confirmed: [Size],
+  pool: [Size],
+  amounts: [Int],
+  pin: Int,
+) {
+  require are_the_confirmed(books, batch, confirmed), is_pool(books, batch, pool)
+  require are_amounts_of(books.records, pool, amounts)
+
+  spec given = books.batches[batch]
+  spec sets = drawn_from(books, batch, pool)
+  spec total = given.total.units - total_of(books.records, confirmed)
+  spec size = if given.item_count is some(items) { items - confirmed.size } else { 0 }
+  claim sets_of(amounts, unit_of(given.item_count), total, size, pin)
+    == if pool.get(pin) is some(record) { uses_of(sets, record) } else { sets.size }
+
+  window_members(books.records, given)
+  prove every set in matching_sets(books, batch) {
+    completes(set, confirmed, pool)
+      == (agrees_with_answers(books, batch, set) and is_drawn_from(books, batch, set, pool))
+  }
+
+  one_filter(books, batch, matching_sets(books, batch), confirmed, pool)
+  count_completions(
+    books.records,
+    window_of(books.records, given),
+    confirmed,
+    pool,
+    amounts,
+    given,
+    pin,
+  )
+}
+
+// A record that's in no explanation makes no difference to them.
+proof fn drop_unused(books: Books, batch: Size, pool: [Size], outcome: Outcome) {
+  spec sets = drawn_from(books, batch, pool)
+
+  require is_pool(books, batch, pool),
+    outcome.is_count_of(books, batch, sets),
+    outcome is :counted(_)
   require is_increasing(outcome.pool()), is_within(outcome.pool(), pool)
 
-  claim outcome.stands_for(records, batch, sets)
+  claim outcome.stands_for(books, batch, sets)
 
   prove every set in sets {
-    every record in set { outcome.pool().has(record) }
+    every record in set {
+      outcome.pool().has(record) or is_confirmed(books, batch, record)
+    }
   } by {
     uses_in_all_or_any(sets, record)
   }
 
-  narrow(records, pool, outcome.pool(), batch)
-  filter_all(sets, set => set.all(record => outcome.pool().has(record)))
+  filter_same(
+    all_explanations(books, batch),
+    set => is_drawn_from(books, batch, set, pool),
+    set => is_drawn_from(books, batch, set, outcome.pool()),
+  )
 }
 
-proof fn within_pool(records: [Record], pool: [Size], batch: Batch) {
-  require is_increasing(pool)
-  claim every set in explanations_among(records, pool, batch) {
-    is_increasing(set) and is_within(set, pool)
+proof fn within_window(books: Books, batch: Size) {
+  claim every set in matching_sets(books, batch) {
+    is_increasing(set) and every record in set { is_in_window(books, batch, record) }
   }
 
-  subset_members(pool)
+  if books.batches.get(batch) is some(given) {
+    window_members(books.records, given)
+    subset_members(window_of(books.records, given))
+  }
 }
 
 // A pool of free records that has all that the remaining explanations need gives just those.
 proof fn pool_is_enough(books: Books, ledger: Ledger, batch: Size, pool: [Size]) {
-  require batch < books.batches.size, is_increasing(pool), is_free(ledger, batch, pool)
-  require is_within(pool, window_of(books.records, books.batches[batch]))
-  require every set in remaining(books, ledger, batch) { is_within(set, pool) }
-  claim explanations_among(books.records, pool, books.batches[batch])
-    == remaining(books, ledger, batch)
+  require places_the_confirmed(books, ledger), is_free(ledger, batch, pool)
+  require every set in remaining(books, ledger, batch) { is_drawn_from(books, batch, set, pool) }
+  claim drawn_from(books, batch, pool) == remaining(books, ledger, batch)
 
-  window_members(books.records, books.batches[batch])
-  narrow(books.records, window_of(books.records, books.batches[batch]), pool, books.batches[batch])
   filter_same(
     all_explanations(books, batch),
-    set => set.all(record => pool.has(record)),
+    set => is_drawn_from(books, batch, set, pool),
     set => is_free(ledger, batch, set),
   )
 }
 
-proof fn first_finding(books: Books, ledger: Ledger, batch: Size, finding: Finding) {
-  require batch < books.batches.size, ledger.entries.size == books.records.size
-  require every entry in ledger.entries { entry.owner is none }
-  require finding.candidates == window_of(books.records, books.batches[batch])
-  require finding.outcome.stands_for(
-    books.records,
-    books.batches[batch],
-    all_explanations(books, batch),
-  )
-  require is_within(finding.outcome.pool(), finding.candidates),
-    finding.outcome.count() == finding.first_count
-  claim finding.is_sound(books, ledger, batch) and is_free(ledger, batch, finding.outcome.pool())
+// No explanation has a record that's confirmed to another batch, so at first they all remain.
+proof fn all_remain(books: Books, ledger: Ledger, batch: Size) {
+  require ledger.entries.size == books.records.size
+  require every record, entry in ledger.entries {
+    if entry.owner is some(owner) { is_confirmed(books, owner, record) }
+  }
+
+  claim remaining(books, ledger, batch) == all_explanations(books, batch)
+
+  within_window(books, batch)
+  filter_all(all_explanations(books, batch), set => is_free(ledger, batch, set))
+}
+
+// A record is confirmed to at most one batch, so there's no conflict to hold one back.
+proof fn first_ledger_places(books: Books, ledger: Ledger, demands: [Demand]) {
+  require every demand: Demand {
+    demands.has(demand) == is_confirmed(books, demand.batch, demand.record)
+  }
+
+  require every record, entry in ledger.entries {
+    every batch: Size {
+      entry.required_by.has(batch) == is_confirmed(books, batch, record)
+    }
+  }
+
+  require every demand in demands {
+    demand.record < ledger.entries.size
+      and (ledger.in_conflict.has(demand.batch)
+        or ledger.entries[demand.record].owner == demand.batch)
+  }
+
+  claim places_the_confirmed(books, ledger)
+
+  prove every batch: Size { not ledger.in_conflict.has(batch) }
+  prove every record, batch in books.answers.confirmed_to { demands.has(Demand { batch, record }) }
+}
+
+proof fn first_pool(books: Books, batch: Size, confirmed: [Size], pool: [Size]) {
+  require batch < books.batches.size, confirmed_are_candidates(books)
+
+  spec window = window_of(books.records, books.batches[batch])
+
+  require confirmed == window.filter(record => books.answers.confirms(batch, record))
+  require pool == window.filter(record => books.answers.leaves_open(batch, record))
+
+  claim are_the_confirmed(books, batch, confirmed) and is_pool(books, batch, pool)
+  claim drawn_from(books, batch, pool) == all_explanations(books, batch)
 
   window_members(books.records, books.batches[batch])
-  filter_all(all_explanations(books, batch), set => is_free(ledger, batch, set))
-  pool_is_enough(books, ledger, batch, finding.outcome.pool())
+  within_window(books, batch)
+  filter_all(all_explanations(books, batch), set => is_drawn_from(books, batch, set, pool))
+}
+
+proof fn first_finding(books: Books, ledger: Ledger, batch: Size, finding: Finding) {
+  require are_the_confirmed(books, batch, finding.confirmed), has_only_the_confirmed(books, ledger)
+  require finding.candidates == window_of(books.records, books.batches[batch])
+  require finding.outcome.stands_for(books, batch, all_explanations(books, batch))
+  require finding.outcome.count() == finding.first_count
+  claim finding.is_sound(books, ledger, batch) and is_free(ledger, batch, finding.outcome.pool())
+
+  all_remain(books, ledger, batch)
+  filter_all(
+    all_explanations(books, batch),
+    set => is_drawn_from(books, batch, set, finding.outcome.pool()),
+  )
 }
 
 proof fn fewer_remain(books: Books, before: Ledger, after: Ledger, batch: Size) {
@@ -127,11 +276,10 @@ proof fn stay_sound(books: Books, before: Ledger, after: Ledger, findings: [Find
 }
 
 proof fn smaller_pool(books: Books, ledger: Ledger, batch: Size, finding: Finding, pool: [Size]) {
-  require finding.is_sound(books, ledger, batch)
+  require finding.is_sound(books, ledger, batch), places_the_confirmed(books, ledger)
   require pool == finding.outcome.pool().filter(record => is_open(ledger, batch, record))
-  claim is_increasing(pool) and is_free(ledger, batch, pool) and is_within(pool, finding.candidates)
-  claim explanations_among(books.records, pool, books.batches[batch])
-    == remaining(books, ledger, batch)
+  claim is_pool(books, batch, pool) and is_free(ledger, batch, pool)
+  claim drawn_from(books, batch, pool) == remaining(books, ledger, batch)
 
   pool_is_enough(books, ledger, batch, pool)
 }
@@ -206,14 +354,16 @@ proof fn Round.demands_what_it_requires(self, books: Books) {
   require are_current(books, @ledger, @findings)
   claim every batch: Size {
     every record: Size {
-      is_demanded(@findings, batch, record) == @requires(books, batch, record)
+      is_demanded(@findings, batch, record)
+        == (@requires(books, batch, record) and not is_confirmed(books, batch, record))
     }
   }
 
   current_findings(books, @ledger, @findings)
   prove every batch: Size {
     every record: Size {
-      is_demanded(@findings, batch, record) == @requires(books, batch, record)
+      is_demanded(@findings, batch, record)
+        == (@requires(books, batch, record) and not is_confirmed(books, batch, record))
     }
   } by {
     uses_in_all_or_any(remaining(books, @ledger, batch), record)
@@ -264,7 +414,8 @@ spec fn have_first_counts(findings: [Finding], first: [Finding]) -> Bool {
   }
 }
 
-// Nothing is handed out before the first round, so all of a batch's explanations remain.
+// Only confirmed records are handed out before the first round, so all of a batch's explanations
+// remain.
 proof fn first_round_requires(books: Books, history: [Round], ledger: Ledger, findings: [Finding]) {
   require is_history_of(books, history, ledger), not history.is_empty()
   require have_first_counts(findings, history[0].findings)
@@ -277,14 +428,14 @@ proof fn first_round_requires(books: Books, history: [Round], ledger: Ledger, fi
   }
 
   start = history[0].ledger
-  prove every entry in start.entries { entry.owner is none }
+  prove every record, entry in start.entries {
+    if entry.owner is some(owner) { is_confirmed(books, owner, record) }
+  }
+
   prove every batch in 0..books.batches.size {
     remaining(books, start, batch) == all_explanations(books, batch)
   } by {
-    given = books.batches[batch]
-    window_members(books.records, given)
-    within_pool(books.records, window_of(books.records, given), given)
-    filter_all(all_explanations(books, batch), set => is_free(start, batch, set))
+    all_remain(books, start, batch)
   }
 }
 
@@ -328,23 +479,25 @@ proof fn after_round(books: Books, history: [Round], round: Round, batches: [Siz
   settled(books, history, round, batches, after)
 }
 
-proof fn owners_cover_their_records(books: Books, history: [Round], ledger: Ledger) {
-  require is_history_of(books, history, ledger)
+proof fn owners_are_allowed(books: Books, history: [Round], ledger: Ledger) {
+  require is_history_of(books, history, ledger), confirmed_are_candidates(books)
   claim every record, entry in ledger.entries {
-    if entry.owner is some(batch) { is_in_window(books, batch, record) }
+    if entry.owner is some(batch) {
+      is_in_window(books, batch, record) and not is_ruled_out(books, batch, record)
+    }
   }
 
   prove every round in history {
     every batch: Size {
       every record: Size {
-        if round.requires(books, batch, record) { is_in_window(books, batch, record) }
+        if round.requires(books, batch, record) {
+          is_in_window(books, batch, record) and not is_ruled_out(books, batch, record)
+        }
       }
     }
   } by {
     prove all_explanations(books, batch).has(remaining(books, round.ledger, batch)[0])
-    given = books.batches[batch]
-    window_members(books.records, given)
-    within_pool(books.records, window_of(books.records, given), given)
+    within_window(books, batch)
   }
 }
 
@@ -373,10 +526,8 @@ proof fn Reconciliation.receives_the_last_set(self, books: Books, batch: Size) {
   claim sets == [received(@ledger.entries, batch)]
     and explains(books.records, sets[0], books.batches[batch])
 
-  given = books.batches[batch]
   prove all_explanations(books, batch).has(sets[0]) and is_free(@ledger, batch, sets[0])
-  window_members(books.records, given)
-  within_pool(books.records, window_of(books.records, given), given)
+  within_window(books, batch)
   received_members(@ledger.entries, batch)
   prove every record in sets[0] { @ledger.entries[record].owner == batch }
 
@@ -407,9 +558,7 @@ proof fn Reconciliation.resolves_whole_batches(self, books: Books) {
 spec fn Truth.bears_out(self, books: Books, rounds: [Round]) -> Bool {
   every batch: Size {
     every record: Size {
-      if has_required(books, rounds, batch, record) {
-        @sets.get(batch) is some(set) and set.has(record)
-      }
+      if has_required(books, rounds, batch, record) { @has(batch, record) }
     }
   }
 }
@@ -419,19 +568,19 @@ proof fn Truth.survives(self, books: Books, rounds: [Round], ledger: Ledger) {
   claim @is_respected_by(books, ledger)
 
   prove every record, entry in ledger.entries {
-    every batch in entry.required_by { @sets.get(batch) is some(set) and set.has(record) }
+    every batch in entry.required_by { @has(batch, record) }
   }
 
   prove every record, entry in ledger.entries {
-    if entry.owner is some(batch) { @sets.get(batch) is some(set) and set.has(record) }
+    if entry.owner is some(batch) { @has(batch, record) }
   }
 
   prove every batch in 0..books.batches.size {
     remaining(books, ledger, batch).has(@sets[batch])
   } by {
-    given = books.batches[batch]
-    window_members(books.records, given)
-    within_pool(books.records, window_of(books.records, given), given)
+    within_window(books, batch)
+    prove agrees_with_answers(books, batch, @sets[batch])
+    prove all_explanations(books, batch).has(@sets[batch])
     prove is_free(ledger, batch, @sets[batch])
     filter_is(all_explanations(books, batch), set => is_free(ledger, batch, set))
   }
