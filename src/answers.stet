@@ -26,6 +26,26 @@ pub fn Answers.leaves_open(self, batch: Size, record: Size) -> Bool {
 }
 
 pub fn Answers.add(edit self, answer: Answer) {
+  // It's refused just when it disagrees with an earlier answer about the same record.
+  claim fails
+    == if answer.belongs {
+      (old self).excludes(answer.batch, answer.record)
+    } else {
+      (old self).confirms(answer.batch, answer.record)
+    }
+
+  // Otherwise it's kept, and no other answer is lost or made up.
+  claim every record: Size {
+    is_new = succeeds and answer.belongs and record == answer.record
+    @confirmed_to.get(record)
+      == if is_new { some(answer.batch) } else { (old @confirmed_to).get(record) }
+  }
+
+  claim every pair: (Size, Size) {
+    is_new = succeeds and not answer.belongs and pair == (answer.batch, answer.record)
+    @ruled_out.has(pair) == (is_new or (old @ruled_out).has(pair))
+  }
+
   Answer { batch, record, belongs } = answer
   if @confirmed_to.get(record) is some(owner) and belongs != (owner == batch) {
     fail Disagreement.confirmed_to(owner)

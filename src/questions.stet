@@ -27,10 +27,38 @@ pub fn render(books: Books, found: Reconciliation) -> Text {
   sheet.take_text()
 }
 
-// A record is only asked about once, or two yeses could confirm it to two batches.
+// It's about one of the batch's candidates, and has the counts that were found for that.
+spec fn Question.is_true_to(self, found: Reconciliation) -> Bool {
+  found.findings.get(@batch) is some(finding)
+    and finding.candidates.has(@record)
+    and finding.outcome is :counted(explanations)
+    and explanations.uses.get(@record) == @if_yes
+    and @if_no.value() == explanations.count.value() - @if_yes.value()
+}
+
+spec fn Question.is_unanswered(self, books: Books) -> Bool {
+  not books.answers.confirmed_to.has(@record) and not books.answers.ruled_out.has((@batch, @record))
+}
+
 fn choose(books: Books, found: Reconciliation) -> List<Question> {
+  claim every question in result { question.is_true_to(found) }
+
+  // No way of answering them can disagree with an earlier answer, or with itself.
+  claim every question in result { question.is_unanswered(books) }
+  claim every j in 0..result.size {
+    every i in 0..j { result[i].record != result[j].record }
+  }
+
   var picks = List<Question>(), askers = Map<Size, Size>()
   for at, batch in books.batches {
+    invariant every pick in picks {
+      pick.batch < at and pick.is_true_to(found) and pick.is_unanswered(books)
+    }
+
+    invariant every j in 0..picks.size {
+      every i in 0..j { picks[i].batch < picks[j].batch }
+    }
+
     if found.status(at) is not :ambiguous { continue }
     pick = best_question(books, found, at)
     if askers.get(pick.record) is not some(other) or batch.id < books.batches[other].id {
@@ -44,6 +72,8 @@ fn choose(books: Books, found: Reconciliation) -> List<Question> {
 }
 
 fn best_question(books: Books, found: Reconciliation, batch: Size) -> Question {
+  claim result.batch == batch and result.is_true_to(found) and result.is_unanswered(books)
+
   finding = found.findings[batch]
   :counted(explanations) = finding.outcome else panic("an ambiguous batch has been counted")
   var best: Question? = none
