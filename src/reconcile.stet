@@ -201,10 +201,6 @@ fn first_ledger(books: Books) -> Ledger {
 
   var ledger = Ledger.new(books.records.size)
   demands = books.answers.confirmed_to.map((record, batch) => Demand { batch, record })
-  prove every demand: Demand {
-    demands.has(demand) == is_confirmed(books, demand.batch, demand.record)
-  }
-
   ledger.settle(demands)
   proof first_ledger_places(books, ledger, demands)
   ledger

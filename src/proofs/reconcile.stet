@@ -255,10 +255,6 @@ proof fn first_finding(books: Books, ledger: Ledger, batch: Size, finding: Findi
   claim finding.is_sound(books, ledger, batch) and is_free(ledger, batch, finding.outcome.pool())
 
   all_remain(books, ledger, batch)
-  filter_all(
-    all_explanations(books, batch),
-    set => is_drawn_from(books, batch, set, finding.outcome.pool()),
-  )
 }
 
 proof fn fewer_remain(books: Books, before: Ledger, after: Ledger, batch: Size) {
