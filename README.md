@@ -39,7 +39,7 @@ An amount has at most two decimals and no thousands separators. Nothing is round
 | resolved | exactly one explanation remains, and the batch has received its records |
 | ambiguous | several remain. It still receives the records that are in all of them |
 | in conflict | it and another batch both require one record. Neither receives it |
-| unexplained | no set of its candidates reaches the total |
+| unexplained | no set of its candidates reaches the total and agrees with the answers |
 | crowded out | no explanation remains, now that other batches have taken records |
 | not counted | counting it would go over `--memory` or `--time-limit` |
 
@@ -50,6 +50,44 @@ The exit code is 0 if every batch was counted, whatever the counts were. It's 1 
 for bad input or options, and 3 if the report couldn't be written. A closed pipe, as with `| head`,
 ends it with 141.
 
+## Asking and answering
+An ambiguous batch can be settled from paper. `--questions` prints a CSV sheet of what to look up, in
+place of the report, and with the same exit codes.
+
+    tmp/main --questions examples/records.csv examples/batches.csv > sheet.csv
+
+    batch,record,date,amount,if_yes,if_no,belongs
+    B3,R07,2026-03-09,8500.00,1,1,
+
+`if_yes` and `if_no` are the numbers of the batch's remaining explanations with and without the
+record. Each ambiguous batch asks about the record for which they're closest. A record is only asked
+about once on a sheet, so some batches wait for the next one. Ties go to the id that sorts first.
+
+Write `yes` or `no` under `belongs`, or leave it blank, and pass the sheet back, as with
+[examples/answers.csv](examples/answers.csv):
+
+    tmp/main --answers examples/answers.csv examples/records.csv examples/batches.csv
+
+    Batch B3: resolved
+      Total 8,812.75 in 2 items, from 2026-03-09 to 2026-03-10
+      3 candidates, 1 explanation
+        must belong    R07  2026-03-09  8,500.00  confirmed
+        must belong    R09  2026-03-10    312.75  received
+        cannot belong  R08  2026-03-09  8,500.00
+
+Repeat `--answers` for each file, and add `--questions` for the next sheet. Give that a new name,
+since `>` empties its file first. In a spreadsheet, open the ids as text, or it may turn 007 into 7
+and run one that starts with `=`.
+
+Any CSV file with the columns `batch`, `record` and `belongs` will do, so you can answer what wasn't
+asked. An explanation then has every record that's confirmed to its batch, and none that's ruled out
+of it or confirmed to another. That can end a conflict, or leave a batch unexplained. A confirmed
+record is placed with its batch, whatever the batch's status.
+
+These are refused, with their file and line: an unknown batch or record, any other word under
+`belongs`, `yes` for a record outside the batch's window, `yes` and `no` for one pair, and one record
+confirmed to two batches.
+
 ## Large batches
 Counts are exact however many digits they have, but some are out of reach. About 50 candidates of
 any size can be counted in seconds, and so can hundreds if the total is modest or the item count is
@@ -58,19 +96,23 @@ seconds if they have to make 33 items. 100,000 records in 10,000 one-day batches
 
 A batch is skipped if it needs more than `--memory` (4G by default), or if it's estimated to take
 longer than `--time-limit` (none by default). It's tried again whenever it loses a candidate.
+Answers narrow a batch before it's counted, so they can bring it within both limits.
 
     tmp/main --memory 8G --time-limit 30s examples/records.csv examples/batches.csv
 
 ## What's proved, and what's tested
-**Proved,** from the books as they were read to the findings that the report is written from. An
-explanation *remains* if none of its records went to another batch.
+**Proved,** from the books and answers as they were read to the findings that the report and the
+sheet are written from. Only a set that agrees with the answers is an explanation, and it *remains*
+if none of its records went to another batch.
 - A batch's candidates are exactly the records in its window, once each.
 - The counts are exact, at any size and by either method. A batch's count is the number of
   explanations that remain when the rounds stop, and each record's is the number of those that have
-  it. The first round's count is of all the explanations in the window.
+  it, unless it's confirmed and so in them all. The first round's count is of all the explanations
+  in the window.
 - A record "must belong" only if it's in every remaining explanation, "cannot belong" only if it's
   in none, and "may belong" only if it's in some but not all. It's only "unknown" if the batch has
-  no count or no explanation.
+  no count or no explanation. Even then, a confirmed record must belong, and one that's ruled out or
+  confirmed elsewhere cannot.
 - A counted batch that isn't in conflict is resolved exactly when one explanation remains, and
   ambiguous when several do. An unexplained batch never had one.
 - A resolved batch has received the records of that explanation and no others, so they add up to its
@@ -79,11 +121,15 @@ explanation *remains* if none of its records went to another batch.
   receives it. That includes any two that have a count for round 1, and a record that's in all of
   their explanations then. No other batch is in conflict, and every other counted batch receives all
   that it requires.
-- A record only goes to a batch that requires it, and whose window it's in. It never goes to a
-  second batch, and is never taken back.
-- If the records can be divided so that every batch is explained, then no batch is in conflict, and
-  a record only goes to the batch that has it in every such division. That holds even if some
-  batches aren't counted.
+- A record only goes to a batch that requires it or that it's confirmed to, and whose window it's
+  in. It never goes to a second batch, and is never taken back.
+- A confirmed record always goes to its batch, and no record goes to a batch that it's ruled out of.
+- If the records can be divided so that every batch is explained and every answer is true, then no
+  batch is in conflict, and a record only goes to the batch that has it in every such division. That
+  holds even if some batches aren't counted.
+- Each answer is kept, unless it disagrees with an earlier one about the same record.
+- Each question is about a candidate of its batch that the answers leave open, and no two are about
+  one record. So no way of answering them can disagree. `if_yes` and `if_no` are exact.
 
 **Where the proofs stop:**
 - They don't say that a batch gets counted: one that's skipped meets them all. What a skipped batch
@@ -91,19 +137,22 @@ explanation *remains* if none of its records went to another batch.
 - They're about runs that finish. They don't rule out a crash, or limit time or memory.
 
 **Checked on every count,** as well: the explanations, taken together, add up to that many totals
-and that many item counts.
+and that many item counts, less what's confirmed. Every run checks again that each confirmed record
+is in its batch's window.
 
 **Only tested:**
 - Reading the files, the options and the exit codes. Drawn files with unused columns and blank rows
-  have to give the same books.
+  have to give the same books and answers.
+- Which questions are asked, and the sheet's text, against the model below. That a sheet reads back,
+  by filling in one after another at random, with awkward ids.
 - Which batches fit the budget, and that all do if there's none. On drawn batches, a count's real
   memory has to stay within about twice `--memory`, and its real time within about three times
   `--time-limit` (test/time_limit.py).
 - The report's text, its cautions and round numbers, and that a batch which lost no possible record
-  is called unexplained and not crowded out. On small drawn books, with and without a budget, every
-  line is compared with a model that lists all the subsets. On those books, an unseen conflict
-  always leaves a caution on the batch that took the record.
-- That the order of the rows doesn't matter, by shuffling them, with and without a budget.
+  is called unexplained and not crowded out. On small drawn books, with and without a budget or
+  answers, every line is compared with a model that lists all the subsets. On those books, an unseen
+  conflict always leaves a caution on the batch that took the record.
+- That the order of the rows doesn't matter, by shuffling them, with and without a budget or answers.
 
 The counts are also compared with plain tables of the amounts as given, and test/large.py checks
 what the built program prints for each record of a large batch.
@@ -112,11 +161,13 @@ what the built program prints for each record of a large batch.
 | In src/ | |
 |-|-|
 | books | reads the files |
+| answers | keeps the answers, and refuses one that disagrees |
 | problem | restates a total as a smaller subset-sum problem |
 | dense, sparse | count its sets, by a table of sums or by meeting in the middle |
 | cost, modular, tally | choose the method, and make its counts exact |
 | ledger | decides who receives a record |
 | reconcile | runs the rounds |
+| questions | chooses what to look up, and writes the sheet |
 | report, main | print the result |
 | explanations, rules, ways | define what the claims say, and aren't compiled |
 | proofs/ | has each module's lemmas |

@@ -3,6 +3,7 @@ import server/scenarios { CommandResult, run_command, start_command, write_file 
 
 const example_records: [u8] = embed "../examples/records.csv"
 const example_batches: [u8] = embed "../examples/batches.csv"
+const example_answers: [u8] = embed "../examples/answers.csv"
 const example_report: [u8] = embed "../examples/report.txt"
 
 fn with_tool(scene: fn()) {
@@ -13,6 +14,15 @@ fn with_tool(scene: fn()) {
 test "the example prints its report" with scenarios {
   with_tool(() => {
     expect run_command("records batches") == CommandResult { stdout: example_report.utf8_lossy() }
+  })
+}
+
+test "the example's answers are its sheet filled in, and resolve the batch" with scenarios {
+  with_tool(() => {
+    sheet = run_command("--questions records batches").stdout
+    expect sheet.replace(",\n", ",yes\n") == example_answers.utf8_lossy()
+    write_file("sheet", example_answers)
+    expect run_command("--answers sheet records batches").stdout.contains("Batch B3: resolved")
   })
 }
 
