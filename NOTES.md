@@ -10,9 +10,10 @@ and none that's ruled out of it or confirmed to another.
 
 1. The count is exact: every explanation is counted once, and nothing else is. Records with equal
    amounts are different records.
-2. A record "must belong" only if it's in every explanation, and "cannot belong" only if it's in none.
-   A confirmed record must belong, even if its batch has no explanation or no count.
-3. A batch is resolved only when exactly one explanation remains, and its records add up to its total.
+2. A record "must belong" only if it's in every explanation, and "cannot belong" only if it's in
+   none. A confirmed record must belong, even if its batch has no explanation or no count.
+3. A batch is resolved only when exactly one explanation remains, and its records add up to its
+   total.
 4. No record goes to two batches, or to a batch whose dates it falls outside.
 5. If two counted batches both require one record, the conflict is reported and neither receives it.
 6. The order of the rows in the files never changes who receives what.
@@ -20,23 +21,23 @@ and none that's ruled out of it or confirmed to another.
    is in conflict, and no record goes to the wrong batch.
 8. A batch that takes a record which an uncounted batch requires gets a caution.
 9. No record goes to a batch against an answer, and a confirmed record is always placed.
-10. A sheet, however its yeses and noes are filled in, is accepted along with the answers that it was
-    made from.
+10. A sheet, however its yeses and noes are filled in, is accepted along with the answers that it
+    was made from.
 
 ## Settled by the owner
 - **A record isn't held back because a batch that's too large to count might require it.** So a
   conflict with that batch may go unseen, which falls short of SPEC.md. That's accepted, given the
   caution (rule 8) and README.md's warning.
-- **A batch that's too large is tried again in every round** in which it has lost a candidate, though
-  each try can fill `--memory`.
+- **A batch that's too large is tried again in every round** in which it has lost a candidate,
+  though each try can fill `--memory`.
 - **A batch can be empty.** With a total of 0.00 and no item count, the empty set is an explanation,
   so a payment and its reversal aren't handed over as a certain match.
 - **A record that's in every explanation is a certain match, even if its batch is still ambiguous.**
   It goes to that batch, and stops being a candidate elsewhere.
 - **A batch in a conflict receives nothing from that round on.** It keeps its confirmed records, and
   what it received in earlier rounds. The contested record stays a candidate for every other batch.
-- **A batch that needs one of two records, and loses both in one round, is crowded out.** It required
-  neither, so that isn't a conflict, and the other batches keep their records.
+- **A batch that needs one of two records, and loses both in one round, is crowded out.** It
+  required neither, so that isn't a conflict, and the other batches keep their records.
 
 ## Other rules
 - All batches in a round are counted from the same records, and only then are any handed out.
@@ -47,12 +48,13 @@ and none that's ruled out of it or confirmed to another.
   counted before and so may never have had one.
 - A batch with no explanation, or no count, lists its remaining candidates as "unknown", unless an
   answer settles them.
-- Answers apply from round 1, and add no round or caution. A batch that they leave with no explanation
-  is unexplained, as when its confirmed records outnumber its items.
+- Answers apply from round 1, and add no round or caution. A batch that they leave with no
+  explanation is unexplained, as when its confirmed records outnumber its items.
 - Only the records that the answers leave open are charged to `--memory` and `--time-limit`.
 - A record that's ruled out, and that another batch has, is shown with that batch.
-- Answer files are read in the command line's order, which decides the later of two rows that disagree.
-  A row with a blank `belongs` isn't checked for its ids, but needs as many cells as the header.
+- Answer files are read in the command line's order, which decides the later of two rows that
+  disagree. A row with a blank `belongs` isn't checked for its ids, but needs as many cells as the
+  header.
 - A batch whose question goes to another batch gets no second choice.
 - A sheet has each id exactly as it was read, so that it can be read back. Control characters aren't
   replaced as they are in the report, and an id that starts with `=` isn't marked for a spreadsheet.
@@ -63,7 +65,8 @@ and none that's ruled out of it or confirmed to another.
   Headings ignore case, cells are trimmed, and blank rows are skipped wherever they are. Any other
   row needs as many cells as the header. The first bad row stops the run, with no report.
 - `--memory` applies to each count, including the number that it keeps for each record. Neither
-  limit covers reading the files, sorting a batch's candidates, or the report and what's kept for it.
+  limit covers reading the files, sorting a batch's candidates, or the report and what's kept for
+  it.
 - `--time-limit` applies to each count, and goes by an estimate and not the clock, so the same input
   and options always give the same report. A count that's known in advance to take a minute or more
   is announced on standard error.

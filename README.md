@@ -85,8 +85,8 @@ of it or confirmed to another. That can end a conflict, or leave a batch unexpla
 record is placed with its batch, whatever the batch's status.
 
 These are refused, with their file and line: an unknown batch or record, any other word under
-`belongs`, `yes` for a record outside the batch's window, `yes` and `no` for one pair, and one record
-confirmed to two batches.
+`belongs`, `yes` for a record outside the batch's window, `yes` and `no` for one pair, and one
+record confirmed to two batches.
 
 ## Large batches
 Counts are exact however many digits they have, but some are out of reach. About 50 candidates of
@@ -127,7 +127,8 @@ if none of its records went to another batch.
 - If the records can be divided so that every batch is explained and every answer is true, then no
   batch is in conflict, and a record only goes to the batch that has it in every such division. That
   holds even if some batches aren't counted.
-- Each answer is kept, unless it disagrees with an earlier one about the same record.
+- An answer is refused for disagreeing with an earlier one exactly when it does, and none that's
+  accepted is lost.
 - Each question is about a candidate of its batch that the answers leave open, and no two are about
   one record. So no way of answering them can disagree. `if_yes` and `if_no` are exact.
 
@@ -152,7 +153,8 @@ is in its batch's window.
   is called unexplained and not crowded out. On small drawn books, with and without a budget or
   answers, every line is compared with a model that lists all the subsets. On those books, an unseen
   conflict always leaves a caution on the batch that took the record.
-- That the order of the rows doesn't matter, by shuffling them, with and without a budget or answers.
+- That the order of the rows doesn't matter, by shuffling them, with and without a budget or
+  answers.
 
 The counts are also compared with plain tables of the amounts as given, and test/large.py checks
 what the built program prints for each record of a large batch.
