@@ -1,7 +1,15 @@
 # Notes
 
 ## Open questions
-None. The owner has settled the six that were here, and they're under "Settled by the owner".
+1. **Should a batch in conflict be linked to all that must belong to it?** The ticket for `--links`
+   says to link every record that must belong, and doesn't mention conflicts. A contested record
+   must belong to two batches, so rules 4 and 5 leave it with no row. One that's "held back by the
+   conflict" has none either, since the owner settled that such a batch receives nothing more.
+2. **Should a batch keep its deduced links once it has no explanation left, or no count?** For now
+   it doesn't. The report calls those records "unknown" and not "must belong", though it still
+   counts them as placed. So there can be fewer links than records placed.
+3. **Should `--links` warn of conflicts and cautions?** For now only the report shows them, as with
+   `--questions`, and README.md says to read it before loading. A batch with a caution has its rows.
 
 ## Rules that must always hold
 An explanation is a set of candidates that reaches the total to the centime, with the known number
@@ -23,6 +31,10 @@ and none that's ruled out of it or confirmed to another.
 9. No record goes to a batch against an answer, and a confirmed record is always placed.
 10. A sheet, however its yeses and noes are filled in, is accepted along with the answers that it
     was made from.
+11. A record is only linked to a batch that it must belong to, and that has received it. So one that
+    may or cannot belong never is, and rules 4 to 7 and 9 hold for the links too.
+12. The links of a resolved batch add up to its total, to the centime and in the known number of
+    items.
 
 ## Settled by the owner
 - **A record isn't held back because a batch that's too large to count might require it.** So a
@@ -56,8 +68,10 @@ and none that's ruled out of it or confirmed to another.
   disagree. A row with a blank `belongs` isn't checked for its ids, but needs as many cells as the
   header.
 - A batch whose question goes to another batch gets no second choice.
-- A sheet has each id exactly as it was read, so that it can be read back. Control characters aren't
-  replaced as they are in the report, and an id that starts with `=` isn't marked for a spreadsheet.
+- The sheet and the links have each id exactly as it was read, so that it can be read back. Control
+  characters aren't replaced as they are in the report, and an id that starts with `=` isn't marked
+  for a spreadsheet.
+- `--links` with `--questions` is refused before any file is read.
 - A batch gets a caution if it took a possible record from, or lost one to, a batch that ends up in
   conflict, crowded out or not counted. Cautions aren't passed further along.
 - From a million explanations on, a record's share is shown as a percentage, but never 0% or 100%.
