@@ -241,6 +241,14 @@ pub fn Ending.verdict(self, batch: Int, record: Int) -> Str {
   if fate.uses(record) > 0 { "may belong" } else { "cannot belong" }
 }
 
+// A batch is linked to what must belong to it, unless a conflict has kept that from it.
+pub fn Ending.links(self, batch: Int) -> List<Int> {
+  @world.window(batch).filter(record => {
+    is_withheld = @is_in_conflict(batch) and @owners[record] is none
+    @verdict(batch, record) == "must belong" and not is_withheld
+  })
+}
+
 // The batches that this one is to be cautioned about.
 pub fn Ending.cautions(self, batch: Int) -> List<Int> {
   List.filled_by(@fates.size, other => other).filter(other => {

@@ -259,6 +259,14 @@ pub fn Reconciliation.verdict(self, answers: Answers, batch: Size, record: Size)
   if times == explanations.count { :must } else { :may }
 }
 
+// The records to load into a batch, in the books' order. Neither test implies the other: a conflict
+// holds back records that must belong, and a batch can lose its explanations after receiving some.
+pub fn Reconciliation.linked_to(self, answers: Answers, batch: Size) -> List<Size> {
+  @findings[batch].candidates.filter(record => {
+    @ledger.entries[record].owner == batch and @verdict(answers, batch, record) is :must
+  })
+}
+
 pub fn Outcome.count(self) -> Nat? {
   if self is :counted(explanations) { explanations.count } else { none }
 }

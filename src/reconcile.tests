@@ -24,6 +24,10 @@ fn Reconciliation.statuses(self) -> List<Status> {
   List.filled_by(@findings.size, at => @status(at))
 }
 
+fn Reconciliation.links(self, given: Books) -> List<List<Int>> {
+  List.filled_by(@findings.size, at => @linked_to(given.answers, at).map(record => Int(record)))
+}
+
 test "the rounds agree with listing explanations and crossing them out" (seed: u64) {
   var rng = random.new(seed)
   has_answers = each(false, true)
@@ -37,6 +41,7 @@ test "the rounds agree with listing explanations and crossing them out" (seed: u
     for batch, fate in ending.fates {
       sets = fate.explanations
       is_in_conflict = ending.is_in_conflict(batch)
+      expect found.links(given)[batch] == ending.links(batch)
       expect (found.status(batch) is :conflict) == is_in_conflict
       expect (found.status(batch) is :resolved)
         == (fate.is_counted and sets.size == 1 and not is_in_conflict)
@@ -96,6 +101,10 @@ fn findings_by_id(given: Books, budget: Cost) -> Set<Text> {
     for position, record in given.records {
       is_received = found.ledger.entries[position].owner == at
       facts.add("{batch.id} {record.id} {found.verdict(given.answers, at, position)} {is_received}")
+    }
+
+    for record in found.linked_to(given.answers, at) {
+      facts.add("{batch.id} is linked to {given.records[record].id}")
     }
   }
 
@@ -210,4 +219,25 @@ test "confirmed records take none of the memory allowed" {
   expect found.findings[0].outcome is :counted(sets)
     and sets.count == nat(1).shl(2000)
     and sets.uses.size == 2000
+}
+
+test "neither a contested record nor one that its conflict holds back is linked" {
+  given = open_books([100, 7], [100, 107])
+  found = reconcile(given, cost.unlimited)
+  expect found.verdict(given.answers, 1, each(0, 1)) is :must
+  expect found.links(given) == [[], []]
+}
+
+test "a batch in conflict is linked to what's confirmed, and what it received before" {
+  given = answered(open_books([1, 10, 11, 500, 7000], [1, 11, 7511]), "B2,R4,yes")
+  found = reconcile(given, cost.unlimited)
+  expect found.statuses() == [:resolved, :conflict, :conflict]
+  expect found.links(given) == [[0], [], [3, 4]]
+}
+
+test "a crowded-out batch is only linked to what's confirmed, though it received more" {
+  given = answered(open_books([1, 100, 10, 91, 500, 7000], [1, 10, 7601]), "B2,R5,yes")
+  found = reconcile(given, cost.unlimited)
+  expect found.status(2) is :crowded_out and found.owners()[4..] == [2, 2]
+  expect found.links(given) == [[0], [2], [5]]
 }
