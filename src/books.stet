@@ -48,6 +48,13 @@ pub fn Books.confirms_within_windows(self) -> Bool {
   })
 }
 
+// How a row of the sheet or of the links begins. Ids are just as they were read, since the row has
+// to be read back.
+pub fn Books.cells_naming(self, batch: Size, position: Size) -> List<Text> {
+  record = @records[position]
+  [@batches[batch].id, record.id, "{record.date}", record.amount.text()]
+}
+
 pub fn read_records(text: Str) -> List<Record> {
   var records = List<Record>()
   for_each_named_row(text, ["id", "date", "amount"], row => {

@@ -7,21 +7,12 @@ import ./reconcile { Explanations, Reconciliation }
 // `if_yes` and `if_no` count the batch's remaining explanations with and without the record.
 data Question { batch: Size, record: Size, if_yes: Nat, if_no: Nat }
 
-// Ids are written just as they are, since the sheet has to be read back.
 pub fn render(books: Books, found: Reconciliation) -> Text {
   var sheet = csv.Writer.for_programs(',', line_ending: :lf)
   sheet.write_row(["batch", "record", "date", "amount", "if_yes", "if_no", "belongs"])
   for question in choose(books, found) {
-    record = books.records[question.record]
-    sheet.write_row([
-      books.batches[question.batch].id,
-      record.id,
-      "{record.date}",
-      record.amount.text(),
-      question.if_yes.decimal(),
-      question.if_no.decimal(),
-      "",
-    ])
+    names = books.cells_naming(question.batch, question.record)
+    sheet.write_row(names + [question.if_yes.decimal(), question.if_no.decimal(), ""])
   }
 
   sheet.take_text()

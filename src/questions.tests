@@ -2,7 +2,7 @@ import random
 
 import ./cost
 import ./model { Ending }
-import ./worlds { books_of, ending_of, random_budget, random_world }
+import ./worlds { books_of, ending_of, random_budget, random_world, rename }
 
 const header = "batch,record,date,amount,if_yes,if_no,belongs\n"
 
@@ -58,37 +58,6 @@ fn expected_rows(ending: Ending, given: Books) -> List<(Int, Int, Text, Text)> {
       other => other.1 == pick.1 and given.batches[other.0].id < given.batches[pick.0].id
     )
   })
-}
-
-// Gives the records and the batches ids that are awkward to write, and in no order.
-fn rename(edit given: Books, edit rng: random.Rng) {
-  var ids: List<Text> = [
-    "R9",
-    "R10",
-    "r1",
-    "a,b",
-    "a;b;c;d",
-    "a\tb",
-    "\"",
-    "\"a\"",
-    "a\nb",
-    "a\r\nb",
-    "a\rb",
-    "a\n\nb",
-    "=1",
-    "'a",
-    "\u{feff}a",
-    "\u{1b}[0m",
-    "\u{0}",
-    "الرباط",
-    "yes",
-    "batch",
-  ]
-
-  rng.shuffle(edit ids)
-  for at, edit record in given.records { record.id = ids[at] }
-  rng.shuffle(edit ids)
-  for at, edit batch in given.batches { batch.id = ids[at] }
 }
 
 test "every row of the sheet says what the model does" (seed: u64) {

@@ -75,3 +75,34 @@ pub fn ending_of(world: World, budget: Cost) -> Ending {
     true
   })
 }
+
+// Gives the records and the batches ids that are awkward to write, and in no order.
+pub fn rename(edit given: Books, edit rng: random.Rng) {
+  var ids: List<Text> = [
+    "R9",
+    "R10",
+    "r1",
+    "a,b",
+    "a;b;c;d",
+    "a\tb",
+    "\"",
+    "\"a\"",
+    "a\nb",
+    "a\r\nb",
+    "a\rb",
+    "a\n\nb",
+    "=1",
+    "'a",
+    "\u{feff}a",
+    "\u{1b}[0m",
+    "\u{0}",
+    "الرباط",
+    "yes",
+    "batch",
+  ]
+
+  rng.shuffle(edit ids)
+  for at, edit record in given.records { record.id = ids[at] }
+  rng.shuffle(edit ids)
+  for at, edit batch in given.batches { batch.id = ids[at] }
+}
