@@ -1,12 +1,13 @@
 // totals RECORDS BATCHES
 //
-// Reads the two files and any answers, reconciles them and prints the report or the questions.
+// Reads the two files and any answers, reconciles them and prints the report, questions or links.
 import cli
 import io
 import settings
 import system
 import ./books { BadRow, Batch, Books }
 import ./cost { Cost }
+import ./links
 import ./questions
 import ./reconcile
 import ./report
@@ -18,10 +19,11 @@ data Options {
   // a CSV file with the columns batch, record and belongs (yes or no)
   answers: List<cli.File> = [],
   questions: Bool,      // print a CSV sheet of what to look up next, in place of the report
+  links: Bool,          // print a CSV file of the links to load, in place of the report
   memory: Text = "4G",  // skip a batch whose count needs more memory than this
   // skip a batch whose count would take about this long or more, such as 30s
   time_limit: Duration?,
-}
+} where not (links and questions), "--links can't be used with --questions"
 
 Options is cli.Cli {
   records as "RECORDS", batches as "BATCHES", answers as "--answers FILE", memory as "--memory SIZE"
@@ -69,6 +71,8 @@ fn main() -> u8 {
   found = reconcile.reconcile(given, budget, warn_if_slow)
   output = if options.questions {
     questions.render(given, found)
+  } else if options.links {
+    links.render(given, found)
   } else {
     report.render(given, found)
   }

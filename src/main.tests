@@ -292,7 +292,7 @@ test "a bad answer is refused with its file and line, and no report" with scenar
       ("--answers monday --answers x", "x: no such file or folder"),
     )
 
-    expect run_command("{options} records batches{each("", " --questions")}")
+    expect run_command("{options} records batches{each("", " --questions", " --links")}")
       == CommandResult { exit_code: 2, stderr: "totals: {message}\n" }
   })
 }
@@ -343,5 +343,195 @@ test "answers bring a batch within the memory allowed" with scenarios {
     write_file("found", "batch,record,belongs\n{rows.join("\n")}")
     expect run_command("--memory 64M --answers found --questions records batches")
       == CommandResult { stdout: sheet_header + "B1,R59,2026-03-02,1059347.53,1,1,\n" }
+  })
+}
+
+const links_header = "batch,record,date,amount,basis\n"
+
+test "resolved and ambiguous batches are linked to what must belong, on its basis" with scenarios {
+  with_tool(() => {
+    write_file(
+      "records",
+      """
+        id,date,amount
+        R01,2026-03-02,1200.00
+        R02,2026-03-02,450.50
+        R03,2026-03-03,749.50
+        R04,2026-03-03,3100.25
+        R05,2026-03-04,-200.00
+        R06,2026-03-04,980.00
+        R07,2026-03-09,8500.00
+        R08,2026-03-09,8500.00
+        R09,2026-03-10,312.75
+        """,
+    )
+    write_file(
+      "batches",
+      """
+        id,total,from,to,items
+        B1,450.50,2026-03-02,2026-03-02,1
+        B2,4100.25,2026-03-02,2026-03-04,
+        B3,8812.75,2026-03-09,2026-03-10,2
+        """,
+    )
+    expect run_command("--links records batches") == CommandResult {
+      stdout: """
+        batch,record,date,amount,basis
+        B1,R02,2026-03-02,450.50,deduced
+        B2,R01,2026-03-02,1200.00,deduced
+        B2,R04,2026-03-03,3100.25,deduced
+        B2,R05,2026-03-04,-200.00,deduced
+        B3,R09,2026-03-10,312.75,deduced
+
+        """,
+    }
+
+    write_file("found", "batch,record,belongs\nB3,R07,no\nB3,R09,yes\n")
+    expect run_command("--links --answers found records batches") == CommandResult {
+      stdout: """
+        batch,record,date,amount,basis
+        B1,R02,2026-03-02,450.50,deduced
+        B2,R01,2026-03-02,1200.00,deduced
+        B2,R04,2026-03-03,3100.25,deduced
+        B2,R05,2026-03-04,-200.00,deduced
+        B3,R08,2026-03-09,8500.00,deduced
+        B3,R09,2026-03-10,312.75,confirmed
+
+        """,
+    }
+  })
+}
+
+test "links are in the files' order, and written as on the sheet" with scenarios {
+  with_tool(() => {
+    write_file(
+      "records",
+      """
+        id;date;amount
+        T9;2026-03-06;1250000,5
+        CHQ 12, Fes;2026-03-05;-0,07
+        T10;2026-03-05;300
+        "T""2";2026-03-07;999
+        """,
+    )
+    write_file(
+      "batches",
+      """
+        id,total,from,to,items
+        "Lot 7, soir",999.00,2026-03-07,,
+        A1,1250300.43,,2026-03-06,3
+        """,
+    )
+    write_file("found", "batch,record,belongs\nA1,T10,yes\n")
+    expect run_command("--links --answers found records batches") == CommandResult {
+      stdout: """
+        batch,record,date,amount,basis
+        "Lot 7, soir","T""2",2026-03-07,999.00,deduced
+        A1,T9,2026-03-06,1250000.50,deduced
+        A1,"CHQ 12, Fes",2026-03-05,-0.07,deduced
+        A1,T10,2026-03-05,300.00,confirmed
+
+        """,
+    }
+  })
+}
+
+fn write_undecided_batches() {
+  write_file(
+    "records",
+    """
+      id,date,amount
+      R1,2026-03-02,500.00
+      R2,2026-03-02,500.00
+      R3,2026-03-03,70.00
+      R4,2026-03-04,25.00
+      """,
+  )
+  write_file(
+    "batches",
+    """
+      id,total,from,to,items
+      B1,500.00,2026-03-02,2026-03-02,
+      B2,70.01,2026-03-03,2026-03-03,
+      B3,0.00,2026-03-04,2026-03-04,
+      """,
+  )
+}
+
+test "a batch with nothing to link has no row, but an unexplained one has what's confirmed"
+    with scenarios {
+  with_tool(() => {
+    write_undecided_batches()
+    expect run_command("--links records batches") == CommandResult { stdout: links_header }
+    write_file("found", "batch,record,belongs\nB2,R3,yes\n")
+    expect run_command("--links --answers found records batches")
+      == CommandResult { stdout: links_header + "B2,R3,2026-03-03,70.00,confirmed\n" }
+  })
+}
+
+test "a batch that isn't counted is linked to what's confirmed, and the exit code is 1"
+    with scenarios {
+  with_tool(() => {
+    amounts = [
+      "531874998.31", "80907095.84", "161864975.79", "798800332.72", "289492236.69",
+      "97509772.40", "586970688.90", "313647978.39", "744040534.65", "71182633.34",
+      "818607141.59", "878581499.77", "810042165.01", "93653462.17", "807880496.15",
+      "69986969.80", "352577548.28", "742145151.20", "218669631.47", "580784372.70",
+      "746340148.84", "788153251.20", "753393633.84", "946995492.31", "146611157.87",
+      "808073650.09", "295139162.31", "154843371.55", "978418250.65", "785790879.27",
+      "828603637.00", "663090953.91", "769367396.68", "624787939.67", "501910523.36",
+      "323522605.25", "258866703.75", "106383211.47", "421218367.19", "676802112.33",
+      "477083598.79", "642624857.92", "838410618.96", "137997535.28", "702265653.92",
+      "242706603.28", "472015685.11", "589346553.62", "124598998.56", "772982509.10",
+      "452972082.68", "512309111.19", "679773086.21", "115493215.78", "131975687.66",
+      "394171127.90", "975255173.53", "124424466.18", "426675909.66", "810888085.77",
+      "954596277.87", "646596822.13", "967116090.07", "511164818.22", "502276064.18",
+      "833261409.02", "659274320.56", "270230110.72", "429542412.17", "536031051.55",
+      "691672383.20", "228209305.35", "544688527.38", "377195648.17", "219739738.49",
+      "603533549.69", "777252290.65", "966850898.69", "927352236.16", "563371868.21",
+      "351781952.93", "102381349.73", "189367185.76", "921905603.74", "20021708.58",
+      "250051026.87", "407831937.97", "181974510.97", "758138055.51", "841903106.37",
+    ]
+    records = List.filled_by(90, at => "R{(at + 1).zero_pad(2)},2026-03-02,{amounts[at]}")
+    write_file("records", "id,date,amount\n{records.join("\n")}\nR91,2026-03-09,64.10\n")
+    write_file(
+      "batches",
+      """
+        id,total,from,to,items
+        B1,24703567074.89,2026-03-02,2026-03-02,45
+        B2,64.10,2026-03-09,2026-03-09,1
+        """,
+    )
+    write_file("found", "batch,record,belongs\nB1,R03,yes\n")
+    limit = each("--memory 64M", "--time-limit 1s")
+    ended = run_command("--links {limit} --answers found records batches")
+    expect ended.exit_code == 1 and ended.stderr.starts_with("totals: 1 batch couldn't be counted")
+    expect ended.stdout == """
+      batch,record,date,amount,basis
+      B1,R03,2026-03-02,161864975.79,confirmed
+      B2,R91,2026-03-09,64.10,deduced
+
+      """
+  })
+}
+
+test "--links with --questions is refused, whatever the files" with scenarios {
+  with_tool(() => {
+    write_undecided_batches()
+    options = each("--links --questions", "--questions --links")
+    ended = run_command("{options} records {each("batches", "missing")}")
+    expect ended.exit_code == 2 and ended.stdout == ""
+    expect ended.stderr.contains("--links can't be used with --questions")
+  })
+}
+
+test "batches in conflict have no links until an answer ends it" with scenarios {
+  with_tool(() => {
+    write_contested_transfer()
+    expect run_command("--links records batches") == CommandResult { stdout: links_header }
+    write_file("found", "batch,record,belongs\nB5,R1,yes\n")
+    rows = "B5,R1,2026-03-16,15000.00,confirmed\nB5,R2,2026-03-17,64.10,deduced\n"
+    expect run_command("--links --answers found records batches")
+      == CommandResult { stdout: links_header + rows }
   })
 }

@@ -35,6 +35,12 @@ def run(records, batches, options=(), exit_code=0):
     return ended.stdout
 
 
+def links(output):
+    """Each row's batch and record, by their numbers, and its basis."""
+    rows = csv.DictReader(output.split())
+    return [(int(row["batch"][1:]), int(row["record"][1:]), row["basis"]) for row in rows]
+
+
 def explanations(report):
     return int(re.search(r"([\d,]+) explanations?", report)[1].replace(",", ""))
 
@@ -102,16 +108,18 @@ def test_100_000_records_only_go_to_their_true_batches():
     sizes = collections.Counter(truth)
     sections = run(records, batches).split("\n\n")[:-1]
     assert len(sections) == len(batches)
-    resolved = 0
+    resolved, placed = 0, []
     for batch, section in enumerate(sections):
         received = [int(at) for at in re.findall(r" R(\d+) .* received", section)]
         assert all(truth[at] == batch for at in received), section
+        placed += [(batch, at, "deduced") for at in received]
         if section.startswith(f"Batch B{batch}: resolved"):
             assert len(received) == sizes[batch], section
             resolved += 1
         else:
             assert section.startswith(f"Batch B{batch}: ambiguous"), section
     assert resolved > len(batches) // 2
+    assert links(run(records, batches, ["--links"])) == placed
 
 
 def test_a_chain_of_2000_rounds():
@@ -198,6 +206,8 @@ def test_100_000_answers_bring_a_batch_within_reach():
     half = math.comb(99, 49)
     sheet = run(records, batches, options + ["--questions"])
     assert sheet.split()[1:] == [f"B0,R99900,2000-01-01,5.00,{half},{half},"]
+    confirmed = [(0, at, "confirmed") for at in range(40_000)]
+    assert links(run(records, batches, options + ["--links"])) == confirmed
 
 
 for name, test in list(globals().items()):

@@ -36,6 +36,7 @@ expect_text err 'no such file or folder'
 expect_exit 3 sh -c '"$PROGRAM" records batches > /dev/full'
 expect_text err 'the report is incomplete'
 expect_exit 3 sh -c '"$PROGRAM" --questions records batches > /dev/full'
+expect_exit 3 sh -c '"$PROGRAM" --links records batches > /dev/full'
 
 expect_exit 0 "$PROGRAM" --help
 expect_text out usage
