@@ -160,6 +160,28 @@ pub fn reconcile(
     sound_books(books, result.history, result.ledger)
   }
 
+  // A batch is linked to just the records that must belong to it, less any that its conflict holds
+  // back. A resolved batch's links add up to its total, in the known number of items.
+  claim every at, batch in books.batches {
+    if result.linked_to(books.answers, at) returns linked {
+      result.are_true_links(books, at, linked)
+        and if result.status(at) is :resolved { explains(books.records, linked, batch) }
+    }
+  } by {
+    if result.linked_to(books.answers, at) returns linked {
+      result.links_what_must_belong(books, at, linked)
+    }
+  }
+
+  // Whatever the books say, loading the links attaches no record to two batches.
+  claim every a in 0..books.batches.size {
+    every b in 0..a {
+      every record in result.linked_to(books.answers, a) {
+        not result.linked_to(books.answers, b).has(record)
+      }
+    }
+  }
+
   var ledger = first_ledger(books), round = 1
   var findings = first_findings(books, proof_only(ledger), budget, forecast)
   var just_counted = List.filled_by(findings.size, batch => Size(batch))

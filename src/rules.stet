@@ -105,6 +105,18 @@ spec fn Reconciliation.is_true_verdict(
   }
 }
 
+// They're in the books' order, once each, and the batch has received them all.
+spec fn Reconciliation.are_true_links(self, books: Books, batch: Size, linked: [Size]) -> Bool {
+  now = Round { findings: @findings, ledger: @ledger }
+  is_increasing(linked) and every record: Size {
+    is_received = @ledger.entries.get(record) is some(entry) and entry.owner == batch
+    is_held_back = @ledger.in_conflict.has(batch) and not is_received
+    is_deduced = now.requires(books, batch, record) and not is_held_back
+    linked.has(record) == (is_confirmed(books, batch, record) or is_deduced)
+      and if linked.has(record) { is_received }
+  }
+}
+
 // How things stood when a round began.
 pub spec data Round { findings: List<Finding>, ledger: Ledger }
 
