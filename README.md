@@ -88,6 +88,30 @@ These are refused, with their file and line: an unknown batch or record, any oth
 `belongs`, `yes` for a record outside the batch's window, `yes` and `no` for one pair, and one
 record confirmed to two batches.
 
+## Loading the links
+`--links` prints a CSV file for the new system to load, in place of the report, and with the same
+exit codes. It takes `--answers` and the two limits, but can't be used with `--questions`.
+
+    tmp/main --links --answers examples/answers.csv examples/records.csv examples/batches.csv
+
+    batch,record,date,amount,basis
+    B1,R02,2026-03-02,450.50,deduced
+    B2,R01,2026-03-02,1200.00,deduced
+    B2,R04,2026-03-03,3100.25,deduced
+    B2,R05,2026-03-04,-200.00,deduced
+    B3,R07,2026-03-09,8500.00,confirmed
+    B3,R09,2026-03-10,312.75,deduced
+
+A batch has a row for each record that must belong to it, even if it isn't resolved. `basis` is
+`confirmed` if an answer says so, and otherwise `deduced`. Rows follow the batches file, and then
+the records file. Ids, dates and amounts are written as on the sheet.
+
+A batch in conflict, such as B4 or B5, has no row for a record that's "contested" or "held back by
+the conflict". A batch that ends with no explanation, or no count, only has rows for its confirmed
+records, even if it received others in an earlier round.
+
+Read the report before you load the file, since only the report shows conflicts and cautions.
+
 ## Large batches
 Counts are exact however many digits they have, but some are out of reach. About 50 candidates of
 any size can be counted in seconds, and so can hundreds if the total is modest or the item count is
@@ -101,9 +125,9 @@ Answers narrow a batch before it's counted, so they can bring it within both lim
     tmp/main --memory 8G --time-limit 30s examples/records.csv examples/batches.csv
 
 ## What's proved, and what's tested
-**Proved,** from the books and answers as they were read to the findings that the report and the
-sheet are written from. Only a set that agrees with the answers is an explanation, and it *remains*
-if none of its records went to another batch.
+**Proved,** from the books and answers as they were read to the findings that the report, the sheet
+and the links are written from. Only a set that agrees with the answers is an explanation, and it
+*remains* if none of its records went to another batch.
 - A batch's candidates are exactly the records in its window, once each.
 - The counts are exact, at any size and by either method. A batch's count is the number of
   explanations that remain when the rounds stop, and each record's is the number of those that have
@@ -131,6 +155,10 @@ if none of its records went to another batch.
   accepted is lost.
 - Each question is about a candidate of its batch that the answers leave open, and no two are about
   one record. So no way of answering them can disagree. `if_yes` and `if_no` are exact.
+- A batch is linked to its confirmed records and, if it's counted and has explanations left, to
+  those that are in them all, unless a conflict keeps them from it. It's linked to no others, and
+  has received each one. So no record is linked to two batches.
+- A resolved batch's links add up to its total, to the centime and in the known number of items.
 
 **Where the proofs stop:**
 - They don't say that a batch gets counted: one that's skipped meets them all. What a skipped batch
@@ -146,6 +174,8 @@ is in its batch's window.
   have to give the same books and answers.
 - Which questions are asked, and the sheet's text, against the model below. That a sheet reads back,
   by filling in one after another at random, with awkward ids.
+- The links' text, with each row's basis and the order of the batches, against that model. Loading
+  the text of drawn books has to attach no record twice, and complete each resolved batch.
 - Which batches fit the budget, and that all do if there's none. On drawn batches, a count's real
   memory has to stay within about twice `--memory`, and its real time within about three times
   `--time-limit` (test/time_limit.py).
@@ -168,8 +198,9 @@ what the built program prints for each record of a large batch.
 | dense, sparse | count its sets, by a table of sums or by meeting in the middle |
 | cost, modular, tally | choose the method, and make its counts exact |
 | ledger | decides who receives a record |
-| reconcile | runs the rounds |
+| reconcile | runs the rounds, and says which records are linked |
 | questions | chooses what to look up, and writes the sheet |
+| links | writes the file to load |
 | report, main | print the result |
 | explanations, rules, ways | define what the claims say, and aren't compiled |
 | proofs/ | has each module's lemmas |
