@@ -125,66 +125,73 @@ Answers narrow a batch before it's counted, so they can bring it within both lim
     tmp/main --memory 8G --time-limit 30s examples/records.csv examples/batches.csv
 
 ## What's proved, and what's tested
-**Proved,** from the books and answers as they were read to the findings that the report, the sheet
-and the links are written from. Only a set that agrees with the answers is an explanation, and it
-*remains* if none of its records went to another batch.
+The proofs cover the work between reading the files and printing the result. Here, an *explanation*
+has to agree with the answers, and it *remains* if none of its records went to another batch. A
+batch *requires* a record if it has explanations left and the record is in them all.
+
+**Proved of the counts:**
 - A batch's candidates are exactly the records in its window, once each.
-- The counts are exact, at any size and by either method. A batch's count is the number of
-  explanations that remain when the rounds stop, and each record's is the number of those that have
-  it, unless it's confirmed and so in them all. The first round's count is of all the explanations
-  in the window.
+- The counts are exact, however large. A batch's count is of the explanations that remain when the
+  rounds stop, and a record's share is the number of those that have it. The count for round 1 is of
+  all the explanations in the window.
 - A record "must belong" only if it's in every remaining explanation, "cannot belong" only if it's
   in none, and "may belong" only if it's in some but not all. It's only "unknown" if the batch has
   no count or no explanation. Even then, a confirmed record must belong, and one that's ruled out or
   confirmed elsewhere cannot.
 - A counted batch that isn't in conflict is resolved exactly when one explanation remains, and
   ambiguous when several do. An unexplained batch never had one.
-- A resolved batch has received the records of that explanation and no others, so they add up to its
-  total, to the centime and in the known number of items.
-- If two counted batches both require one record, in any rounds, both are in conflict and neither
-  receives it. That includes any two that have a count for round 1, and a record that's in all of
-  their explanations then. No other batch is in conflict, and every other counted batch receives all
-  that it requires.
+
+**Proved of who receives a record:**
 - A record only goes to a batch that requires it or that it's confirmed to, and whose window it's
   in. It never goes to a second batch, and is never taken back.
 - A confirmed record always goes to its batch, and no record goes to a batch that it's ruled out of.
-- If the records can be divided so that every batch is explained and every answer is true, then no
-  batch is in conflict, and a record only goes to the batch that has it in every such division. That
-  holds even if some batches aren't counted.
+- A resolved batch has received the records of its one explanation and no others. So they add up to
+  its total, to the centime and in the known number of items.
+- If two batches both require one record, both are in conflict and neither receives it. This is
+  proved only for what each requires in the rounds in which it has a count. No other batch is in
+  conflict, and every other counted batch receives all that it requires.
+- Suppose that every batch can be explained at once, with no record used twice and every answer
+  true. Then no batch is in conflict, and a batch only receives records that it has in every way of
+  doing that. This holds even if some batches aren't counted.
+
+**Proved of answers, questions and links:**
 - An answer is refused for disagreeing with an earlier one exactly when it does, and none that's
   accepted is lost.
 - Each question is about a candidate of its batch that the answers leave open, and no two are about
-  one record. So no way of answering them can disagree. `if_yes` and `if_no` are exact.
-- A batch is linked to its confirmed records and, if it's counted and has explanations left, to
-  those that are in them all, unless a conflict keeps them from it. It's linked to no others, and
-  has received each one. So no record is linked to two batches.
+  one record. So answers to a sheet can't disagree with each other, or with those that it was made
+  from. `if_yes` and `if_no` are exact.
+- A batch is linked to its confirmed records. If it ends with a count, it's also linked to those
+  that it then requires, unless a conflict keeps them from it. It's linked to no others, and has
+  received each one. So no record is linked to two batches.
 - A resolved batch's links add up to its total, to the centime and in the known number of items.
 
 **Where the proofs stop:**
-- They don't say that a batch gets counted: one that's skipped meets them all. What a skipped batch
-  requires isn't known, so in contradictory books a conflict with it can go unseen.
+- They don't say that any batch gets counted.
+- While a batch is too large to count, another can take a record that it requires, and no conflict
+  is reported. That only happens if the batches can't all be explained at once. The large batch may
+  then end as "crowded out", with exit code 0. The record is linked to the batch that took it, and
+  only the report has a caution.
+- They take the files as true. If a record is missing, or an amount or an answer is wrong, a
+  `deduced` link can be a coincidence.
 - They're about runs that finish. They don't rule out a crash, or limit time or memory.
 
-**Checked on every count,** as well: the explanations, taken together, add up to that many totals
-and that many item counts, less what's confirmed. Every run checks again that each confirmed record
-is in its batch's window.
+**Checked as it runs:** after each count, the records' shares have to agree with the batch's total
+and item count. Before the first, each confirmed record has to be in its batch's window.
 
-**Only tested:**
-- Reading the files, the options and the exit codes. Drawn files with unused columns and blank rows
-  have to give the same books and answers.
-- Which questions are asked, and the sheet's text, against the model below. That a sheet reads back,
-  by filling in one after another at random, with awkward ids.
-- The links' text, with each row's basis and the order of the batches, against that model. Loading
-  the text of drawn books has to attach no record twice, and complete each resolved batch.
-- Which batches fit the budget, and that all do if there's none. On drawn batches, a count's real
-  memory has to stay within about twice `--memory`, and its real time within about three times
-  `--time-limit` (test/time_limit.py).
-- The report's text, its cautions and round numbers, and that a batch which lost no possible record
-  is called unexplained and not crowded out. On small drawn books, with and without a budget or
-  answers, every line is compared with a model that lists all the subsets. On those books, an unseen
-  conflict always leaves a caution on the batch that took the record.
-- That the order of the rows doesn't matter, by shuffling them, with and without a budget or
-  answers.
+**Only tested,** mostly on random books. Small ones are compared with a slow model that lists every
+subset.
+- Reading the files, the options and the exit codes. Unused columns and blank rows have to make no
+  difference.
+- Which questions are asked, the sheet's text, and that a filled-in sheet reads back, even with
+  awkward ids.
+- The links' text, with each row's basis and the order of the batches. Loading that text has to
+  attach no record twice, and complete each resolved batch.
+- Which batches fit `--memory` and `--time-limit`. A count's real memory has to stay within about
+  twice the first, and its real time within about three times the second (test/time_limit.py).
+- The report's text, with its cautions and round numbers. An unseen conflict has to leave a caution
+  on the batch that took the record. A batch with no explanation that lost no possible record has to
+  be called unexplained, and not crowded out.
+- That the order of the rows doesn't matter, with or without limits or answers.
 
 The counts are also compared with plain tables of the amounts as given, and test/large.py checks
 what the built program prints for each record of a large batch.
