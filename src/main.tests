@@ -535,3 +535,53 @@ test "batches in conflict have no links until an answer ends it" with scenarios 
       == CommandResult { stdout: links_header + rows }
   })
 }
+
+// X is the only odd number of centimes, so A and B both require it. C takes all the other records.
+fn write_unseen_conflict() {
+  var rows = List<Text>(), draw = 1, all = 0, half = 0
+  for at in 1..=60 {
+    draw = draw * 48_271 % 49_999_991
+    all += 2 * draw
+    half += 2 * draw * (at % 2)
+    rows.push("R{at},2026-03-02,{books.Dirhams.units(2 * draw).text()}")
+  }
+
+  write_file("records", "id,date,amount\n{rows.join("\n")}\nX,2026-03-03,12000000.01")
+  write_file(
+    "batches",
+    """
+      id,total,from,to,items
+      A,12000000.01,,,
+      B,{books.Dirhams.units(12_000_000_01 + half).text()},,,
+      C,{books.Dirhams.units(all).text()},,2026-03-02,
+      """,
+  )
+}
+
+test "a batch is cautioned about one that was crowded out before it could be heard" with scenarios {
+  with_tool(() => {
+    write_unseen_conflict()
+    ended = run_command("--memory 64M records batches")
+    expect ended.exit_code == 0 and ended.stderr == ""
+    expect ended.stdout.lines().filter(line => not line.starts_with("    ")).join("\n") == """
+      Batch A: resolved
+        Total 12,000,000.01, on any date
+        61 candidates, 1 explanation in round 2 (not counted in round 1)
+        Caution: it competed for records with B, which is crowded out
+
+      Batch B: crowded out
+        Total 25,763,983.57, on any date
+        61 candidates, 0 explanations in round 2 (not counted in round 1)
+
+      Batch C: resolved
+        Total 29,133,997.80, up to 2026-03-02
+        60 candidates, 1 explanation
+        Caution: it competed for records with B, which is crowded out
+
+      3 batches after 2 rounds
+        2 resolved
+        1 crowded out
+      61 of 61 records placed
+      """
+  })
+}
