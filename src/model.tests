@@ -199,7 +199,7 @@ pub data Fate {
   first_count: Int? = none,
   round: Int = 1,           // the one after it last lost a possible record
   lost: List<Int> = [],     // the possible records that went to other batches
-  unheard: List<Int> = [],  // those of them that it required, though it wasn't counted
+  unheard: List<Int> = [],  // the records that it required in a round in which it wasn't counted
 }
 
 pub fn Fate.requires(self, record: Int) -> Bool {
@@ -261,6 +261,11 @@ fn Ending.has_lost_to(self, loser: Int, winner: Int) -> Bool {
   @fates[loser].lost.any(record => @owners[record] == winner)
 }
 
+// The other batches that received a record which this one required while it wasn't counted.
+pub fn Ending.unseen_conflicts(self, batch: Int) -> List<Int> {
+  @fates[batch].unheard.filter_map(record => @owners[record]).filter(owner => owner != batch)
+}
+
 pub fn World.window(self, batch: Int) -> List<Int> {
   terms = @batches[batch]
   List
@@ -319,7 +324,6 @@ pub fn World.ending(self, fits_budget: fn(Question) -> Bool) -> Ending {
       if lost.is_empty() { continue }
       fate.round = round + 1
       fate.lost.extend(lost)
-      fate.unheard.append(lost.filter(record => fate.requires(record)))
       fate.explanations.retain(set => not set.any(record => lost.has(record)))
       fate.possible.retain(record => not lost.has(record))
       fate.count_if(fits_budget(@narrowed_question(batch, fate.possible)))
@@ -330,9 +334,10 @@ pub fn World.ending(self, fits_budget: fn(Question) -> Bool) -> Ending {
 }
 
 fn Ending.hand_out(edit self) {
-  for batch, fate in @fates {
+  for batch, edit fate in @fates {
     for record, edit batches in @required_by {
-      if fate.is_counted and fate.requires(record) { batches.add(batch) }
+      if not fate.requires(record) { continue }
+      if fate.is_counted { batches.add(batch) } else { fate.unheard.push_unique(record) }
     }
   }
 

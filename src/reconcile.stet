@@ -151,6 +151,18 @@ pub fn reconcile(
     first_round_requires(books, result.history, result.ledger, result.findings)
   }
 
+  // A batch that takes a record is cautioned about every other that needed it in any round, which
+  // can only be one that wasn't counted then.
+  claim every record, entry in result.ledger.entries {
+    every batch in 0..books.batches.size {
+      if entry.owner is some(taker)
+          and taker != batch
+          and has_needed(books, result.history, batch, record) {
+        result.cautions(taker).has(batch)
+      }
+    }
+  }
+
   // If the books are sound and the answers are true, then whichever way the records really were
   // divided, none goes to the wrong batch, no batch is in conflict, and no batch loses its true
   // explanation.
@@ -270,6 +282,11 @@ pub fn Reconciliation.status(self, batch: Size) -> Status {
   if remaining == nat(1) { return :resolved }
   if not remaining.is_zero() { return :ambiguous }
   if finding.round == 1 { :unexplained } else { :crowded_out }
+}
+
+// The batches that cast doubt on this one, in the books' order.
+pub fn Reconciliation.cautions(self, batch: Size) -> List<Size> {
+  @findings[batch].rivals.keys().sorted().filter(rival => @status(rival).is_troubled)
 }
 
 pub fn Reconciliation.verdict(self, answers: Answers, batch: Size, record: Size) -> Verdict {

@@ -27,12 +27,9 @@ fn Report.add_batch(edit self, batch: Size) {
   @add_line("Batch {@books.batches[batch].id}: {@found.status(batch).label}")
   @add_line("  {terms(@books.batches[batch])}")
   @add_line("  {finding.candidates.size.with_noun("candidate")}, {outcome(finding)}")
-  for rival in finding.rivals.keys().sorted() {
-    status = @found.status(rival)
-    if status.is_troubled {
-      id = @books.batches[rival].id
-      @add_line("  Caution: it competed for records with {id}, which is {status.label}")
-    }
+  for rival in @found.cautions(batch) {
+    id = @books.batches[rival].id
+    @add_line("  Caution: it competed for records with {id}, which is {@found.status(rival).label}")
   }
 
   records =

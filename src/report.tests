@@ -200,9 +200,8 @@ test "a conflict with a batch that wasn't counted never passes without a caution
     if ending.fates.all(fate => fate.unheard.is_empty()) { continue }
     given = books_of(world)
     sections = sections_of(render(given, reconcile.reconcile(given, budget)))
-    for loser, fate in ending.fates {
-      for record in fate.unheard {
-        winner = ending.owners[record] else panic("a lost record has an owner")
+    for loser in 0..world.batches.size {
+      for winner in ending.unseen_conflicts(loser) {
         caution = "Caution: it competed for records with B{loser},"
         expect sections[winner].any(line => line.starts_with(caution))
       }
@@ -218,7 +217,7 @@ test "drawn worlds end in every way" {
     ending = ending_of(world, random_budget(edit rng))
     for batch, fate in ending.fates {
       seen.increment(ending.status(batch))
-      if not fate.unheard.is_empty() { seen.increment("unheard") }
+      if not ending.unseen_conflicts(batch).is_empty() { seen.increment("unheard") }
       if fate.first_count is none and fate.is_counted { seen.increment("counted late") }
       for other in ending.cautions(batch) { seen.increment("cautioned of {ending.status(other)}") }
     }

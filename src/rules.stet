@@ -131,6 +131,12 @@ spec fn has_required(books: Books, rounds: [Round], batch: Size, record: Size) -
   any round in rounds { round.requires(books, batch, record) }
 }
 
+// In one of these rounds, the record was in every explanation that the batch had left, whether or
+// not it was counted.
+spec fn has_needed(books: Books, rounds: [Round], batch: Size, record: Size) -> Bool {
+  any round in rounds { is_in_all(remaining(books, round.ledger, batch), record) }
+}
+
 // The batch has a first count, and the record is in every explanation that it ever had.
 spec fn required_at_first(books: Books, findings: [Finding], batch: Size, record: Size) -> Bool {
   findings.get(batch) is some(finding)
