@@ -72,8 +72,11 @@ and none that's ruled out of it or confirmed to another.
   characters aren't replaced as they are in the report, and an id that starts with `=` isn't marked
   for a spreadsheet.
 - `--links` with `--questions` is refused before any file is read.
-- A batch gets a caution if it took a possible record from, or lost one to, a batch that ends up in
-  conflict, crowded out or not counted. Cautions aren't passed further along.
+- A batch gets a caution if it competed with one that ends up in conflict, crowded out or not
+  counted. Cautions aren't passed further along.
+- Two batches have competed if one took a possible record from the other. A batch that's too large,
+  and has no explanation when it's next counted, may have required any record that it still had. So
+  it has also competed with each batch that receives one of those, in that round or later.
 - From a million explanations on, a record's share is shown as a percentage, but never 0% or 100%.
 - Each column that's used has to be in the header just once, even if all its cells are blank.
   Headings ignore case, cells are trimmed, and blank rows are skipped wherever they are. Any other

@@ -150,6 +150,8 @@ batch *requires* a record if it has explanations left and the record is in them 
 - If two batches both require one record, both are in conflict and neither receives it. This is
   proved only for what each requires in the rounds in which it has a count. No other batch is in
   conflict, and every other counted batch receives all that it requires.
+- A batch that takes a record which another required, in a round in which that one wasn't counted,
+  gets a caution naming it.
 - Suppose that every batch can be explained at once, with no record used twice and every answer
   true. Then no batch is in conflict, and a batch only receives records that it has in every way of
   doing that. This holds even if some batches aren't counted.
@@ -188,9 +190,9 @@ subset.
   attach no record twice, and complete each resolved batch.
 - Which batches fit `--memory` and `--time-limit`. A count's real memory has to stay within about
   twice the first, and its real time within about three times the second (test/time_limit.py).
-- The report's text, with its cautions and round numbers. An unseen conflict has to leave a caution
-  on the batch that took the record. A batch with no explanation that lost no possible record has to
-  be called unexplained, and not crowded out.
+- The report's text, with its round numbers, that each caution is printed, and which other cautions
+  there are. A batch with no explanation that lost no possible record has to be called unexplained,
+  and not crowded out.
 - That the order of the rows doesn't matter, with or without limits or answers.
 
 The counts are also compared with plain tables of the amounts as given, and test/large.py checks

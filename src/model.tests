@@ -200,6 +200,10 @@ pub data Fate {
   round: Int = 1,           // the one after it last lost a possible record
   lost: List<Int> = [],     // the possible records that went to other batches
   unheard: List<Int> = [],  // the records that it required in a round in which it wasn't counted
+
+  // The records that it still had, if it had no explanation when it was counted after being
+  // skipped.
+  stranded: List<Int> = [],
 }
 
 pub fn Fate.requires(self, record: Int) -> Bool {
@@ -258,7 +262,8 @@ pub fn Ending.cautions(self, batch: Int) -> List<Int> {
 }
 
 fn Ending.has_lost_to(self, loser: Int, winner: Int) -> Bool {
-  @fates[loser].lost.any(record => @owners[record] == winner)
+  fate = @fates[loser]
+  loser != winner and (fate.lost + fate.stranded).any(record => @owners[record] == winner)
 }
 
 // The other batches that received a record which this one required while it wasn't counted.
@@ -326,7 +331,12 @@ pub fn World.ending(self, fits_budget: fn(Question) -> Bool) -> Ending {
       fate.lost.extend(lost)
       fate.explanations.retain(set => not set.any(record => lost.has(record)))
       fate.possible.retain(record => not lost.has(record))
-      fate.count_if(fits_budget(@narrowed_question(batch, fate.possible)))
+      fits = fits_budget(@narrowed_question(batch, fate.possible))
+      if not fate.is_counted and fits and fate.explanations.is_empty() {
+        fate.stranded = fate.possible
+      }
+
+      fate.count_if(fits)
     }
   }
 

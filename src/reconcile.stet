@@ -30,7 +30,10 @@ pub data Finding {
   round: Int = 1,          // when that was
   first_count: Nat?,       // from before any round handed out a record
 
-  // The batches that it has lost a possible record to, or taken one from.
+  // The possible records that it has lost, and any that it may have required without being heard.
+  competed_for: List<Size> = [],
+
+  // The batches that received one of those, and those that competed for a record that it received.
   rivals: Set<Size> = Set(),
 }
 
@@ -153,13 +156,15 @@ pub fn reconcile(
 
   // A batch that takes a record is cautioned about every other that needed it in any round, which
   // can only be one that wasn't counted then.
-  claim every record, entry in result.ledger.entries {
-    every batch in 0..books.batches.size {
-      if entry.owner is some(taker)
-          and taker != batch
-          and has_needed(books, result.history, batch, record) {
-        result.cautions(taker).has(batch)
+  claim every taker in 0..books.batches.size {
+    if result.cautions(taker) returns rivals {
+      every rival in 0..books.batches.size {
+        if result.has_deprived(books, taker, rival) { rivals.has(rival) }
       }
+    }
+  } by {
+    if result.cautions(taker) returns rivals {
+      result.cautions_of_the_deprived(books, taker, rivals)
     }
   }
 
@@ -211,12 +216,19 @@ pub fn reconcile(
     // Only the new counts can demand anything more.
     invariant are_heard_but(findings, ledger, just_counted)
 
+    // Nothing that a batch has needed is forgotten.
+    invariant are_needs_known(books, history, ledger, findings)
+
     spec this_round = Round { findings, ledger }
     ledger.settle(demands_of(findings, just_counted))
     proof after_round(books, history, this_round, just_counted, ledger)
-    spec history = history + [this_round]
     just_counted = recount(edit findings, ledger, round + 1, books, budget, forecast)
+    proof needs_stay_known(books, history, this_round, ledger, findings)
+    spec history = history + [this_round]
     if just_counted.is_empty() {
+      spec unnoted = findings
+      note_rivals(edit findings, ledger)
+      proof rivals_change_nothing(books, history, ledger, unnoted, findings)
       return Reconciliation { findings, ledger, rounds: round, history: proof_only(history) }
     }
 
@@ -286,6 +298,10 @@ pub fn Reconciliation.status(self, batch: Size) -> Status {
 
 // The batches that cast doubt on this one, in the books' order.
 pub fn Reconciliation.cautions(self, batch: Size) -> List<Size> {
+  claim every rival in @findings[batch].rivals {
+    if @status(rival).is_troubled { result.has(rival) }
+  }
+
   @findings[batch].rivals.keys().sorted().filter(rival => @status(rival).is_troubled)
 }
 
@@ -330,9 +346,16 @@ fn recount(
     result.has(batch) or identical(finding.outcome, (old findings)[batch].outcome)
   }
 
+  claim keep_their_stakes(books, ledger, old findings, findings)
+
   var recounted = List<Size>()
   for batch in 0..findings.size {
     invariant are_sound(books, ledger, findings)
+    invariant keep_their_stakes(books, ledger, old findings, findings)
+    invariant every other in batch..findings.size {
+      identical(findings[other], (old findings)[other])
+    }
+
     invariant every other, finding in findings {
       recounted.has(other) or identical(finding.outcome, (old findings)[other].outcome)
     }
@@ -342,21 +365,55 @@ fn recount(
     proof smaller_pool(books, ledger, batch, findings[batch], pool)
     if pool.size == possible.size { continue }
 
-    findings[batch].outcome = count(books, batch, findings[batch].confirmed, pool, budget, forecast)
-    findings[batch].round = round
+    spec before = findings[batch]
+    outcome = count(books, batch, findings[batch].confirmed, pool, budget, forecast)
+    lost = possible.filter(record => not ledger.is_open_to(batch, record))
+    findings[batch].update(outcome, round, lost, pool)
+    proof stakes_are_kept(books, ledger, batch, before, findings[batch], pool)
     recounted.push(batch)
-    note_rivals(edit findings, ledger, batch, possible)
   }
 
   recounted
 }
 
-fn note_rivals(edit findings: [Finding], ledger: Ledger, batch: Size, possible: [Size]) {
-  claim every at, finding in findings {
-    identical(finding, Finding { ..(old findings)[at], rivals: finding.rivals })
+// Takes the outcome of counting `pool`, which is all that's possible once `lost` is gone.
+fn Finding.update(edit self, take outcome: Outcome, round: Int, lost: [Size], pool: [Size]) {
+  @competed_for.extend(lost)
+
+  // If its explanations went before they could be counted, it may have required any record.
+  if @outcome is :too_large(_, _) and outcome is :counted(found) and found.count.is_zero() {
+    @competed_for.extend(pool)
   }
 
-  for record in possible {
+  @outcome = outcome
+  @round = round
+}
+
+fn note_rivals(edit findings: [Finding], ledger: Ledger) {
+  claim have_only_new_rivals(old findings, findings)
+  claim every batch, finding in old findings {
+    is_rival_for(findings, ledger, batch, finding.competed_for)
+  }
+
+  for batch in 0..findings.size {
+    invariant have_only_new_rivals(old findings, findings)
+    invariant every done in 0..batch {
+      is_rival_for(findings, ledger, done, (old findings)[done].competed_for)
+    }
+
+    records = copy findings[batch].competed_for
+    note_rivals_for(edit findings, ledger, batch, records)
+  }
+}
+
+fn note_rivals_for(edit findings: [Finding], ledger: Ledger, batch: Size, records: [Size]) {
+  claim have_only_new_rivals(old findings, findings)
+  claim is_rival_for(findings, ledger, batch, records)
+
+  for at, record in records {
+    invariant have_only_new_rivals(old findings, findings)
+    invariant is_rival_for(findings, ledger, batch, records[..at])
+
     if ledger.entries[record].owner is some(rival) and rival != batch {
       findings[batch].rivals.add(rival)
       findings[rival].rivals.add(batch)
@@ -411,7 +468,7 @@ fn count(
 ) -> Outcome {
   proved require are_the_confirmed(books, batch, confirmed) and is_pool(books, batch, pool)
   claim result.stands_for(books, batch, drawn_from(books, batch, pool))
-  claim is_within(result.pool(), pool)
+  claim is_within(result.pool(), pool) and if result is :too_large(_, kept) { kept == pool }
 
   given = books.batches[batch]
   amounts = pool.map(record => books.records[record].amount.units)

@@ -231,6 +231,17 @@ test "drawn worlds end in every way" {
   expect (seen.get("counted late") else 0) >= 10 and (seen.get("unheard") else 0) >= 5
 }
 
+test "drawn worlds have records that are taken from a batch after it's crowded out unheard" {
+  var rng = random.new(1), seen = 0
+  for _ in 0..6000 {
+    world = model.random_world(edit rng, is_damaged: true)
+    ending = ending_of(world, random_budget(edit rng))
+    seen += ending.fates.count(fate => fate.stranded.any(at => ending.owners[at] is not none))
+  }
+
+  expect seen >= 5
+}
+
 test "drawn answers meet every way of ending" {
   var rng = random.new(1), seen = Map<Text, Int>()
   for _ in 0..4000 {

@@ -137,6 +137,13 @@ spec fn has_needed(books: Books, rounds: [Round], batch: Size, record: Size) -> 
   any round in rounds { is_in_all(remaining(books, round.ledger, batch), record) }
 }
 
+// The taker has received a record that the other batch needed.
+spec fn Reconciliation.has_deprived(self, books: Books, taker: Size, batch: Size) -> Bool {
+  taker != batch and any record, entry in @ledger.entries {
+    entry.owner == taker and has_needed(books, @history, batch, record)
+  }
+}
+
 // The batch has a first count, and the record is in every explanation that it ever had.
 spec fn required_at_first(books: Books, findings: [Finding], batch: Size, record: Size) -> Bool {
   findings.get(batch) is some(finding)
