@@ -525,10 +525,80 @@ test "--links with --questions is refused, whatever the files" with scenarios {
   })
 }
 
+test "--links says which batches are in conflict" with scenarios {
+  with_tool(() => {
+    write_file(
+      "records",
+      "id,date,amount\nR1,2026-03-16,15000.00\nR2,2026-03-17,64.10\nR3,2026-03-20,500.00\n",
+    )
+    write_file(
+      "batches",
+      """
+        id,total,from,to,items
+        B4,15000.00,2026-03-16,2026-03-16,
+        B5,15064.10,2026-03-16,2026-03-17,
+        B6,500.00,2026-03-20,2026-03-20,1
+        """,
+    )
+    expect run_command("--links records batches") == CommandResult {
+      stdout: links_header + "B6,R3,2026-03-20,500.00,deduced\n",
+      stderr: "totals: batch B4 is in conflict\ntotals: batch B5 is in conflict\n",
+    }
+
+    expect run_command("records batches{each("", " --questions")}").stderr == ""
+  })
+}
+
+test "--links gives each caution" with scenarios {
+  with_tool(() => {
+    write_file(
+      "records",
+      """
+        id,date,amount
+        Y,2026-03-01,100.00
+        X,2026-03-02,100.00
+        P,2026-03-03,7.00
+        Q,2026-03-04,7.00
+        """,
+    )
+    write_file(
+      "batches",
+      """
+        id,total,from,to,items
+        A,107.00,2026-03-02,2026-03-04,
+        C,100.00,2026-03-01,2026-03-02,
+        D,7.00,2026-03-03,2026-03-03,
+        E,7.00,2026-03-04,2026-03-04,
+        """,
+    )
+    expect run_command("--links records batches") == CommandResult {
+      stdout: """
+        batch,record,date,amount,basis
+        C,Y,2026-03-01,100.00,deduced
+        D,P,2026-03-03,7.00,deduced
+        E,Q,2026-03-04,7.00,deduced
+
+        """,
+      stderr: """
+        totals: batch C competed for records with A, which is crowded out
+        totals: batch D competed for records with A, which is crowded out
+        totals: batch E competed for records with A, which is crowded out
+
+        """,
+    }
+
+    expect run_command("records batches{each("", " --questions")}").stderr == ""
+  })
+}
+
 test "batches in conflict have no links until an answer ends it" with scenarios {
   with_tool(() => {
     write_contested_transfer()
-    expect run_command("--links records batches") == CommandResult { stdout: links_header }
+    expect run_command("--links records batches") == CommandResult {
+      stdout: links_header,
+      stderr: "totals: batch B4 is in conflict\ntotals: batch B5 is in conflict\n",
+    }
+
     write_file("found", "batch,record,belongs\nB5,R1,yes\n")
     rows = "B5,R1,2026-03-16,15000.00,confirmed\nB5,R2,2026-03-17,64.10,deduced\n"
     expect run_command("--links --answers found records batches")
