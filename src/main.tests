@@ -1,5 +1,8 @@
 // These tests run the real main on a simulated machine.
+import csv
+import random
 import server/scenarios { CommandResult, run_command, start_command, write_file }
+import ./worlds
 
 const example_records: [u8] = embed "../examples/records.csv"
 const example_batches: [u8] = embed "../examples/batches.csv"
@@ -588,6 +591,59 @@ test "--links gives each caution" with scenarios {
     }
 
     expect run_command("records batches{each("", " --questions")}").stderr == ""
+  })
+}
+
+fn write_books(given: Books) {
+  var records = csv.Writer.for_programs(','), batches = csv.Writer.for_programs(',')
+  records.write_row(["id", "date", "amount"])
+  for record in given.records {
+    records.write_row([record.id, "{record.date}", record.amount.text()])
+  }
+
+  batches.write_row(["id", "total", "from", "to", "items"])
+  for batch in given.batches {
+    window = [batch.first_day, batch.last_day].map(day => day.map(date => "{date}") else "")
+    items = batch.item_count.map(size => "{size}") else ""
+    batches.write_row([batch.id, batch.total.text(), window[0], window[1], items])
+  }
+
+  write_file("records", records.take_text())
+  write_file("batches", batches.take_text())
+}
+
+// What a reader of the report is warned of, in the words of --links.
+fn warnings_in(printed: Str) -> Text {
+  var warnings = "", id = ""
+  for line in printed.lines() {
+    if line.strip_prefix("Batch ") is some(heading) {
+      (name, status) = heading.cut_last(':')
+      id = name
+      if status == " in conflict" { warnings.add("totals: batch {id} is in conflict\n") }
+    } else if line.strip_prefix("  Caution: it ") is some(caution) {
+      warnings.add("totals: batch {id} {caution}\n")
+    }
+  }
+
+  warnings
+}
+
+test "--links warns of all that the report does, and ends the same way" (seed: u64) with scenarios {
+  var rng = random.new(seed)
+  with_tool(() => {
+    for _ in 0..5 {
+      var given =
+        worlds.books_of(worlds.random_world(edit rng, is_damaged: true, has_answers: false))
+      worlds.rename(edit given, edit rng)
+      for edit batch in given.batches { batch.id += "\u{200f}x".repeat([0, 400][rng.below(2)]) }
+      write_books(given)
+      arguments = "records batches --memory {[rng.below(200), 1 << 30][rng.below(2)]}"
+      reported = run_command(arguments)
+      linked = run_command("--links {arguments}")
+      expect reported.exit_code <= 1 and reported.stderr.lines().size == reported.exit_code
+      expect linked.exit_code == reported.exit_code
+      expect linked.stderr == warnings_in(reported.stdout) + reported.stderr
+    }
   })
 }
 
