@@ -1,15 +1,7 @@
 # Notes
 
 ## Open questions
-1. **Should a batch in conflict be linked to all that must belong to it?** The ticket for `--links`
-   says to link every record that must belong, and doesn't mention conflicts. A contested record
-   must belong to two batches, so rules 4 and 5 leave it with no row. One that's "held back by the
-   conflict" has none either, since the owner settled that such a batch receives nothing more.
-2. **Should a batch keep its deduced links once it has no explanation left, or no count?** For now
-   it doesn't. The report calls those records "unknown" and not "must belong", though it still
-   counts them as placed. So there can be fewer links than records placed.
-3. **Should `--links` warn of conflicts and cautions?** For now only the report shows them, as with
-   `--questions`, and README.md says to read it before loading. A batch with a caution has its rows.
+None.
 
 ## Rules that must always hold
 An explanation is a set of candidates that reaches the total to the centime, with the known number
@@ -27,7 +19,8 @@ and none that's ruled out of it or confirmed to another.
 6. The order of the rows in the files never changes who receives what.
 7. If the records can be divided so that every batch is explained and every answer is true, no batch
    is in conflict, and no record goes to the wrong batch.
-8. A batch that takes a record which an uncounted batch requires gets a caution.
+8. A batch that takes a record which an uncounted batch requires gets a caution, in the report and
+   with `--links`.
 9. No record goes to a batch against an answer, and a confirmed record is always placed.
 10. A sheet, however its yeses and noes are filled in, is accepted along with the answers that it
     was made from.
@@ -50,6 +43,13 @@ and none that's ruled out of it or confirmed to another.
   what it received in earlier rounds. The contested record stays a candidate for every other batch.
 - **A batch that needs one of two records, and loses both in one round, is crowded out.** It
   required neither, so that isn't a conflict, and the other batches keep their records.
+- **A batch in conflict isn't linked to a record that's contested, or held back by the conflict,**
+  though those must belong to it.
+- **A batch with no explanation left, or no count, loses its deduced links.** The report calls those
+  records "unknown", though it still counts them as placed. So there can be fewer links than records
+  placed.
+- **`--links` warns of conflicts and cautions on standard error.** A batch with a caution still has
+  its rows, and the exit code doesn't change. `--questions` gives no such warnings.
 
 ## Other rules
 - All batches in a round are counted from the same records, and only then are any handed out.
@@ -71,6 +71,7 @@ and none that's ruled out of it or confirmed to another.
 - The sheet and the links have each id exactly as it was read, so that it can be read back. Control
   characters aren't replaced as they are in the report, and an id that starts with `=` isn't marked
   for a spreadsheet.
+- The warnings of `--links` are written once the links are, so there are none if that fails.
 - `--links` with `--questions` is refused before any file is read.
 - A batch gets a caution if it competed with one that ends up in conflict, crowded out or not
   counted. Cautions aren't passed further along.

@@ -110,7 +110,11 @@ A batch in conflict, such as B4 or B5, has no row for a record that's "contested
 the conflict". A batch that ends with no explanation, or no count, only has rows for its confirmed
 records, even if it received others in an earlier round.
 
-Read the report before you load the file, since only the report shows conflicts and cautions.
+Read standard error before you load the file. It has a line for each batch in conflict, and for each
+caution that the report would show. They change neither the links nor the exit code.
+
+    totals: batch B4 is in conflict
+    totals: batch C competed for records with A, which is crowded out
 
 ## Large batches
 Counts are exact however many digits they have, but some are out of reach. About 50 candidates of
@@ -171,8 +175,8 @@ batch *requires* a record if it has explanations left and the record is in them 
 - They don't say that any batch gets counted.
 - While a batch is too large to count, another can take a record that it requires, and no conflict
   is reported. That only happens if the batches can't all be explained at once. The large batch may
-  then end as "crowded out", with exit code 0. The record is linked to the batch that took it, and
-  only the report has a caution.
+  then end as "crowded out", with exit code 0. The record is linked to the batch that took it,
+  which gets a caution.
 - They take the files as true. If a record is missing, or an amount or an answer is wrong, a
   `deduced` link can be a coincidence.
 - They're about runs that finish. They don't rule out a crash, or limit time or memory.
@@ -187,7 +191,7 @@ subset.
 - Which questions are asked, the sheet's text, and that a filled-in sheet reads back, even with
   awkward ids.
 - The links' text, with each row's basis and the order of the batches. Loading that text has to
-  attach no record twice, and complete each resolved batch.
+  attach no record twice, and complete each resolved batch. The warnings have to be the report's.
 - Which batches fit `--memory` and `--time-limit`. A count's real memory has to stay within about
   twice the first, and its real time within about three times the second (test/time_limit.py).
 - The report's text, with its round numbers, that each caution is printed, and which other cautions

@@ -81,6 +81,11 @@ fn main() -> u8 {
     return io.report(3, "totals: the report is incomplete: {e}")
   }
 
+  if options.links {
+    // A log line would quote an id, or cut it short.
+    for warning in report.warnings(given, found) { io.print_error("totals: {warning}") }
+  }
+
   skipped = found.findings.count(finding => finding.outcome is :too_large(_, _))
   if skipped == 0 { return 0 }
   batches = system.unquoted_line(skipped.with_noun("batch", "batches"))

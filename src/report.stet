@@ -19,6 +19,23 @@ pub fn render(books: Books, found: Reconciliation) -> Text {
   report.text
 }
 
+// A line for each batch in conflict and for each caution, for a run that doesn't print the report.
+pub fn warnings(books: Books, found: Reconciliation) -> List<Text> {
+  var lines = List<Text>()
+  for at, batch in books.batches {
+    if found.status(at) is :conflict { lines.push("batch {batch.id} is in conflict") }
+    for rival in found.cautions(at) {
+      lines.push("batch {batch.id} {caution(books, found, rival)}")
+    }
+  }
+
+  lines.map(line => replace_control_chars(line))
+}
+
+fn caution(books: Books, found: Reconciliation, rival: Size) -> Text {
+  "competed for records with {books.batches[rival].id}, which is {found.status(rival).label}"
+}
+
 // Ids come from the files, so they mustn't be able to break a line or drive the terminal.
 fn Report.add_line(edit self, line: Str) { @text.add("{replace_control_chars(line)}\n") }
 
@@ -28,8 +45,7 @@ fn Report.add_batch(edit self, batch: Size) {
   @add_line("  {terms(@books.batches[batch])}")
   @add_line("  {finding.candidates.size.with_noun("candidate")}, {outcome(finding)}")
   for rival in @found.cautions(batch) {
-    id = @books.batches[rival].id
-    @add_line("  Caution: it competed for records with {id}, which is {@found.status(rival).label}")
+    @add_line("  Caution: it {caution(@books, @found, rival)}")
   }
 
   records =
