@@ -300,6 +300,51 @@ test "a bad answer is refused with its file and line, and no report" with scenar
   })
 }
 
+fn write_this_month() {
+  write_file(
+    "records",
+    """
+      id,date,amount
+      R1,2026-03-02,30.00
+      R2,2026-03-02,30.00
+      R3,2026-03-03,1250.50
+      R4,2026-03-03,1250.50
+      """,
+  )
+  write_file("batches", "id,total,from,to,items\nB,1280.50,,,2\n")
+}
+
+test "last month's sheet is refused, with the record's own date and amount" with scenarios {
+  with_tool(() => {
+    write_this_month()
+    rows = "B,R3,2026-02-10,75.00,1,1,\nB,R1,2026-02-09,8500.00,1,1,yes\n"
+    write_file("sheet", sheet_header + rows)
+    expect run_command("--links --answers sheet records batches") == CommandResult {
+      exit_code: 2,
+      stderr: "totals: sheet: line 3: R1 is 30.00 on 2026-03-02, but this row has another date\n",
+    }
+  })
+}
+
+test "a sheet whose cells a spreadsheet has rewritten is accepted" with scenarios {
+  with_tool(() => {
+    write_this_month()
+    write_file(
+      "sheet",
+      """
+        batch;record;date;amount;if_yes;if_no;belongs
+        B;R1;02/03/2026;30;2;2;yes
+        B;R3;2026-03-03;1 250,50;2;2;no
+        B;R2;;30,00;2;2;no
+        B;R4;2026-02-10;75,00;1;1;
+        """,
+    )
+    rows = "B,R1,2026-03-02,30.00,confirmed\nB,R4,2026-03-03,1250.50,deduced\n"
+    expect run_command("--links --answers sheet records batches")
+      == CommandResult { stdout: links_header + rows }
+  })
+}
+
 const sheet_header = "batch,record,date,amount,if_yes,if_no,belongs\n"
 
 test "a record that two batches pick is asked about once" with scenarios {
