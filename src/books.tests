@@ -234,3 +234,57 @@ test "of two answers that disagree, the later is refused" {
   expect answers_error("B,R1,yes\nA,R1,yes") == "3: an earlier answer confirms R1 to B"
   expect answers_error("B,R1,no\nA,R1,yes\nB,R1,no") == "none"
 }
+
+// A cell of an answer, and whether it plainly says something other than R1's date or amount.
+type Cell = (Text, Bool)
+
+fn random_date_cell(edit rng: random.Rng) -> Cell {
+  other = "{2025 + rng.below(2)}-0{2 + rng.below(2)}-0{1 + rng.below(2)}"
+  match rng.below(6) {
+    0 | 1 => ("2026-03-01", false)
+    2 => (["", " ", "02/03/2026", "2026-02-30", "46082", "1 mars"][rng.below(6)], false)
+    else => (" {other} ", other != "2026-03-01")
+  }
+}
+
+fn random_amount_cell(edit rng: random.Rng) -> Cell {
+  other = [-100, 0, 99, 100, 101, 10_000][rng.below(6)]
+  match rng.below(6) {
+    0 | 1 => (["1", "1,0", "+1.00", " 01,00 "][rng.below(4)], false)
+    2 => (["", "1 250,50", "2.005", "2E+3", "2 DH", "99999999999999999"][rng.below(6)], false)
+    else => (Dirhams.units(other).text().replace(".", [".", ","][rng.below(2)]), other != 100)
+  }
+}
+
+test "an answer is refused just when its readable date or amount isn't its record's" (seed: u64) {
+  var rng = random.new(seed)
+  belongs = each("yes", "no", "")
+  for _ in 0..10 {
+    var rows = cells_of("batch/record/belongs\nA/R1/{belongs}"), contradicts = false
+    expected = answers_in([cluttered(edit rng, rows)])
+    for (heading, cell) in [
+      ("Date", random_date_cell(edit rng)),
+      ("amount", random_amount_cell(edit rng)),
+    ] {
+      if rng.below(4) == 0 { continue }
+      rows[0].push(heading)
+      rows[1].push(cell.0)
+      contradicts = contradicts or cell.1 and belongs != ""
+    }
+
+    found = answers_in([cluttered(edit rng, rows)]) catch e {
+      expect contradicts and e.message.starts_with("R1 is 1.00 on 2026-03-01, ")
+      continue
+    }
+
+    expect not contradicts and found == expected
+  }
+}
+
+test "a second date or amount column can't hide a contradiction" {
+  columns = each("date,Date\nA,R1,yes,2026-03-01,2026-02-01", "amount,amount\nA,R1,no,1,2")
+  expect answers_in(["batch,record,belongs,{columns}"]) fails BadRow {
+    line: 1,
+    message: "two columns have the same name",
+  }
+}
