@@ -28,6 +28,7 @@ and none that's ruled out of it or confirmed to another.
     may or cannot belong never is, and rules 4 to 7 and 9 hold for the links too.
 12. The links of a resolved batch add up to its total, to the centime and in the known number of
     items.
+13. No answer is accepted whose readable date or amount contradicts its record.
 
 ## Settled by the owner
 - **A record isn't held back because a batch that's too large to count might require it.** So a
@@ -79,9 +80,10 @@ and none that's ruled out of it or confirmed to another.
   and has no explanation when it's next counted, may have required any record that it still had. So
   it has also competed with each batch that receives one of those, in that round or later.
 - From a million explanations on, a record's share is shown as a percentage, but never 0% or 100%.
-- Each column that's used has to be in the header just once, even if all its cells are blank.
-  Headings ignore case, cells are trimmed, and blank rows are skipped wherever they are. Any other
-  row needs as many cells as the header. The first bad row stops the run, with no report.
+- Each column that's used has to be in the header just once, even if all its cells are blank. An
+  answer file's `date` and `amount` may be left out, but not doubled. Headings ignore case, cells
+  are trimmed, and blank rows are skipped wherever they are. Any other row needs as many cells as
+  the header. The first bad row stops the run, with no report.
 - `--memory` applies to each count, including the number that it keeps for each record. Neither
   limit covers reading the files, sorting a batch's candidates, or the report and what's kept for
   it.

@@ -88,6 +88,12 @@ These are refused, with their file and line: an unknown batch or record, any oth
 `belongs`, `yes` for a record outside the batch's window, `yes` and `no` for one pair, and one
 record confirmed to two batches.
 
+Ids get reused, so a `yes` or a `no` is also refused if its row has a `date` or an `amount` that
+differs from its record's. Both columns are optional, and `30` or `30,00` agrees with 30.00. A cell
+isn't compared if it's blank, or if the records file wouldn't accept it, as with `02/03/2026` or
+`1 250,50`. So an old sheet can still get through if a spreadsheet has rewritten the cells that
+differ.
+
 ## Loading the links
 `--links` prints a CSV file for the new system to load, in place of the report, and with the same
 exit codes. It takes `--answers` and the two limits, but can't be used with `--questions`.
@@ -187,7 +193,7 @@ and item count. Before the first, each confirmed record has to be in its batch's
 **Only tested,** mostly on random books. Small ones are compared with a slow model that lists every
 subset.
 - Reading the files, the options and the exit codes. Unused columns and blank rows have to make no
-  difference.
+  difference. An answer has to be refused if its readable date or amount isn't its record's.
 - Which questions are asked, the sheet's text, and that a filled-in sheet reads back, even with
   awkward ids.
 - The links' text, with each row's basis and the order of the batches. Loading that text has to

@@ -90,10 +90,11 @@ pub fn read_batches(text: Str) -> List<Batch> {
 pub fn Books.read_answers(edit self, text: Str) {
   batches = positions_of(@batches.map(batch => batch.id))
   records = positions_of(@records.map(record => record.id))
-  for_each_row(text, ["batch", "record", "belongs"], row => {
+  for_each_row(text, ["batch", "record", "belongs"], ["date", "amount"], row => {
     belongs = row.yes_or_no("belongs") else return
     batch = row.position("batch", batches)
     record = row.position("record", records)
+    row.check_against(@records[record])
     id = @records[record].id
     if belongs and not @batches[batch].covers(@records[record].date) {
       fail row.error("{id} is dated outside the window of {@batches[batch].id}")
@@ -120,7 +121,7 @@ type Row { reader: csv.Reader, headings: List<Text> = [] }
 // Checks that each row has an id of its own.
 fn for_each_named_row(text: Str, columns: [Str], handle: fn(Row) fails BadRow) {
   var lines_by_id = Map<Text, Size>()
-  for_each_row(text, columns, row => {
+  for_each_row(text, columns, [], row => {
     id = row.cell("id")
     if id.is_empty() { fail row.error("the id is blank") }
     if lines_by_id.get(id) is some(line) { fail row.error("the id {id} is on line {line} too") }
@@ -129,15 +130,14 @@ fn for_each_named_row(text: Str, columns: [Str], handle: fn(Row) fails BadRow) {
   })
 }
 
-// Checks the header. A column is required even if its cells may be blank, so that a misspelled
-// heading can't quietly drop a window or a count.
-fn for_each_row(text: Str, columns: [Str], handle: fn(Row) fails BadRow) {
+// Checks the header. Each of `columns` is required even if its cells may be blank, so that a
+// misspelled heading can't quietly drop a window or a count.
+fn for_each_row(text: Str, columns: [Str], optional: [Str], handle: fn(Row) fails BadRow) {
   var row = Row.header(text, separator_of(text, columns))
-  for column in columns {
-    if not row.headings.has(column) { fail row.error("there's no column named {column}") }
-    if row.headings.count(heading => heading == column) > 1 {
-      fail row.error("two columns have the same name")
-    }
+  for column in columns + optional {
+    times = row.headings.count(heading => heading == column)
+    if times == 0 and columns.has(column) { fail row.error("there's no column named {column}") }
+    if times > 1 { fail row.error("two columns have the same name") }
   }
 
   while row.next() {
@@ -178,6 +178,25 @@ fn Row.next(edit self) -> Bool {
 }
 
 fn Row.error(self, message: Str) -> BadRow { BadRow { line: @reader.line, message } }
+
+// Ids are reused, so an old sheet can name a record that it isn't about. Spreadsheets rewrite
+// cells, so one that can't be read says nothing.
+fn Row.check_against(self, record: Record) {
+  if @headings.has("date") {
+    date = @date("date") catch _ { none }
+    if date is not none and date != record.date { fail @contradiction(record, "date") }
+  }
+
+  if @headings.has("amount") {
+    amount = @amount("amount") catch _ { return }
+    if amount != record.amount { fail @contradiction(record, "amount") }
+  }
+}
+
+fn Row.contradiction(self, record: Record, column: Str) -> BadRow {
+  own = "{record.amount.text()} on {record.date}"
+  @error("{record.id} is {own}, but this row has another {column}")
+}
 
 fn Row.cell(self, column: Str) -> Str {
   unicode.trim(@reader.row[@headings.find(column) else panic("the header has been checked")])
