@@ -1,5 +1,6 @@
 #!/usr/bin/env python3
 # Runs the built program, $PROGRAM, on large books, and checks it against answers found another way.
+import bisect
 import collections
 import csv
 import datetime
@@ -30,7 +31,7 @@ def run(records, batches, options=(), exit_code=0):
         for at, (total, first, last, items) in enumerate(batches):
             print(f"B{at},{dirhams(total)},{date(first)},{date(last)},{items}", file=out)
     command = [os.environ["PROGRAM"], "records.csv", "batches.csv", *options]
-    ended = subprocess.run(command, capture_output=True, text=True)
+    ended = subprocess.run(command, capture_output=True, text=True, timeout=60)
     assert ended.returncode == exit_code, (ended.returncode, ended.stderr)
     return ended.stdout
 
@@ -157,6 +158,70 @@ def test_one_explanation_among_2_to_the_42_subsets():
     report = run([(0, amount) for amount in amounts], [(sum(amounts[:20]), 0, 0, "")])
     assert explanations(report) == 1
     assert re.findall(r"must belong +R(\d+)", report) == [str(at) for at in range(20)]
+
+
+def remarks_with_fees(transfers, fees, total, items):
+    """Pairs up the sets of transfers that fall short by some fees. `fees` maps an amount to its
+    number of records. Returns the count, and the remark on each transfer and then each fee."""
+    unit = 0 if items == "" else 1
+
+    def fee_ways(fees):
+        ways = {(0, 0): 1}
+        for fee, copies in fees.items():
+            before, ways = ways, collections.Counter()
+            for picks in range(copies + 1):
+                choices = math.comb(copies, picks)
+                for (size, part), n in before.items():
+                    ways[size + unit * picks, part + fee * picks] += n * choices
+        return ways
+
+    def listed(positions):
+        sets = [(0, 0)]
+        for at in positions:
+            sets += [(part + transfers[at], mask | 1 << at) for part, mask in sets]
+        return sets
+
+    ways, factor = fee_ways(fees), math.gcd(*fees)
+    least, most = min(part for _, part in ways), max(part for _, part in ways)
+    rights = collections.defaultdict(list)
+    for part, mask in sorted(listed(range(1, len(transfers), 2))):
+        rights[part % factor].append((part, mask))
+    shortfalls, times = collections.Counter(), [0] * len(transfers)
+    for part, mask in listed(range(0, len(transfers), 2)):
+        rest = total - part
+        right = rights[rest % factor]
+        start, end = bisect.bisect(right, (rest - most,)), bisect.bisect(right, (rest - least + 1,))
+        for other_part, other_mask in right[start:end]:
+            members = [at for at in range(len(transfers)) if (mask | other_mask) >> at & 1]
+            shortfall = unit * ((items or 0) - len(members)), rest - other_part
+            shortfalls[shortfall] += 1
+            for at in members:
+                times[at] += ways[shortfall]
+    count = sum(n * ways[shortfall] for shortfall, n in shortfalls.items())
+    for fee, copies in fees.items():
+        without = fee_ways({**fees, fee: copies - 1})
+        times += [count - sum(n * without[short] for short, n in shortfalls.items())] * copies
+    return count, [expected_remark(each, count) for each in times]
+
+
+def check_with_fees(transfers, fees, total, items, options=()):
+    amounts = transfers + list(collections.Counter(fees).elements())
+    report = run([(0, amount) for amount in amounts], [(total, 0, 0, items)], options)
+    count, expected = remarks_with_fees(transfers, fees, total, items)
+    assert explanations(report) == count, report
+    assert remarks(report) == dict(enumerate(expected)), report
+    return count
+
+
+def test_equal_fees_among_a_few_transfers():
+    transfers = [pow(48_271, at, 99_999_989) for at in range(1, 37)]
+    count = check_with_fees(transfers[:30], {11_00: 400}, 7_000_000_00, "")
+    assert count == int(
+        "7226224703875696274316186633521130517426503928133562576601799"
+        "449377301433679448544995629580063805614041747457244562811990"
+    )
+    count = check_with_fees(transfers, {11_00: 200}, 7_000_000_00, "")
+    assert count == 168822826944170042571536979872540472969990590940600166459605470
 
 
 def test_a_batch_that_is_out_of_reach_is_reported():
