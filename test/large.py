@@ -224,6 +224,22 @@ def test_equal_fees_among_a_few_transfers():
     assert count == 168822826944170042571536979872540472969990590940600166459605470
 
 
+def test_drawn_runs_of_equal_amounts_are_within_reach():
+    """A run may be lighter than the transfers or among them, and may be of reversals."""
+    for _ in range(int(os.environ.get("DRAWS", 12))):
+        transfers = [random.randint(-10**7, 10**8) for _ in range(random.randint(26, 30))]
+        has_items = random.random() < 0.4
+        fees = random.choice([
+            {random.choice([11_00, -11_00, 3_33, 8_500_00, 400_000_00]): random.randint(150, 400)},
+            {fee: random.randint(30, 60) for fee in random.sample([11_00, 3_33, -5_50, 22_00], 2)},
+            {11_00: 200, -11_00: 10} if has_items else {11_00: 200, 5_50: 150, 25_00: 60, -11_00: 9},
+        ])
+        amounts = transfers + list(collections.Counter(fees).elements())
+        chosen = random.sample(amounts, len(amounts) // 2)
+        items = len(chosen) if has_items else ""
+        check_with_fees(transfers, fees, sum(chosen), items, ["--time-limit", "10s"])
+
+
 def test_a_batch_that_is_out_of_reach_is_reported():
     amounts = [random.randint(1, 10**12) for _ in range(100_000)]
     records = [(0, amount) for amount in amounts]
