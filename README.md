@@ -123,10 +123,22 @@ caution that the report would show. They change neither the links nor the exit c
     totals: batch C competed for records with A, which is crowded out
 
 ## Large batches
-Counts are exact however many digits they have, but some are out of reach. About 50 candidates of
-any size can be counted in seconds, and so can hundreds if the total is modest or the item count is
-small. On one core, 100 candidates for a total of 65,000 dirhams take about half a second, or 20
-seconds if they have to make 33 items. 100,000 records in 10,000 one-day batches take 3 seconds.
+Counts are exact however many digits they have, but some are out of reach. These are within it,
+with the default options and on one core:
+
+- **Up to 50 candidates of any size,** in 7 seconds. 52 different large amounts are too many. With
+  a small item count there can be more: 5 items among 200 take 3 seconds, but 6 are too many.
+- **Equal amounts among those.** Each doubling of a run counts as one more candidate, so 400 equal
+  fees count as 9. Each kind of fee counts separately, though with no item count, kinds such as 5.50
+  and 11.00 can count as one longer run. 30 transfers and 400 fees take a second, 36 and 200 take 3,
+  and 40 and 400 take 25. 44 and 200 are too many. Thousands of fees are slow too, since the count
+  has so many digits: 30 and 5,000 take about a minute.
+- **Hundreds of candidates, if the total is modest.** The time grows with the total plus all the
+  reversals. 100 candidates for 65,000 dirhams take about half a second, or 20 seconds if they have
+  to make 33 items.
+
+So hundreds of different amounts with a total in the millions are out of reach. 100,000 records in
+10,000 one-day batches take 3 seconds.
 
 A batch is skipped if it needs more than `--memory` (4G by default), or if it's estimated to take
 longer than `--time-limit` (none by default). It's tried again whenever it loses a candidate.

@@ -49,17 +49,21 @@ pub fn count(problem: Problem, modulus: Modulus, budget: Cost) -> Residues {
 
   reaches = reaches_by_size(problem)
   var left = Half.new(), right = Half.new(), steps: i128 = 0
-  for at, item in reverse problem.items {
+  copies = copies_of(problem.items)
+  order = order_of(problem.items, copies)
+  for done, at in order {
     // Each half lists the keys of its own items, and between them they have all the items so far.
     invariant left.is_growing(problem, modulus) and right.is_growing(problem, modulus)
-    invariant is_split(left.items, right.items, problem.items[at..])
-    invariant every i in at..problem.items.size { left.added.has(i) or right.added.has(i) }
+    invariant is_split(left.items, right.items, items_at(problem.items, order[..done]))
+    invariant every i in order[..done] { left.added.has(i) or right.added.has(i) }
 
     // Equal weights make few different sums, as long as they stay in the same half.
-    is_repeat = problem.items.get(at + 1)?.weight == item.weight
-    if not is_repeat and right.entries.size < left.entries.size { swap(edit left, edit right) }
-
     step = step_of(problem, at)
+    is_repeat = problem.items.get(at + 1)?.weight == step.sum
+    if not is_repeat and right.suits_better_than(left, step, copies[at]) {
+      swap(edit left, edit right)
+    }
+
     room = left.entries.size + left.entries.count(e => e.key.plus(step).can_reach_target(reaches))
     steps += room * steps_per_entry
     bytes = (left.entries.size + right.entries.size + room) * entry_bytes
@@ -85,6 +89,45 @@ pub fn count(problem: Problem, modulus: Modulus, budget: Cost) -> Residues {
   left.unwind(problem, edit sets_with, modulus)
   right.unwind(problem, edit sets_with, modulus)
   Residues { sets, sets_with }
+}
+
+// For each item, how many have its weight.
+fn copies_of(items: [Item]) -> List<Int> {
+  items.chunks_by(item => item.weight).flat_map(run => List.filled(run.size, Int(run.size)))
+}
+
+// Adding an item goes over its whole half. So the longest runs of equal weights go in first, while
+// the halves are small, and the other items then even them out. Among those, the heaviest go first,
+// since fewer of their sums are in reach.
+fn order_of(items: [Item], copies: [Int]) -> List<Size> {
+  claim is_permutation(items_at(items, result), items)
+  claim every at: Size { result.has(at) == (at < items.size) }
+
+  var order = List.filled_by(items.size, at => Size(at))
+  spec positions = order
+  order.sort_by(at => (-copies[at], -at))
+  proof permutation_map(order, positions, at => item_at(items, at))
+  prove items_at(items, positions) == items
+  order
+}
+
+// A run goes to the smaller half, unless it makes few new keys in the other.
+fn Half.suits_better_than(self, other: Half, step: Key, copies: Int) -> Bool {
+  overlaps = @overlaps(step, copies)
+  if overlaps != other.overlaps(step, copies) { return overlaps }
+  @entries.size < other.entries.size
+}
+
+// Whether half of a run, or less, makes a key that's listed already. Two fees of 5.50 do that if
+// there's one of 11.00, and then many sets of the two kinds share a key.
+fn Half.overlaps(self, step: Key, copies: Int) -> Bool {
+  var key = step
+  for _ in 0..copies / 2 {
+    if @entries.get(@entries.partition_point(entry => entry.key < key))?.key == key { return true }
+    key = key.plus(step)
+  }
+
+  false
 }
 
 // What picking an item adds to a set's key.

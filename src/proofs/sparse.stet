@@ -84,6 +84,12 @@ spec fn is_split(a: [Item], b: [Item], whole: [Item]) -> Bool {
   every item: Item { a.count_of(item) + b.count_of(item) == whole.count_of(item) }
 }
 
+spec fn item_at(items: [Item], at: Size) -> Item {
+  items.get(at) else Item { position: 0, weight: 0, is_flipped: false }
+}
+
+spec fn items_at(items: [Item], order: [Size]) -> [Item] { order.map(at => item_at(items, at)) }
+
 spec fn is_increasing(entries: [Entry]) -> Bool {
   every j in 0..entries.size {
     every i in 0..j { entries[i].point().is_below(entries[j].point()) }
