@@ -240,6 +240,20 @@ def test_drawn_runs_of_equal_amounts_are_within_reach():
         check_with_fees(transfers, fees, sum(chosen), items, ["--time-limit", "10s"])
 
 
+def report_on(amounts, total, items, options=()):
+    return run([(0, amount) for amount in amounts], [(total, 0, 0, items)], options)
+
+
+def test_a_large_payment_and_its_reversal():
+    for size, count in (300, 310_382_830), (200, 1_939_338):
+        small = [at**3 * 7919 % 399_989 for at in range(1, size + 1)]
+        report = report_on(small + [6_000_000_00, -6_000_000_00], 4_000_00, "")
+        assert explanations(report) == count
+        shares = remarks(report)
+        assert shares.pop(size) == shares.pop(size + 1) == ("may", "in about 50.0%")
+        assert size != 300 or shares == remarks(report_on(small, 4_000_00, ""))
+
+
 def test_a_batch_that_is_out_of_reach_is_reported():
     amounts = [random.randint(1, 10**12) for _ in range(100_000)]
     records = [(0, amount) for amount in amounts]
