@@ -254,6 +254,26 @@ def test_a_large_payment_and_its_reversal():
         assert size != 300 or shares == remarks(report_on(small, 4_000_00, ""))
 
 
+def test_drawn_large_amounts_leave_an_easy_batch_within_reach():
+    """They may be reversed in full, less a fee or not at all, and the total may include some."""
+    limit = ["--time-limit", "2s"]
+    for _ in range(int(os.environ.get("DRAWS", 30))):
+        sign = random.choice([1, 1, -1])
+        small = [sign * random.randint(1, 500_00) for _ in range(random.randint(100, 300))]
+        large = []
+        for _ in range(random.randint(1, 3)):
+            payment = random.choice([6_000_000_00, random.randint(10**10, 10**11)])
+            large += [payment] + random.choice([[-payment], [-payment], [11_00 - payment], []])
+        chosen = sorted(small, key=abs)[:20:4] + [each for each in large if random.random() < 0.3]
+        total, items = sum(chosen), random.choice(["", len(chosen)])
+        count = 0
+        for (size, part), n in sums_of(large).items():
+            if abs(total - part) <= abs(sum(small)) and (items == "" or size <= items):
+                rest = report_on(small, total - part, "" if items == "" else items - size, limit)
+                count += n * explanations(rest)
+        assert explanations(report_on(small + large, total, items, limit)) == count > 0
+
+
 def test_a_batch_that_is_out_of_reach_is_reported():
     amounts = [random.randint(1, 10**12) for _ in range(100_000)]
     records = [(0, amount) for amount in amounts]
