@@ -90,3 +90,5 @@ and none that's ruled out of it or confirmed to another.
 - `--time-limit` applies to each count, and goes by an estimate and not the clock, so the same input
   and options always give the same report. A count that's known in advance to take a minute or more
   is announced on standard error.
+- If a batch's large amounts are set apart, each remainder gets an equal share of `--time-limit`. So
+  the batch is skipped if any one of them needs more than its share.

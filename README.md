@@ -136,9 +136,20 @@ with the default options and on one core:
 - **Hundreds of candidates, if the total is modest.** The time grows with the total plus all the
   reversals. 100 candidates for 65,000 dirhams take about half a second, or 20 seconds if they have
   to make 33 items.
+- **A few large amounts among those,** if each is larger than all the rest together, ignoring signs.
+  The rest are then counted once for each remainder that the large ones leave and they could make
+  up. A payment of 6,000,000 and its reversal leave just the total, so they add no time to 300 small
+  records.
 
-So hundreds of different amounts with a total in the millions are out of reach. 100,000 records in
-10,000 one-day batches take 3 seconds.
+A reversal that the rest could offset isn't set apart, and nor are large amounts that leave more
+than 32 such remainders, or that have thousands of different sums. Among 300 records that add up to
+600,000, with a total of 4,000, a payment of 300,000 and its reversal take 40 seconds. So do two
+large pairs that differ by that much. Hundreds of different amounts are usually out of reach if the
+total, a reversal that isn't set apart, or a remainder is in the millions.
+
+100,000 records in 10,000 one-day batches take 3 seconds. A count of a minute or more is announced
+on standard error if it uses a table, whose size is known in advance. One of a few large amounts, or
+of thousands of fees among them, can take that long with no warning.
 
 A batch is skipped if it needs more than `--memory` (4G by default), or if it's estimated to take
 longer than `--time-limit` (none by default). It's tried again whenever it loses a candidate.
@@ -218,7 +229,8 @@ subset.
 - That the order of the rows doesn't matter, with or without limits or answers.
 
 The counts are also compared with plain tables of the amounts as given, and test/large.py checks
-what the built program prints for each record of a large batch.
+what the built program prints for each record of a large batch. It also checks that batches with
+equal fees or large reversals are within reach.
 
 ## The code
 | In src/ | |
@@ -227,6 +239,7 @@ what the built program prints for each record of a large batch.
 | answers | keeps the answers, and refuses one that disagrees |
 | problem | restates a total as a smaller subset-sum problem |
 | dense, sparse | count its sets, by a table of sums or by meeting in the middle |
+| split | sets a few large amounts apart from the rest |
 | cost, modular, tally | choose the method, and make its counts exact |
 | ledger | decides who receives a record |
 | reconcile | runs the rounds, and says which records are linked |

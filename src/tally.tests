@@ -39,6 +39,51 @@ test "a few large amounts, repeated, agree with a plain table" (seed: u64) {
   expect_agrees_with_table(question, [0, 75 + rng.below(8)])
 }
 
+// Enough small amounts to be set apart, and up to four that are far larger and may nearly cancel.
+fn random_lopsided_question(edit rng: random.Rng) -> Question {
+  var question = model.random_question_of(edit rng, 4, split.min_small + rng.below(4))
+  sizes = [1000, 1 << 40, Int.max_value() / 8]
+  for _ in 0..1 + rng.below(4) {
+    amount = (sizes[rng.below(3)] + rng.below(3)) * [1, -1][rng.below(2)]
+    question.amounts.push(amount)
+    if rng.below(2) == 0 {
+      question.total += amount
+      question.item_count = question.item_count.map(size => size + 1)
+    }
+  }
+
+  rng.shuffle(edit question.amounts)
+  question
+}
+
+test "with large amounts set apart, the counts agree with a plain table" (seed: u64) {
+  var rng = random.new(seed)
+  question = random_lopsided_question(edit rng)
+  large = question.amounts.find_where(amount => amount.abs() >= 1000) else panic("there's one")
+  expect_agrees_with_table(question, [large, rng.below(question.amounts.size)])
+
+  // It's right even where it wouldn't be chosen.
+  Question { amounts, total, item_count } = question
+  parted = Split.of(amounts, total, item_count) else panic("there's a gap")
+  plan = Plan { split: parted, part_budget: cost.unlimited, steps: none }
+  expect count_split(plan, proof_only(amounts), no_forecast)
+    == count_whole(Problem.of(amounts, total, item_count), amounts.size, cost.unlimited)
+}
+
+fn Question.fits(self, budget: Cost) -> Bool {
+  _ = count(@amounts, @total, @item_count, budget) catch _ { return false }
+  true
+}
+
+test "whether a lopsided count fits doesn't depend on the order of its amounts" (seed: u64) {
+  var rng = random.new(seed)
+  var question = random_lopsided_question(edit rng)
+  budget = Cost { bytes: 1 << (6 + rng.below(12)), steps: 1 << (12 + rng.below(10)) }
+  fits = question.fits(budget)
+  rng.shuffle(edit question.amounts)
+  expect question.fits(budget) == fits
+}
+
 test "every small case agrees with listing every set" {
   for code in 0..5 * 5 * 5 * 5 {
     amounts: List<Int> = [code % 5 - 2, code / 5 % 5 - 2, code / 25 % 5 - 1, code / 125 - 1]
@@ -107,11 +152,12 @@ test "a count that doesn't fit the budget says what it lacks" {
 }
 
 // The table is quick to fill, but each small amount's count is read from all along it. That takes
-// about 5 seconds.
+// about 5 seconds, unless the large amounts are set apart.
 test "reading the counts from the table has to fit in the time allowed" {
   amounts = List.filled_by(399, at => at + 1) + [20_000_000, 20_000_001, 20_000_002]
   budget = Cost { ..cost.unlimited, steps: cost.steps_in(1s) }
-  expect count(amounts, 20_000_500, none, budget) fails :time
+  expect count_whole(Problem.of(amounts, 20_000_500, none), amounts.size, budget) fails :time
+  expect count(amounts, 20_000_500, none, budget).uses[399..].all(times => not times.is_zero())
 }
 
 // Each of these amounts is in a number of explanations that takes 2.5 KB to write down.
@@ -157,6 +203,21 @@ test "a forecast is the budget that the table needs" {
   found = count(amounts, 90_000, none, cost.unlimited, forecast => steps = forecast)
   expect count(amounts, 90_000, none, Cost { ..cost.unlimited, steps }) == found
   expect count(amounts, 90_000, none, Cost { ..cost.unlimited, steps: steps - 1 }) fails :time
+}
+
+test "the parts of a split share one forecast, and the time allowed" {
+  small = List.filled_by(100, at => 1000 + at * at)
+  amounts = small + [1 << 40, 1 - (1 << 40)]
+  var forecasts = List<i128>()
+  for total in [90_000, 89_999] {
+    _ = count(small, total, none, cost.unlimited, steps => forecasts.push(steps))
+  }
+
+  found = count(amounts, 90_000, none, cost.unlimited, steps => forecasts.push(steps))
+  [first, second, both] = forecasts else panic("each count has one forecast")
+  expect first + second <= both < (first + second) * 11 / 10
+  expect count(amounts, 90_000, none, Cost { ..cost.unlimited, steps: both * 11 / 10 }) == found
+  expect count(amounts, 90_000, none, Cost { ..cost.unlimited, steps: both - 1 }) fails :time
 }
 
 test "the check rejects counts that don't add up" {

@@ -72,6 +72,20 @@ def test_many_amounts_of_zero():
     check([0] * 80_000 + [5], 5, "")
 
 
+def test_a_large_reversal_among_many_amounts():
+    amounts = [random.randint(1, 10**6) for _ in range(80_000)]
+    assert check(amounts + [10**15, -10**15], 5000, "")
+
+
+def test_many_amounts_with_large_ones_set_apart():
+    """The five reversals each fall short by a different sum, which leaves 32 remainders."""
+    large = [amount for at in range(5) for amount in (10**15 * 3**at, 2**at - 10**15 * 3**at)]
+    for size in 300, 3000, 80_000:
+        amounts = [random.randint(1, 10**6) for _ in range(size)]
+        for items in "", 11:
+            check(amounts + large, 50_000, items)
+
+
 def random_amounts():
     """One or two runs of amounts that are each zeros, equal, close together or far apart."""
     amounts = []
