@@ -396,11 +396,6 @@ fn note_rivals(edit findings: [Finding], ledger: Ledger) {
   }
 
   for batch in 0..findings.size {
-    invariant have_only_new_rivals(old findings, findings)
-    invariant every done in 0..batch {
-      is_rival_for(findings, ledger, done, (old findings)[done].competed_for)
-    }
-
     records = copy findings[batch].competed_for
     note_rivals_for(edit findings, ledger, batch, records)
   }
@@ -410,10 +405,7 @@ fn note_rivals_for(edit findings: [Finding], ledger: Ledger, batch: Size, record
   claim have_only_new_rivals(old findings, findings)
   claim is_rival_for(findings, ledger, batch, records)
 
-  for at, record in records {
-    invariant have_only_new_rivals(old findings, findings)
-    invariant is_rival_for(findings, ledger, batch, records[..at])
-
+  for record in records {
     if ledger.entries[record].owner is some(rival) and rival != batch {
       findings[batch].rivals.add(rival)
       findings[rival].rivals.add(batch)

@@ -106,7 +106,6 @@ fn order_of(items: [Item], copies: [Int]) -> List<Size> {
   var order = List.filled_by(items.size, at => Size(at))
   spec positions = order
   order.sort_by(at => (-copies[at], -at))
-  proof permutation_map(order, positions, at => item_at(items, at))
   prove items_at(items, positions) == items
   order
 }

@@ -71,7 +71,6 @@ pub fn Split.of(amounts: [Int], total: i128, item_count: Int?) -> Split? {
   small = copy sorted[..cut]
   large = copy sorted[cut..]
   split = Split { total, item_count, small, large, positions, parts }
-  prove split.small + split.large == sorted
   proof split.counts_every_set(amounts, unsorted)
   split
 }

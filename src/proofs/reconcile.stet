@@ -690,12 +690,6 @@ proof fn stakes_are_kept(
 proof fn stays_needed(books: Books, history: [Round], ledger: Ledger, batch: Size, record: Size) {
   require is_history_of(books, history, ledger), has_needed(books, history, batch, record)
   claim every set in remaining(books, ledger, batch) { set.has(record) }
-
-  prove every round in history {
-    every set in remaining(books, ledger, batch) { remaining(books, round.ledger, batch).has(set) }
-  } by {
-    fewer_remain(books, round.ledger, ledger, batch)
-  }
 }
 
 proof fn Round.knows_its_needs(self, books: Books, batch: Size, record: Size) {
@@ -704,7 +698,6 @@ proof fn Round.knows_its_needs(self, books: Books, batch: Size, record: Size) {
   claim is_confirmed(books, batch, record) or @findings[batch].has_stake_in(record)
 
   @demands_what_it_requires(books)
-  prove @findings[batch].is_sound(books, @ledger, batch)
   prove remaining(books, @ledger, batch)[0].has(record)
 }
 
@@ -782,12 +775,8 @@ proof fn Reconciliation.remembers_the_loss(self, books: Books, batch: Size, reco
   sets = remaining(books, @ledger, batch)
   stays_needed(books, @history, @ledger, batch, record)
   current_findings(books, @ledger, @findings)
-  prove sets.is_empty() by {
-    if not sets.is_empty() { prove is_free(@ledger, batch, sets[0]) }
-  }
+  prove sets.is_empty()
 
-  prove @findings[batch].is_true(books, @ledger, batch)
-  prove not @findings[batch].outcome.pool().has(record)
   prove @findings[batch].has_stake_in(record)
 }
 

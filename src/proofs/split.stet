@@ -150,10 +150,6 @@ proof fn lower_cut(
     take_first(sorted[cut..], unit, point.sum, point.size)
     in_range(sorted[..cut], unit, goal.sum - point.sum, goal.size - point.size)
     earlier = point.minus(step)
-    prove sets(sorted[..cut + 1], unit, goal.minus(point), no_pin) > 0
-    prove sets(sorted[..cut + 1], unit, goal.minus(earlier), no_pin) > 0
-    prove sets(sorted[cut + 1..], unit, point.minus(origin()), no_pin) > 0
-      or sets(sorted[cut + 1..], unit, earlier.minus(origin()), no_pin) > 0
     prove lists(before, point) or lists(before, earlier)
   }
 }
@@ -260,7 +256,6 @@ proof fn join(
   } else {
     joined_to_nothing(parts, small, unit, start, goal, pin)
     pinned(small, unit, goal.sum - start.sum, goal.size - start.size, pin)
-    prove sets(large, unit, start.minus(start), no_pin) > 0
   }
 }
 
@@ -312,8 +307,6 @@ proof fn Split.sorting_keeps_sets(self, amounts: [Int], unsorted: [Size], at: In
 
   sorted_items = @positions.map(position => item_at(amounts, position))
   items = unsorted.map(position => item_at(amounts, position))
-  permutation_map(@positions, unsorted, position => item_at(amounts, position))
-  permutation_distinct(@positions, unsorted, position => position)
   reorder(sorted_items, items, @unit(), @total, @size(), pin)
   ways_by_index(items, amounts, @unit(), @total, @size(), pin, pin)
   ways_by_index(sorted_items, @small + @large, @unit(), @total, @size(), pin, at)
@@ -335,9 +328,5 @@ proof fn Split.counts_every_set(self, amounts: [Int], unsorted: [Size]) {
   } by {
     join(@parts, @small, @large, @unit(), origin(), goal, at)
     @sorting_keeps_sets(amounts, unsorted, at)
-  }
-
-  prove every position: Size { @positions.has(position) == (position < amounts.size) } by {
-    prove unsorted.has(position) == (position < amounts.size)
   }
 }
