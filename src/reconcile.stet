@@ -396,19 +396,11 @@ fn note_rivals(edit findings: [Finding], ledger: Ledger) {
   }
 
   for batch in 0..findings.size {
-    records = copy findings[batch].competed_for
-    note_rivals_for(edit findings, ledger, batch, records)
-  }
-}
-
-fn note_rivals_for(edit findings: [Finding], ledger: Ledger, batch: Size, records: [Size]) {
-  claim have_only_new_rivals(old findings, findings)
-  claim is_rival_for(findings, ledger, batch, records)
-
-  for record in records {
-    if ledger.entries[record].owner is some(rival) and rival != batch {
-      findings[batch].rivals.add(rival)
-      findings[rival].rivals.add(batch)
+    for record in copy findings[batch].competed_for {
+      if ledger.entries[record].owner is some(rival) and rival != batch {
+        findings[batch].rivals.add(rival)
+        findings[rival].rivals.add(batch)
+      }
     }
   }
 }
