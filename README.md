@@ -126,8 +126,9 @@ caution that the report would show. They change neither the links nor the exit c
 Counts are exact however many digits they have, but some are out of reach. These are within it,
 with the default options and on one core:
 
-- **Up to 50 candidates of any size,** in 7 seconds. 52 different large amounts are too many. With
-  a small item count there can be more: 5 items among 200 take 3 seconds, but 6 are too many.
+- **About 50 candidates of any size.** 50 different amounts of up to 1,000,000 take 7 seconds, and
+  52 can be too many. With a small item count there can be more: 5 items among 200 such amounts take
+  3 seconds, but 6 can be too many.
 - **Equal amounts among those.** Each doubling of a run counts as one more candidate, so 400 equal
   fees count as 9. Each kind of fee counts separately, though with no item count, kinds such as 5.50
   and 11.00 can count as one longer run. 30 transfers and 400 fees take a second, 36 and 200 take 3,
@@ -148,8 +149,8 @@ large pairs that differ by that much. Hundreds of different amounts are usually 
 total, a reversal that isn't set apart, or a remainder is in the millions.
 
 100,000 records in 10,000 one-day batches take 3 seconds. A count of a minute or more is announced
-on standard error if it uses a table, whose size is known in advance. One of a few large amounts, or
-of thousands of fees among them, can take that long with no warning.
+on standard error if its cost is known in advance, as it is for a modest total. A count of large
+transfers can take that long with no warning, if there are thousands of fees among them.
 
 A batch is skipped if it needs more than `--memory` (4G by default), or if it's estimated to take
 longer than `--time-limit` (none by default). It's tried again whenever it loses a candidate.

@@ -232,7 +232,8 @@ def test_drawn_runs_of_equal_amounts_are_within_reach():
         fees = random.choice([
             {random.choice([11_00, -11_00, 3_33, 8_500_00, 400_000_00]): random.randint(150, 400)},
             {fee: random.randint(30, 60) for fee in random.sample([11_00, 3_33, -5_50, 22_00], 2)},
-            {11_00: 200, -11_00: 10} if has_items else {11_00: 200, 5_50: 150, 25_00: 60, -11_00: 9},
+            {11_00: 200, -11_00: 10} if has_items
+            else {11_00: 200, 5_50: 150, 25_00: 60, -11_00: 9},
         ])
         amounts = transfers + list(collections.Counter(fees).elements())
         chosen = random.sample(amounts, len(amounts) // 2)
