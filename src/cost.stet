@@ -4,6 +4,10 @@
 // A step is the work of updating one cell of a table, which takes about a nanosecond.
 pub data Cost { bytes: i128, steps: i128 }
 
+// These are for each 64-bit word of an exact number.
+pub const bytes_per_word = 16  // A number is copied as it's handed on.
+pub const steps_per_word = 25
+
 pub type Shortage = memory | time
 
 pub fn Cost.check(self, budget: Cost) {
@@ -16,6 +20,9 @@ pub fn Cost.after(self, spent: Cost) -> Cost {
   spent.check(self)
   Cost { bytes: @bytes - spent.bytes, steps: @steps - spent.steps }
 }
+
+// The budget for each of several runs. They take turns, so each may use all the memory.
+pub fn Cost.shared_by(self, runs: Int) -> Cost { Cost { ..self, steps: @steps / runs } }
 
 pub const unlimited = Cost { bytes: i128.max_value(), steps: i128.max_value() }
 

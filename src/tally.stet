@@ -1,17 +1,14 @@
 // Counts a total's explanations exactly, and how many of them have each amount.
 import big { Integer, Nat }
 import ./cost { Cost }
-import ./dense
-import ./modular { Modulus, Number, Rebuilder, nat, product_of, small_residue }
-import ./problem { Item, Problem, Residues, doubled, rules_out }
-import ./sparse
+import ./exact { Counts }
+import ./modular { nat }
+import ./problem { Item, Problem, doubled, rules_out }
 import ./split { Split }
 import ./ways { holders, no_pin, sets_of, take_out, unit_of, ways }
 
 part proofs/tally
 
-const bytes_per_word = 16  // A number is copied as it's handed on.
-const steps_per_word = 25
 const steps_per_amount = 400  // to restate it for one part of a split, and add up its counts
 
 // `uses` has, for each amount, the number of explanations that it's in.
@@ -83,7 +80,7 @@ fn count_whole(
   claim if succeeds { result.answers(whole, size) }
 
   var tally = Tally.zero(size)
-  if whole is some(problem) { tally.fill(problem, count_sets(problem, budget, forecast)) }
+  if whole is some(problem) { tally.fill(problem, exact.count(problem, budget, forecast)) }
   tally
 }
 
@@ -105,7 +102,7 @@ fn plan_split(
   problem = try whole
   if problem.items.size < split.min_small { return none }
   plan = Plan.of(try Split.of(amounts, total, item_count), budget) catch _ { return none }
-  whole_steps = table_steps(problem, budget) catch _ { return plan }
+  whole_steps = exact.table_steps(problem, budget) catch _ { return plan }
   if plan.steps is some(steps) and steps < whole_steps { plan } else { none }
 }
 
@@ -113,36 +110,24 @@ fn plan_split(
 fn Plan.of(take parted: Split, budget: Cost) -> Plan {
   claim if succeeds { result.split == old parted }
 
-  parts: i128 = max(parted.parts.size, 1)
+  parts = max(parted.parts.size, 1)
   amounts: i128 = parted.positions.size
   words = amounts * (parted.large.size / 64)
   adding_up = Cost {
-    bytes: words * bytes_per_word,
-    steps: parts * (amounts * steps_per_amount + words * steps_per_word),
+    bytes: words * cost.bytes_per_word,
+    steps: parts * (amounts * steps_per_amount + words * cost.steps_per_word),
   }
 
-  left = budget.after(adding_up)
-  part_budget = Cost { ..left, steps: left.steps / parts }
+  part_budget = budget.after(adding_up).shared_by(parts)
   var steps = adding_up.steps
   for part in parted.parts {
     problem = parted.small_problem(part) else continue
-    steps += table_steps(problem, part_budget) catch _ {
+    steps += exact.table_steps(problem, part_budget) catch _ {
       return Plan { split: parted, part_budget, steps: none }
     }
   }
 
   Plan { split: parted, part_budget, steps }
-}
-
-// The steps that `count_sets` takes with a table. Fails with a cost.Shortage if it doesn't fit.
-fn table_steps(problem: Problem, budget: Cost) -> i128 {
-  proved require problem.is_ready()
-
-  numbers = cost_of_numbers(problem)
-  one_pass = dense.steps_within(problem, budget.after(numbers))
-  steps = numbers.steps + one_pass * modular.moduli_above(problem.max_sets()).size
-  Cost { ..numbers, steps }.check(budget)
-  steps
 }
 
 // An explanation is a set of the large amounts that makes some part, and a set of the small ones
@@ -200,96 +185,6 @@ fn Tally.add_pairs(edit self, small: Tally, large: Tally) {
       }
     )
   }
-}
-
-// The exact numbers behind a problem's Residues.
-data Counts { sets: Nat, sets_with: List<Nat> }
-
-type Method = dense | sparse
-
-fn count_sets(problem: Problem, budget: Cost, forecast: fn(i128)) -> Counts {
-  proved require problem.is_ready()
-  claim if succeeds { result.are_of(problem) }
-
-  numbers = cost_of_numbers(problem)
-  left = budget.after(numbers)
-  moduli = modular.moduli_above(problem.max_sets())
-  pass_budget = Cost { ..left, steps: left.steps / moduli.size }
-  (method, first_pass) = try_methods(
-    problem,
-    moduli[0],
-    pass_budget,
-    steps => forecast(numbers.steps + steps * moduli.size),
-  )
-
-  var rebuilder = Rebuilder.new(problem.items.size + 1)
-  learn(edit rebuilder, proof_only(problem), first_pass, moduli[0])
-  for at in 1..moduli.size {
-    invariant is_rebuilding(rebuilder, problem)
-      and rebuilder.product.value() == product_of(moduli[..at])
-
-    modulus = moduli[at]
-    pass = match method {
-      :dense => dense.count(problem, modulus)
-      :sparse => sparse.count(problem, modulus, pass_budget)
-    }
-
-    learn(edit rebuilder, proof_only(problem), pass, modulus)
-  }
-
-  proof rebuilt(rebuilder, problem)
-  Counts { sets: rebuilder.numbers[0], sets_with: copy rebuilder.numbers[1..] }
-}
-
-// Whatever the method, each amount that can be in an explanation gets an exact number. Its first
-// word is free, like the amount itself.
-fn cost_of_numbers(problem: Problem) -> Cost {
-  proved require problem.is_ready()
-
-  numbers: i128 =
-    problem.items.size + problem.optional.size + problem.never_picked.count(item => item.is_flipped)
-  words = numbers * ((problem.max_bits() + problem.optional.size) / 64)
-
-  // There's about one modulus for each word, and each goes over the words before it.
-  moduli: i128 = problem.max_bits() / 64
-  words_rebuilt = problem.items.size * moduli * moduli / 2
-  Cost { bytes: words * bytes_per_word, steps: (words + words_rebuilt) * steps_per_word }
-}
-
-fn learn(edit rebuilder: Rebuilder, problem: ProofOnly<Problem>, pass: Residues, modulus: Modulus) {
-  proved require is_rebuilding(rebuilder, problem) and pass.are_of(problem, modulus)
-  claim is_rebuilding(rebuilder, problem)
-  claim rebuilder.product.value() == (old rebuilder).product.value() * modulus
-
-  rebuilder.learn([pass.sets] + pass.sets_with, modulus)
-}
-
-// The dense method's cost is known in advance, but the sparse one's only shows as it runs. So that
-// goes first, and gives up once the table looks like the better choice.
-fn try_methods(
-  problem: Problem,
-  modulus: Modulus,
-  budget: Cost,
-  forecast: fn(i128),
-) -> (Method, Residues) {
-  proved require problem.is_ready()
-  claim if succeeds { result.1.are_of(problem, modulus) }
-
-  dense_steps = dense.steps_within(problem, budget) catch dense_shortage {
-    residues = sparse.count(problem, modulus, budget) catch sparse_shortage {
-      fail if dense_shortage is :time { dense_shortage } else { sparse_shortage }
-    }
-
-    return (:sparse, residues)
-  }
-
-  trial_budget = Cost { ..budget, steps: dense_steps / 2 }
-  residues = sparse.count(problem, modulus, trial_budget) catch _ {
-    forecast(dense_steps)
-    return (:dense, dense.count(problem, modulus))
-  }
-
-  (:sparse, residues)
 }
 
 // Maps the problem's counts back to the original amounts.

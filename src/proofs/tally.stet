@@ -1,37 +1,6 @@
 // How a problem's counts answer for the amounts that it was made from.
 part of tally
 
-spec fn Counts.are_of(self, problem: Problem) -> Bool {
-  @sets.value() == problem.sets(no_pin)
-    and @sets_with.size == problem.items.size
-    and every at, sets in @sets_with { sets.value() == problem.sets_with(at) }
-}
-
-// The numbers that `count_sets` rebuilds, which are the sets and then those with each item.
-spec fn true_count(problem: Problem, at: Int) -> Number {
-  require 0 <= at <= problem.items.size
-
-  Number { value: if at == 0 { problem.sets(no_pin) } else { problem.sets_with(at - 1) } }
-}
-
-spec fn is_rebuilding(rebuilder: Rebuilder, problem: Problem) -> Bool {
-  rebuilder.numbers.size == problem.items.size + 1
-    and every at in 0..rebuilder.numbers.size { rebuilder.agrees_with(at, true_count(problem, at)) }
-}
-
-proof fn rebuilt(rebuilder: Rebuilder, problem: Problem) {
-  require is_rebuilding(rebuilder, problem), problem.sets(no_pin) < rebuilder.product.value()
-  claim every at, number in rebuilder.numbers { number.value() == true_count(problem, at).value }
-
-  prove every at, number in rebuilder.numbers {
-    number.value() == true_count(problem, at).value
-  } by {
-    if at > 0 {
-      take_out(problem.items, at - 1, problem.unit(), problem.target, problem.size(), no_pin)
-    }
-  }
-}
-
 spec fn Tally.is_right_about(self, problem: Problem, position: Int) -> Bool {
   0 <= position < @uses.size and @uses[position].value() == problem.explanations(position)
 }
