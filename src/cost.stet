@@ -27,3 +27,6 @@ pub fn Cost.shared_by(self, runs: Int) -> Cost { Cost { ..self, steps: @steps / 
 pub const unlimited = Cost { bytes: i128.max_value(), steps: i128.max_value() }
 
 pub fn steps_in(time: Duration) -> i128 { i128(time.micros()) * 1000 }
+
+// A forecast is told how many steps a count is about to take. This one ignores that.
+pub fn no_forecast(_steps: i128) {}

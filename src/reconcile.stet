@@ -3,6 +3,7 @@ import big { Nat }
 import ./answers { Answers }
 import ./books { Batch, Books, Record }
 import ./cost { Cost, Shortage }
+import ./counting
 import ./explanations {
   completes, count_completions, explains, explanations_among, is_in_all, is_in_any, is_increasing,
   are_amounts_of, same_members, subset_members, total_of, uses_in_all_or_any, uses_of,
@@ -10,7 +11,6 @@ import ./explanations {
 }
 import ./ledger { Demand, Entry, Ledger }
 import ./modular { nat }
-import ./tally
 import ./ways { no_pin, sets_of, unit_of }
 
 part rules, proofs/reconcile
@@ -458,7 +458,7 @@ fn count(
   amounts = pool.map(record => books.records[record].amount.units)
   total = given.total.units - confirmed.sum(record => i128(books.records[record].amount.units))
   item_count = given.item_count.map(size => size - confirmed.size)
-  found = tally.count(amounts, total, item_count, budget, steps => {
+  found = counting.count(amounts, total, item_count, budget, steps => {
     forecast(given, steps)
   }) catch shortage {
     return :too_large(shortage, pool)

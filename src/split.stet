@@ -1,37 +1,43 @@
 // Sets apart a few amounts that are each larger than all the rest together, such as a large payment
 // and its reversal. Nearly all the sums of those leave a remainder that the rest can't make up. So
 // the rest only have to be counted for a few small totals, where the whole would need a vast table.
+import big { Nat }
+import ./cost { Cost }
+import ./exact
 import ./problem { Item, Problem }
+import ./tally { Tally }
 import ./ways { no_pin, reorder, sets_of, unit_of, ways }
 
 part proofs/split
 
 // Fewer amounts than this are quick to count, whatever their sizes.
-pub const min_small = 24
+const min_small = 24
 
 const max_parts = 32     // The small amounts are counted once for each.
 const max_listed = 4000  // This keeps the search for parts under a millisecond.
 
+const steps_per_amount = 400  // to restate it for one part, and add up its counts
+
 // What a set of the large amounts puts toward an explanation. `size` stays 0 if the number of items
 // is unknown.
-pub data Part { sum: i128, size: Int }
+data Part { sum: i128, size: Int }
 
 pub type Split {
   pub readonly total: i128,
   pub readonly item_count: Int?,
-  pub readonly small: List<Int>,
-  pub readonly large: List<Int>,
-  pub readonly positions: List<Size>,  // of the small and then the large, among the amounts
-  pub readonly parts: List<Part>,      // each one that the small amounts might complete
+  small: List<Int>,
+  large: List<Int>,
+  positions: List<Size>,  // of the small and then the large, among the amounts
+  parts: List<Part>,      // each one that the small amounts might complete
 }
 
-pub spec fn Split.unit(self) -> Int { unit_of(@item_count) }
+spec fn Split.unit(self) -> Int { unit_of(@item_count) }
 
-pub spec fn Split.size(self) -> Int { @item_count else 0 }
+spec fn Split.size(self) -> Int { @item_count else 0 }
 
 // The explanations that have one of the first `parts` parts. `pin` counts through the small and
 // then the large amounts.
-pub spec fn Split.explanations(self, parts: Int, pin: Int) -> Int {
+spec fn Split.explanations(self, parts: Int, pin: Int) -> Int {
   require 0 <= parts <= @parts.size
 
   joined(
@@ -58,8 +64,107 @@ pub spec fn Split.is_of(self, amounts: [Int], total: Int, item_count: Int?) -> B
     }
 }
 
+// The parts share the time allowed equally. `steps` is what they all take, if a table fits for
+// each.
+pub type Plan { pub readonly split: Split, part_budget: Cost, steps: i128? }
+
+// Returns none if no amounts can be set apart, or if one table for the whole would be quicker.
+pub fn plan(whole: Problem?, amounts: [Int], total: i128, item_count: Int?, budget: Cost) -> Plan? {
+  proved require if whole is some(problem) { problem.is_ready() }
+  claim if result is some(chosen) { chosen.split.is_of(amounts, total, item_count) }
+
+  problem = try whole
+  if problem.items.size < min_small { return none }
+  chosen = Plan.of(try Split.of(amounts, total, item_count), budget) catch _ { return none }
+  whole_steps = exact.table_steps(problem, budget) catch _ { return chosen }
+  if chosen.steps is some(steps) and steps < whole_steps { chosen } else { none }
+}
+
+// Fails with a cost.Shortage if there's no room to add up the parts' counts.
+fn Plan.of(take split: Split, budget: Cost) -> Plan {
+  claim if succeeds { result.split == old split }
+
+  parts = max(split.parts.size, 1)
+  amounts: i128 = split.positions.size
+  words = amounts * (split.large.size / 64)
+  adding_up = Cost {
+    bytes: words * cost.bytes_per_word,
+    steps: parts * (amounts * steps_per_amount + words * cost.steps_per_word),
+  }
+
+  part_budget = budget.after(adding_up).shared_by(parts)
+  var steps = adding_up.steps
+  for part in split.parts {
+    problem = split.small_problem(part) else continue
+    steps += exact.table_steps(problem, part_budget) catch _ {
+      return Plan { split, part_budget, steps: none }
+    }
+  }
+
+  Plan { split, part_budget, steps }
+}
+
+// An explanation is a set of the large amounts that makes some part, and a set of the small ones
+// that makes the remainder.
+pub fn Plan.count(self, amounts: ProofOnly<List<Int>>, forecast: fn(i128)) -> Tally {
+  proved require @split.is_of(amounts, @split.total, @split.item_count)
+  claim if succeeds { result.is_exact(amounts, @split.total, @split.item_count) }
+
+  split = @split
+  var so_far = Tally.zero(split.positions.size), has_forecast = false
+  for at, part in split.parts {
+    invariant has_parts(so_far, split, at)
+
+    large = Tally.of(split.large_problem(part), split.large.size, @part_budget)
+    small = Tally.of(split.small_problem(part), split.small.size, @part_budget, _part_steps => {
+      // The analyst waits for all the parts, so there's one forecast for them all. It's held back
+      // until a part turns to its table, since meeting in the middle may finish far sooner.
+      if not has_forecast and @steps is some(steps) { forecast(steps) }
+      has_forecast = true
+    })
+
+    spec before = so_far
+    add_pairs(edit so_far, small, large)
+    proof added_part(split, at, before, small, large, so_far)
+  }
+
+  // `so_far` has the small amounts and then the large, so put them back in the order given.
+  var uses = List.filled(split.positions.size, Nat.zero())
+  for at, position in split.positions {
+    invariant uses.size == amounts.size
+    invariant every done in split.positions[..at] {
+      uses[done].value() == sets_of(amounts, split.unit(), split.total, split.size(), done)
+    }
+
+    uses[position] = so_far.uses[at]
+  }
+
+  Tally { explanations: so_far.explanations, uses }
+}
+
+// Adds the explanations that join one of `small`'s to one of `large`'s, whose amounts come after.
+fn add_pairs(edit sum: Tally, small: Tally, large: Tally) {
+  proved require sum.uses.size == small.uses.size + large.uses.size
+  claim has_added_pairs(sum, old sum, small, large)
+
+  sum.explanations = sum.explanations.add(small.explanations.mul(large.explanations))
+  for at, edit times in sum.uses {
+    invariant every i in 0..at {
+      sum.uses[i].value() == (old sum.uses)[i].value() + pairs_with(small, large, i)
+    }
+
+    times = times.add(
+      if at < small.uses.size {
+        small.uses[at].mul(large.explanations)
+      } else {
+        small.explanations.mul(large.uses[at - small.uses.size])
+      }
+    )
+  }
+}
+
 // Sets apart as many amounts as it can, or returns none. The order of the amounts doesn't matter.
-pub fn Split.of(amounts: [Int], total: i128, item_count: Int?) -> Split? {
+fn Split.of(amounts: [Int], total: i128, item_count: Int?) -> Split? {
   claim if result is some(split) { split.is_of(amounts, total, item_count) }
 
   var positions = List.filled_by(amounts.size, position => Size(position))
@@ -76,12 +181,12 @@ pub fn Split.of(amounts: [Int], total: i128, item_count: Int?) -> Split? {
 }
 
 // Asks for the sets of the large amounts that make a part.
-pub fn Split.large_problem(self, part: Part) -> Problem? {
+fn Split.large_problem(self, part: Part) -> Problem? {
   Problem.of(@large, part.sum, if @item_count is none { none } else { part.size })
 }
 
 // Asks for the sets of the small amounts that complete it.
-pub fn Split.small_problem(self, part: Part) -> Problem? {
+fn Split.small_problem(self, part: Part) -> Problem? {
   Problem.of(
     @small,
     @total - part.sum,

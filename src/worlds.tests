@@ -4,8 +4,8 @@ import time { Date }
 import ./answers { Answer, Answers }
 import ./books { Batch, Books, Dirhams, Record }
 import ./cost { Cost }
+import ./counting
 import ./model { Ending, World }
-import ./tally
 
 pub fn date(day: Int) -> Date { Date.of(2026, 3, day + 1) else panic("it's a day in March") }
 
@@ -68,7 +68,7 @@ pub fn random_budget(edit rng: random.Rng) -> Cost {
 // The model's ending. All that it learns from the program is which questions fit the budget.
 pub fn ending_of(world: World, budget: Cost) -> Ending {
   world.ending(question => {
-    _ = tally.count(question.amounts, question.total, question.item_count, budget) catch _ {
+    _ = counting.count(question.amounts, question.total, question.item_count, budget) catch _ {
       return false
     }
 

@@ -20,11 +20,11 @@ spec fn sets(amounts: [Int], unit: Int, point: Point, pin: Int) -> Int {
   sets_of(amounts, unit, point.sum, point.size, pin)
 }
 
-pub spec fn Split.small_sets(self, part: Part, pin: Int) -> Int {
+spec fn Split.small_sets(self, part: Part, pin: Int) -> Int {
   sets_of(@small, @unit(), @total - part.sum, @size() - part.size, pin)
 }
 
-pub spec fn Split.large_sets(self, part: Part, pin: Int) -> Int {
+spec fn Split.large_sets(self, part: Part, pin: Int) -> Int {
   sets_of(@large, @unit(), part.sum, part.size, pin)
 }
 
@@ -168,7 +168,7 @@ proof fn pinned(amounts: [Int], unit: Int, sum: Int, size: Int, pin: Int) {
   }
 }
 
-pub proof fn Split.next_part(self, at: Int, pin: Int) {
+proof fn Split.next_part(self, at: Int, pin: Int) {
   require 0 <= at < @parts.size
 
   spec part = @parts[at]
@@ -328,5 +328,55 @@ proof fn Split.counts_every_set(self, amounts: [Int], unsorted: [Size]) {
   } by {
     join(@parts, @small, @large, @unit(), origin(), goal, at)
     @sorting_keeps_sets(amounts, unsorted, at)
+  }
+}
+
+// The tally counts the explanations that have one of the split's first parts.
+spec fn has_parts(tally: Tally, split: Split, parts: Int) -> Bool {
+  0 <= parts <= split.parts.size
+    and tally.explanations.value() == split.explanations(parts, no_pin)
+    and tally.uses.size == split.small.size + split.large.size
+    and every at, times in tally.uses { times.value() == split.explanations(parts, at) }
+}
+
+spec fn pairs_with(small: Tally, large: Tally, at: Int) -> Int {
+  if small.uses.get(at) is some(times) { return times.value() * large.explanations.value() }
+  times = large.uses.get(at - small.uses.size) else return 0
+  small.explanations.value() * times.value()
+}
+
+spec fn has_added_pairs(tally: Tally, before: Tally, small: Tally, large: Tally) -> Bool {
+  tally.explanations.value()
+      == before.explanations.value() + small.explanations.value() * large.explanations.value()
+    and tally.uses.size == before.uses.size
+    and every at, times in tally.uses {
+      times.value() == before.uses[at].value() + pairs_with(small, large, at)
+    }
+}
+
+proof fn added_part(
+  split: Split,
+  at: Int,
+  before: Tally,
+  small: Tally,
+  large: Tally,
+  after: Tally,
+) {
+  require has_parts(before, split, at), at < split.parts.size
+
+  spec part = split.parts[at]
+
+  require small.explanations.value() == split.small_sets(part, no_pin)
+  require large.explanations.value() == split.large_sets(part, no_pin)
+  require small.uses.size == split.small.size, large.uses.size == split.large.size
+  require every i, times in small.uses { times.value() == split.small_sets(part, i) }
+  require every i, times in large.uses { times.value() == split.large_sets(part, i) }
+  require has_added_pairs(after, before, small, large)
+
+  claim has_parts(after, split, at + 1)
+
+  split.next_part(at, no_pin)
+  prove every i, times in after.uses { times.value() == split.explanations(at + 1, i) } by {
+    split.next_part(at, i)
   }
 }

@@ -91,70 +91,3 @@ proof fn never_picked_item(problem: Problem, at: Int) {
   position = problem.never_picked[at].position
   pin_elsewhere(problem.items, problem.unit(), problem.target, problem.size(), position)
 }
-
-spec fn is_made_from(problem: Problem, size: Int) -> Bool {
-  problem.is_ready() and every at: Int {
-    problem.items_at(at) == if 0 <= at < size { 1 } else { 0 }
-  }
-}
-
-// There's no problem if there's plainly no explanation.
-spec fn Tally.answers(self, whole: Problem?, size: Int) -> Bool {
-  @explanations.value() == explanations_of(whole, no_pin)
-    and @uses.size == size
-    and every position, times in @uses { times.value() == explanations_of(whole, position) }
-}
-
-spec fn explanations_of(whole: Problem?, pin: Int) -> Int {
-  if whole is some(problem) { problem.explanations(pin) } else { 0 }
-}
-
-// It counts the explanations that have one of the split's first parts.
-spec fn Tally.has_parts(self, parted: Split, parts: Int) -> Bool {
-  0 <= parts <= parted.parts.size
-    and @explanations.value() == parted.explanations(parts, no_pin)
-    and @uses.size == parted.small.size + parted.large.size
-    and every at, times in @uses { times.value() == parted.explanations(parts, at) }
-}
-
-spec fn pairs_with(small: Tally, large: Tally, at: Int) -> Int {
-  if small.uses.get(at) is some(times) { return times.value() * large.explanations.value() }
-  times = large.uses.get(at - small.uses.size) else return 0
-  small.explanations.value() * times.value()
-}
-
-spec fn Tally.has_added_pairs(self, before: Tally, small: Tally, large: Tally) -> Bool {
-  @explanations.value()
-      == before.explanations.value() + small.explanations.value() * large.explanations.value()
-    and @uses.size == before.uses.size
-    and every at, times in @uses {
-      times.value() == before.uses[at].value() + pairs_with(small, large, at)
-    }
-}
-
-proof fn next_part(
-  parted: Split,
-  at: Int,
-  before: Tally,
-  small: Tally,
-  large: Tally,
-  after: Tally,
-) {
-  require before.has_parts(parted, at), at < parted.parts.size
-
-  spec part = parted.parts[at]
-
-  require small.explanations.value() == parted.small_sets(part, no_pin)
-  require large.explanations.value() == parted.large_sets(part, no_pin)
-  require small.uses.size == parted.small.size, large.uses.size == parted.large.size
-  require every i, times in small.uses { times.value() == parted.small_sets(part, i) }
-  require every i, times in large.uses { times.value() == parted.large_sets(part, i) }
-  require after.has_added_pairs(before, small, large)
-
-  claim after.has_parts(parted, at + 1)
-
-  parted.next_part(at, no_pin)
-  prove every i, times in after.uses { times.value() == parted.explanations(at + 1, i) } by {
-    parted.next_part(at, i)
-  }
-}
