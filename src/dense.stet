@@ -5,6 +5,7 @@ import ./modular {
   Modulus, Residue, is_residue, residue_of_difference, residue_of_sum, small_residue,
 }
 import ./problem { Problem, Residues }
+import ./sums { Span }
 import ./ways {
   at_least_lightest, at_most_heaviest, more_items, no_pin, push, same_weights, size_in_range,
   sum_in_range, take_out, ways, weight_of,
@@ -16,11 +17,6 @@ const cell_bytes = 8
 const steps_to_allocate_cell = 6
 const steps_to_start_update = 20
 const steps_to_read_cell = 6
-
-// The sums from `low` to `high`. It's empty if `low` is the greater.
-data Span { low: i128, high: i128 }
-
-fn Span.size(self) -> i128 { max(@high - @low + 1, 0) }
 
 // One item's effect on one row: each cell in `sums` gains the cell that's `weight` lower. That cell
 // is in the row before if rows stand for sizes, and otherwise in the same row.

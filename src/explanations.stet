@@ -50,3 +50,7 @@ pub spec fn is_increasing(set: [Size]) -> Bool {
     every i in 0..j { set[i] < set[j] }
   }
 }
+
+pub spec fn is_within(set: [Size], pool: [Size]) -> Bool {
+  every record in set { pool.has(record) }
+}

@@ -6,7 +6,7 @@ import ./cost { Cost, Shortage }
 import ./counting
 import ./explanations {
   completes, count_completions, explains, explanations_among, is_in_all, is_in_any, is_increasing,
-  are_amounts_of, same_members, subset_members, total_of, uses_in_all_or_any, uses_of,
+  is_within, are_amounts_of, same_members, subset_members, total_of, uses_in_all_or_any, uses_of,
   window_members, window_of,
 }
 import ./ledger { Demand, Entry, Ledger }

@@ -7,6 +7,7 @@ import ./modular {
   small_residue,
 }
 import ./problem { Item, Problem, Residues }
+import ./sums { Measure, Point, Span, origin }
 import ./ways {
   at_least_lightest, at_most_heaviest, more_items, no_pin, push, reorder, size_in_range,
   sum_in_range, ways, weight_of,
@@ -17,14 +18,8 @@ part proofs/sparse
 const entry_bytes = 48
 const steps_per_entry = 50  // to merge it, and later to undo that
 
-// `size` stays 0 if the sets' size is unknown.
-data Key { sum: i128, size: Int }
-Key is Ordered
-
-fn Key.plus(self, other: Key) -> Key { Key { sum: @sum + other.sum, size: @size + other.size } }
-
 data Entry {
-  key: Key,
+  key: Measure,
   first_reached: Size,       // how many of the half's items it took to reach this key
   ways: Residue,             // the sets of the half's items that have this key
   completions: Residue = 0,  // the ways to go on from here to the target
@@ -37,9 +32,6 @@ type Half {
   items: ProofOnly<List<Item>> = proof_only([]),   // those that were added
   others: ProofOnly<List<Item>> = proof_only([]),  // all the rest, once the halves are matched up
 }
-
-// The sums from which a set of some size can still be topped up to the target.
-data Reach { low: i128, high: i128 }
 
 // Fails with a cost.Shortage just before it would go over the budget. The cost is the same for
 // every modulus.
@@ -64,14 +56,14 @@ pub fn count(problem: Problem, modulus: Modulus, budget: Cost) -> Residues {
       swap(edit left, edit right)
     }
 
-    room = left.entries.size + left.entries.count(e => e.key.plus(step).can_reach_target(reaches))
+    room = left.entries.size + left.entries.count(e => can_reach_target(e.key.plus(step), reaches))
     steps += room * steps_per_entry
     bytes = (left.entries.size + right.entries.size + room) * entry_bytes
     Cost { bytes, steps }.check(budget)
     left.add(problem, at, reaches, room, modulus)
   }
 
-  goal = Key { sum: problem.target, size: problem.picks else 0 }
+  goal = Measure { sum: problem.target, size: problem.picks else 0 }
   spec unmatched_left = left.entries
   spec unmatched_right = right.entries
   match_up(edit left.entries, edit right.entries, goal)
@@ -111,7 +103,7 @@ fn order_of(items: [Item], copies: [Int]) -> List<Size> {
 }
 
 // A run goes to the smaller half, unless it makes few new keys in the other.
-fn Half.suits_better_than(self, other: Half, step: Key, copies: Int) -> Bool {
+fn Half.suits_better_than(self, other: Half, step: Measure, copies: Int) -> Bool {
   overlaps = @overlaps(step, copies)
   if overlaps != other.overlaps(step, copies) { return overlaps }
   @entries.size < other.entries.size
@@ -119,7 +111,7 @@ fn Half.suits_better_than(self, other: Half, step: Key, copies: Int) -> Bool {
 
 // Whether half of a run, or less, makes a key that's listed already. Two fees of 5.50 do that if
 // there's one of 11.00, and then many sets of the two kinds share a key.
-fn Half.overlaps(self, step: Key, copies: Int) -> Bool {
+fn Half.overlaps(self, step: Measure, copies: Int) -> Bool {
   var key = step
   for _ in 0..copies / 2 {
     if @entries.get(@entries.partition_point(entry => entry.key < key))?.key == key { return true }
@@ -130,33 +122,34 @@ fn Half.overlaps(self, step: Key, copies: Int) -> Bool {
 }
 
 // What picking an item adds to a set's key.
-fn step_of(problem: Problem, at: Size) -> Key {
-  Key { sum: problem.items[at].weight, size: if problem.picks is none { 0 } else { 1 } }
+fn step_of(problem: Problem, at: Size) -> Measure {
+  Measure { sum: problem.items[at].weight, size: if problem.picks is none { 0 } else { 1 } }
 }
 
-fn reaches_by_size(problem: Problem) -> List<Reach> {
+// For each size, the sums from which a set can still be topped up to the target.
+fn reaches_by_size(problem: Problem) -> List<Span> {
   proved require problem.is_ready()
   claim are_reaches_of(problem, result)
 
-  picks = problem.picks else return [Reach { low: 0, high: problem.target }]
+  picks = problem.picks else return [Span { low: 0, high: problem.target }]
   lightest = problem.lightest_sums()
   heaviest = problem.heaviest_sums()
-  List.filled_by(picks + 1, size => Reach {
+  List.filled_by(picks + 1, size => Span {
     low: problem.target - heaviest[picks - size],
     high: problem.target - lightest[picks - size],
   })
 }
 
-fn Key.can_reach_target(self, reaches: [Reach]) -> Bool {
-  reaches.get(@size) is some(reach) and reach.low <= @sum <= reach.high
+fn can_reach_target(key: Measure, reaches: [Span]) -> Bool {
+  reaches.get(key.size) is some(reach) and reach.low <= key.sum <= reach.high
 }
 
 fn Half.new() -> Half {
-  Half { entries: [Entry { key: Key { sum: 0, size: 0 }, first_reached: 0, ways: 1 }] }
+  Half { entries: [Entry { key: Measure { sum: 0, size: 0 }, first_reached: 0, ways: 1 }] }
 }
 
 // Merges the sets that leave the item out with the sets that pick it, into at most `room` entries.
-fn Half.add(edit self, problem: Problem, at: Size, reaches: [Reach], room: Size, modulus: Modulus) {
+fn Half.add(edit self, problem: Problem, at: Size, reaches: [Span], room: Size, modulus: Modulus) {
   proved require are_reaches_of(problem, reaches)
     and @is_growing(problem, modulus)
     and at < problem.items.size
@@ -180,7 +173,7 @@ fn Half.add(edit self, problem: Problem, at: Size, reaches: [Reach], room: Size,
     invariant merge.has_merged(done, next, merged)
 
     key = source.key.plus(step)
-    if not key.can_reach_target(reaches) {
+    if not can_reach_target(key, reaches) {
       proof merge.skip_source(done, next, merged)
       continue
     }
@@ -209,7 +202,7 @@ fn Half.add(edit self, problem: Problem, at: Size, reaches: [Reach], room: Size,
 }
 
 // Pairs the entries whose keys add up to the goal. Each one's ways are the other's completions.
-fn match_up(edit left: [Entry], edit right: [Entry], goal: Key) {
+fn match_up(edit left: [Entry], edit right: [Entry], goal: Measure) {
   proved require is_increasing(left) and is_increasing(right)
   claim are_matched(old left, left, old right, goal.point())
   claim are_matched(old right, right, old left, goal.point())

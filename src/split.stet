@@ -5,6 +5,7 @@ import big { Nat }
 import ./cost { Cost }
 import ./exact
 import ./problem { Item, Problem }
+import ./sums { Measure, Point, Span, origin }
 import ./tally { Tally }
 import ./ways { no_pin, reorder, sets_of, unit_of, ways }
 
@@ -18,17 +19,14 @@ const max_listed = 4000  // This keeps the search for parts under a millisecond.
 
 const steps_per_amount = 400  // to restate it for one part, and add up its counts
 
-// What a set of the large amounts puts toward an explanation. `size` stays 0 if the number of items
-// is unknown.
-data Part { sum: i128, size: Int }
-
+// A part is what a set of the large amounts puts toward an explanation.
 pub type Split {
   pub readonly total: i128,
   pub readonly item_count: Int?,
   small: List<Int>,
   large: List<Int>,
   positions: List<Size>,  // of the small and then the large, among the amounts
-  parts: List<Part>,      // each one that the small amounts might complete
+  parts: List<Measure>,   // each one that the small amounts might complete
 }
 
 spec fn Split.unit(self) -> Int { unit_of(@item_count) }
@@ -172,7 +170,7 @@ fn Split.of(amounts: [Int], total: i128, item_count: Int?) -> Split? {
   positions.sort_by(position => (i128(amounts[position]).abs(), amounts[position]))
   sorted = positions.map(position => amounts[position])
   unit = if item_count is none { 0 } else { 1 }
-  (cut, parts) = try lowest_cut(sorted, unit, Part { sum: total, size: item_count else 0 })
+  (cut, parts) = try lowest_cut(sorted, unit, Measure { sum: total, size: item_count else 0 })
   small = copy sorted[..cut]
   large = copy sorted[cut..]
   split = Split { total, item_count, small, large, positions, parts }
@@ -181,12 +179,12 @@ fn Split.of(amounts: [Int], total: i128, item_count: Int?) -> Split? {
 }
 
 // Asks for the sets of the large amounts that make a part.
-fn Split.large_problem(self, part: Part) -> Problem? {
+fn Split.large_problem(self, part: Measure) -> Problem? {
   Problem.of(@large, part.sum, if @item_count is none { none } else { part.size })
 }
 
 // Asks for the sets of the small amounts that complete it.
-fn Split.small_problem(self, part: Part) -> Problem? {
+fn Split.small_problem(self, part: Measure) -> Problem? {
   Problem.of(
     @small,
     @total - part.sum,
@@ -195,25 +193,25 @@ fn Split.small_problem(self, part: Part) -> Problem? {
 }
 
 // Returns how many of the amounts are small, and the parts that the others make.
-fn lowest_cut(sorted: [Int], unit: Int, goal: Part) -> (Size, List<Part>)? {
+fn lowest_cut(sorted: [Int], unit: Int, goal: Measure) -> (Size, List<Measure>)? {
   proved require unit == 0 or unit == 1
   claim if result is some((cut, parts)) { are_parts_at(parts, sorted, cut, unit, goal.point()) }
 
-  ranges = ranges_of(sorted)
+  spans = spans_of(sorted)
   is_gap = List.filled_by(sorted.size, cut => {
-    cut >= min_small and i128(sorted[cut]).abs() > ranges[cut].high - ranges[cut].low
+    cut >= min_small and i128(sorted[cut]).abs() > spans[cut].high - spans[cut].low
   })
 
   lowest_gap = try is_gap.find(true)
-  var parts = Set.of([Part { sum: 0, size: 0 }]), listed = 0
-  var found: (Size, List<Part>)? = none
+  var parts = Set.of([Measure { sum: 0, size: 0 }]), listed = 0
+  var found: (Size, List<Measure>)? = none
   for cut in reverse lowest_gap..sorted.size {
     invariant are_parts_at(parts.keys(), sorted, cut, unit, goal.point())
     invariant if found is some((at, kept)) { are_parts_at(kept, sorted, at, unit, goal.point()) }
 
     spec before = parts.keys()
-    parts = add_amount(parts, Part { sum: sorted[cut], size: unit }, goal, ranges[cut])
-    proof lower_cut(before, parts.keys(), sorted, cut, unit, goal.point(), ranges[cut])
+    parts = add_amount(parts, Measure { sum: sorted[cut], size: unit }, goal, spans[cut])
+    proof lower_cut(before, parts.keys(), sorted, cut, unit, goal.point(), spans[cut])
     listed += parts.size + 1
     if listed > max_listed { break }
     if is_gap[cut] and parts.size <= max_parts { found = (Size(cut), parts.keys()) }
@@ -222,46 +220,40 @@ fn lowest_cut(sorted: [Int], unit: Int, goal: Part) -> (Size, List<Part>)? {
   found
 }
 
-// The least and the most that a set of some amounts can add up to.
-data Range { low: i128, high: i128 }
-
-// The range of the first `count` amounts, for each count from 0 to all of them.
-fn ranges_of(amounts: [Int]) -> List<Range> {
+// The sums that the first `count` amounts could make, for each count from 0 to all of them.
+fn spans_of(amounts: [Int]) -> List<Span> {
   claim result.size == amounts.size + 1
-  claim every count, range in result { range.is_of(amounts[..count]) }
+  claim every count, span in result { is_span_of(span, amounts[..count]) }
 
-  var ranges: List<Range> = [Range { low: 0, high: 0 }]
+  var spans: List<Span> = [Span { low: 0, high: 0 }]
   for at, amount in amounts {
-    ranges.push(Range {
-      low: ranges[at].low + min(amount, 0),
-      high: ranges[at].high + max(amount, 0),
-    })
+    spans.push(Span { low: spans[at].low + min(amount, 0), high: spans[at].high + max(amount, 0) })
   }
 
-  ranges
+  spans
 }
 
-// The parts with and without one more amount, if they leave a remainder that's in `range`.
-fn add_amount(parts: Set<Part>, amount: Part, goal: Part, range: Range) -> Set<Part> {
+// The parts with and without one more amount, if they leave a remainder that's in `span`.
+fn add_amount(parts: Set<Measure>, amount: Measure, goal: Measure, span: Span) -> Set<Measure> {
   claim every part in parts {
-    keeps(result.keys(), part.point(), goal.point(), range)
-      and keeps(result.keys(), part.point().plus(amount.point()), goal.point(), range)
+    keeps(result.keys(), part.point(), goal.point(), span)
+      and keeps(result.keys(), part.point().plus(amount.point()), goal.point(), span)
   }
 
   claim if amount.size == 0 and (every part in parts { part.size == 0 }) {
     every part in result { part.size == 0 }
   }
 
-  var next = Set<Part>()
+  var next = Set<Measure>()
   for part in parts {
-    larger = Part { sum: part.sum + amount.sum, size: part.size + amount.size }
-    if part.leaves_room(goal, range) { next.add(part) }
-    if larger.leaves_room(goal, range) { next.add(larger) }
+    larger = part.plus(amount)
+    if leaves_room(part, goal, span) { next.add(part) }
+    if leaves_room(larger, goal, span) { next.add(larger) }
   }
 
   next
 }
 
-fn Part.leaves_room(self, goal: Part, range: Range) -> Bool {
-  @size <= goal.size and range.low <= goal.sum - @sum <= range.high
+fn leaves_room(part: Measure, goal: Measure, span: Span) -> Bool {
+  part.size <= goal.size and span.low <= goal.sum - part.sum <= span.high
 }

@@ -15,8 +15,6 @@ spec fn is_wanted(problem: Problem, row: Int, sum: Int) -> Bool {
     and (problem.picks is not some(picks) or sum >= problem.target - max_weight * (picks - row))
 }
 
-spec fn Span.has(self, sum: Int) -> Bool { @low <= sum <= @high }
-
 spec fn is_span_of(problem: Problem, row: Int, span: Span) -> Bool {
   picks = problem.picks else return span.low == 0 and span.high == problem.target
   items = problem.items

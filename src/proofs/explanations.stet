@@ -31,10 +31,6 @@ pub proof fn subset_members(pool: [Size]) {
   }
 }
 
-spec fn is_within(set: [Size], pool: [Size]) -> Bool {
-  every record in set { pool.has(record) }
-}
-
 // The set has all of the confirmed records, and its others are from the pool.
 pub spec fn completes(set: [Size], confirmed: [Size], pool: [Size]) -> Bool {
   is_within(confirmed, set) and every record in set { confirmed.has(record) or pool.has(record) }

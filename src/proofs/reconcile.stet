@@ -9,8 +9,6 @@ spec fn Outcome.pool(self) -> [Size] {
   }
 }
 
-spec fn is_within(set: [Size], pool: [Size]) -> Bool { set.all(record => pool.has(record)) }
-
 spec fn confirmed_are_candidates(books: Books) -> Bool {
   every record, batch in books.answers.confirmed_to { is_in_window(books, batch, record) }
 }

@@ -4,25 +4,6 @@
 // agree wherever the other items can complete a set, which is all that matters.
 part of sparse
 
-// A Key, without limits on its numbers.
-spec data Point { sum: Int, size: Int }
-
-spec fn Point.plus(self, other: Point) -> Point {
-  Point { sum: @sum + other.sum, size: @size + other.size }
-}
-
-spec fn Point.minus(self, other: Point) -> Point {
-  Point { sum: @sum - other.sum, size: @size - other.size }
-}
-
-spec fn Point.is_below(self, other: Point) -> Bool {
-  @sum < other.sum or @sum == other.sum and @size < other.size
-}
-
-spec fn Point.is_zero(self) -> Bool { @sum == 0 and @size == 0 }
-
-spec fn Key.point(self) -> Point { Point { sum: @sum, size: @size } }
-
 spec fn Entry.point(self) -> Point { @key.point() }
 
 spec fn goal_of(problem: Problem) -> Point { Point { sum: problem.target, size: problem.size() } }
@@ -51,9 +32,9 @@ spec fn is_in_reach(problem: Problem, point: Point) -> Bool {
       <= weight_of(items[items.size - lacking..])
 }
 
-spec fn are_reaches_of(problem: Problem, reaches: [Reach]) -> Bool {
-  reaches.size == problem.size() + 1 and every key: Key {
-    key.can_reach_target(reaches) == is_in_reach(problem, key.point())
+spec fn are_reaches_of(problem: Problem, reaches: [Span]) -> Bool {
+  reaches.size == problem.size() + 1 and every key: Measure {
+    can_reach_target(key, reaches) == is_in_reach(problem, key.point())
   }
 }
 
@@ -61,7 +42,7 @@ spec fn are_reaches_of(problem: Problem, reaches: [Reach]) -> Bool {
 spec fn kept(problem: Problem, items: [Item], point: Point) -> Int {
   claim result >= 0
 
-  item = items.last() else return if point.is_zero() { 1 } else { 0 }
+  item = items.last() else return if point == origin() { 1 } else { 0 }
   rest = items[..items.size - 1]
   kept(problem, rest, point)
     + if is_in_reach(problem, point) {
@@ -166,8 +147,6 @@ spec fn joined(
     + sets(problem, a, entry.point().minus(start)) * sets(problem, b, goal.minus(entry.point()))
 }
 
-spec fn origin() -> Point { Point { sum: 0, size: 0 } }
-
 proof fn add_item(problem: Problem, items: [Item], item: Item, point: Point) {
   spec before = point.minus(stride(problem, item))
   claim sets(problem, items + [item], point)
@@ -196,7 +175,7 @@ proof fn kept_are_sets(problem: Problem, items: [Item], point: Point) {
 
 proof fn kept_are_in_reach(problem: Problem, items: [Item], point: Point) {
   require kept(problem, items, point) > 0
-  claim point.is_zero() or is_in_reach(problem, point)
+  claim point == origin() or is_in_reach(problem, point)
 }
 
 proof fn split_sets(problem: Problem, a: [Item], b: [Item], whole: [Item], point: Point) {

@@ -1,36 +1,21 @@
 // Why counting the large and the small amounts apart, part by part, counts each set once.
 part of split
 
-// A Part, without limits on its numbers.
-spec data Point { sum: Int, size: Int }
-
-spec fn Point.plus(self, other: Point) -> Point {
-  Point { sum: @sum + other.sum, size: @size + other.size }
-}
-
-spec fn Point.minus(self, other: Point) -> Point {
-  Point { sum: @sum - other.sum, size: @size - other.size }
-}
-
-spec fn Part.point(self) -> Point { Point { sum: @sum, size: @size } }
-
-spec fn origin() -> Point { Point { sum: 0, size: 0 } }
-
 spec fn sets(amounts: [Int], unit: Int, point: Point, pin: Int) -> Int {
   sets_of(amounts, unit, point.sum, point.size, pin)
 }
 
-spec fn Split.small_sets(self, part: Part, pin: Int) -> Int {
+spec fn Split.small_sets(self, part: Measure, pin: Int) -> Int {
   sets_of(@small, @unit(), @total - part.sum, @size() - part.size, pin)
 }
 
-spec fn Split.large_sets(self, part: Part, pin: Int) -> Int {
+spec fn Split.large_sets(self, part: Measure, pin: Int) -> Int {
   sets_of(@large, @unit(), part.sum, part.size, pin)
 }
 
 // The sets of `small` and `large` together that reach the goal from `start`, by way of these parts.
 spec fn joined(
-  parts: [Part],
+  parts: [Measure],
   small: [Int],
   large: [Int],
   unit: Int,
@@ -48,11 +33,11 @@ spec fn joined(
     )
 }
 
-spec fn lists(parts: [Part], point: Point) -> Bool {
+spec fn lists(parts: [Measure], point: Point) -> Bool {
   any part in parts { part.point() == point }
 }
 
-spec fn are_distinct(parts: [Part]) -> Bool {
+spec fn are_distinct(parts: [Measure]) -> Bool {
   every j in 0..parts.size {
     every i in 0..j { parts[i] != parts[j] }
   }
@@ -60,7 +45,7 @@ spec fn are_distinct(parts: [Part]) -> Bool {
 
 // Wherever a set of the large amounts can be completed by the small ones, there's a part.
 spec fn covers(
-  parts: [Part],
+  parts: [Measure],
   small: [Int],
   large: [Int],
   unit: Int,
@@ -75,21 +60,20 @@ spec fn covers(
   }
 }
 
-spec fn are_parts_at(parts: [Part], sorted: [Int], cut: Int, unit: Int, goal: Point) -> Bool {
+spec fn are_parts_at(parts: [Measure], sorted: [Int], cut: Int, unit: Int, goal: Point) -> Bool {
   0 <= cut <= sorted.size
     and are_distinct(parts)
     and (every part in parts { unit == 1 or part.size == 0 })
     and covers(parts, sorted[..cut], sorted[cut..], unit, origin(), goal)
 }
 
-spec fn Range.is_of(self, amounts: [Int]) -> Bool {
-  @low == amounts.sum(amount => min(amount, 0)) and @high == amounts.sum(amount => max(amount, 0))
+spec fn is_span_of(span: Span, amounts: [Int]) -> Bool {
+  span.low == amounts.sum(amount => min(amount, 0))
+    and span.high == amounts.sum(amount => max(amount, 0))
 }
 
-spec fn keeps(parts: [Part], point: Point, goal: Point, range: Range) -> Bool {
-  if point.size <= goal.size and range.low <= goal.sum - point.sum <= range.high {
-    lists(parts, point)
-  }
+spec fn keeps(parts: [Measure], point: Point, goal: Point, span: Span) -> Bool {
+  if point.size <= goal.size and span.has(goal.sum - point.sum) { lists(parts, point) }
 }
 
 proof fn in_range(amounts: [Int], unit: Int, sum: Int, size: Int) {
@@ -122,21 +106,21 @@ proof fn take_first(amounts: [Int], unit: Int, sum: Int, size: Int) {
 }
 
 proof fn lower_cut(
-  before: [Part],
-  after: [Part],
+  before: [Measure],
+  after: [Measure],
   sorted: [Int],
   cut: Int,
   unit: Int,
   goal: Point,
-  range: Range,
+  span: Span,
 ) {
-  require 0 <= cut < sorted.size, unit >= 0, range.is_of(sorted[..cut])
+  require 0 <= cut < sorted.size, unit >= 0, is_span_of(span, sorted[..cut])
   require covers(before, sorted[..cut + 1], sorted[cut + 1..], unit, origin(), goal)
 
   spec step = Point { sum: sorted[cut], size: unit }
 
   require every part in before {
-    keeps(after, part.point(), goal, range) and keeps(after, part.point().plus(step), goal, range)
+    keeps(after, part.point(), goal, span) and keeps(after, part.point().plus(step), goal, span)
   }
 
   claim covers(after, sorted[..cut], sorted[cut..], unit, origin(), goal)
@@ -187,7 +171,7 @@ proof fn Split.next_part(self, at: Int, pin: Int) {
 }
 
 proof fn joined_to_nothing(
-  parts: [Part],
+  parts: [Measure],
   small: [Int],
   unit: Int,
   start: Point,
@@ -205,7 +189,7 @@ proof fn joined_to_nothing(
 }
 
 proof fn joined_to_last(
-  parts: [Part],
+  parts: [Measure],
   small: [Int],
   large: [Int],
   unit: Int,
@@ -235,7 +219,7 @@ proof fn joined_to_last(
 
 // Every set passes through one part, so adding over the parts counts it once.
 proof fn join(
-  parts: [Part],
+  parts: [Measure],
   small: [Int],
   large: [Int],
   unit: Int,
