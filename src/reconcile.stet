@@ -13,7 +13,8 @@ import ./ledger { Demand, Entry, Ledger }
 import ./modular { nat }
 import ./ways { no_pin, sets_of, unit_of }
 
-part rules, proofs/reconcile
+part rules
+part proofs/findings, proofs/rounds, proofs/links, proofs/cautions, proofs/truth
 
 // `uses` has each record that's in any explanation, and how many it's in. It leaves out the
 // confirmed records, which are in them all.
