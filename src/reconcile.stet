@@ -13,7 +13,7 @@ import ./ledger { Demand, Entry, Ledger }
 import ./modular { nat }
 import ./ways { no_pin, sets_of, unit_of }
 
-part rules
+part cautions, rules
 part proofs/findings, proofs/rounds, proofs/links, proofs/cautions, proofs/truth
 
 // `uses` has each record that's in any explanation, and how many it's in. It leaves out the
@@ -31,16 +31,13 @@ pub data Finding {
   round: Int = 1,          // when that was
   first_count: Nat?,       // from before any round handed out a record
 
-  // The possible records that it has lost, and any that it may have required without being heard.
-  competed_for: List<Size> = [],
-
-  // The batches that received one of those, and those that competed for a record that it received.
-  rivals: Set<Size> = Set(),
+  competed_for: List<Size> = [],  // records, as cautions.stet explains
 }
 
 pub data Reconciliation {
   findings: List<Finding>,
   ledger: Ledger,
+  rivals: List<Set<Size>>,  // for each batch, those that it competed with
   rounds: Int,
   history: ProofOnly<List<Round>>,
 }
@@ -227,10 +224,14 @@ pub fn reconcile(
     proof needs_stay_known(books, history, this_round, ledger, findings)
     spec history = history + [this_round]
     if just_counted.is_empty() {
-      spec unnoted = findings
-      note_rivals(edit findings, ledger)
-      proof rivals_change_nothing(books, history, ledger, unnoted, findings)
-      return Reconciliation { findings, ledger, rounds: round, history: proof_only(history) }
+      rivals = rivals_of(findings, ledger)
+      return Reconciliation {
+        findings,
+        ledger,
+        rivals,
+        rounds: round,
+        history: proof_only(history),
+      }
     }
 
     round += 1
@@ -297,15 +298,6 @@ pub fn Reconciliation.status(self, batch: Size) -> Status {
   if finding.round == 1 { :unexplained } else { :crowded_out }
 }
 
-// The batches that cast doubt on this one, in the books' order.
-pub fn Reconciliation.cautions(self, batch: Size) -> List<Size> {
-  claim every rival in @findings[batch].rivals {
-    if @status(rival).is_troubled { result.has(rival) }
-  }
-
-  @findings[batch].rivals.keys().sorted().filter(rival => @status(rival).is_troubled)
-}
-
 pub fn Reconciliation.verdict(self, answers: Answers, batch: Size, record: Size) -> Verdict {
   if answers.confirms(batch, record) { return :must }
   if answers.excludes(batch, record) or not @ledger.is_open_to(batch, record) { return :cannot }
@@ -368,42 +360,15 @@ fn recount(
 
     spec before = findings[batch]
     outcome = count(books, batch, findings[batch].confirmed, pool, budget, forecast)
-    lost = possible.filter(record => not ledger.is_open_to(batch, record))
-    findings[batch].update(outcome, round, lost, pool)
+    edit finding = findings[batch]
+    finding.competed_for.append(newly_competed_for(finding.outcome, outcome, ledger, batch))
+    finding.outcome = outcome
+    finding.round = round
     proof stakes_are_kept(books, ledger, batch, before, findings[batch], pool)
     recounted.push(batch)
   }
 
   recounted
-}
-
-// Takes the outcome of counting `pool`, which is all that's possible once `lost` is gone.
-fn Finding.update(edit self, take outcome: Outcome, round: Int, lost: [Size], pool: [Size]) {
-  @competed_for.extend(lost)
-
-  // If its explanations went before they could be counted, it may have required any record.
-  if @outcome is :too_large(_, _) and outcome is :counted(found) and found.count.is_zero() {
-    @competed_for.extend(pool)
-  }
-
-  @outcome = outcome
-  @round = round
-}
-
-fn note_rivals(edit findings: [Finding], ledger: Ledger) {
-  claim have_only_new_rivals(old findings, findings)
-  claim every batch, finding in old findings {
-    is_rival_for(findings, ledger, batch, finding.competed_for)
-  }
-
-  for batch in 0..findings.size {
-    for record in copy findings[batch].competed_for {
-      if ledger.entries[record].owner is some(rival) and rival != batch {
-        findings[batch].rivals.add(rival)
-        findings[rival].rivals.add(batch)
-      }
-    }
-  }
 }
 
 // Losing records only ever removes explanations, so a record that's in none can be left out for

@@ -96,7 +96,7 @@ fn findings_by_id(given: Books, budget: Cost) -> Set<Text> {
   for at, batch in given.batches {
     finding = found.findings[at]
     count = finding.outcome.count()?.decimal() else "none"
-    rivals = finding.rivals.map(rival => given.batches[rival].id).sorted()
+    rivals = found.rivals[at].map(rival => given.batches[rival].id).sorted()
     facts.add("{batch.id} is {found.status(at)} with {count} in round {finding.round}: {rivals}")
     for position, record in given.records {
       is_received = found.ledger.entries[position].owner == at
@@ -201,7 +201,7 @@ test "an answer ends a conflict, and adds no round or rival" {
   given = answered(open_books([100, 7], [100, 107]), each("B1,R0,yes", "B0,R0,no"))
   found = reconcile(given, cost.unlimited)
   expect found.statuses() == [:unexplained, :resolved] and found.owners() == [1, 1]
-  expect found.rounds == 1 and found.findings.all(finding => finding.rivals.is_empty())
+  expect found.rounds == 1 and found.rivals.all(rivals => rivals.is_empty())
 }
 
 test "confirmed records may add up to more than any total, if reversals make up for it" {

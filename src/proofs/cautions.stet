@@ -131,32 +131,13 @@ proof fn needs_stay_known(
   }
 }
 
-spec fn have_only_new_rivals(before: [Finding], after: [Finding]) -> Bool {
-  before.size == after.size and every at, finding in after {
-    identical(finding, Finding { ..before[at], rivals: finding.rivals })
-      and every rival in before[at].rivals { finding.rivals.has(rival) }
-  }
-}
-
 // Each other batch that received one of these records has this one as a rival.
-spec fn is_rival_for(findings: [Finding], ledger: Ledger, batch: Size, records: [Size]) -> Bool {
+spec fn is_rival_for(rivals: [Set<Size>], ledger: Ledger, batch: Size, records: [Size]) -> Bool {
   every record in records {
     if ledger.entries.get(record) is some(entry) and entry.owner is some(taker) and taker != batch {
-      findings.get(taker) is some(other) and other.rivals.has(batch)
+      rivals.get(taker) is some(others) and others.has(batch)
     }
   }
-}
-
-proof fn rivals_change_nothing(
-  books: Books,
-  history: [Round],
-  ledger: Ledger,
-  before: [Finding],
-  after: [Finding],
-) {
-  require have_only_new_rivals(before, after), are_current(books, ledger, before)
-  require are_needs_known(books, history, ledger, before)
-  claim are_current(books, ledger, after) and are_needs_known(books, history, ledger, after)
 }
 
 // A batch that has lost a record which it needed has no explanation left, so it's troubled.
@@ -179,7 +160,7 @@ proof fn Reconciliation.cautions_of_the_deprived(self, books: Books, taker: Size
   require are_current(books, @ledger, @findings), is_history_of(books, @history, @ledger)
   require are_needs_known(books, @history, @ledger, @findings), taker < books.batches.size
   require every batch, finding in @findings {
-    is_rival_for(@findings, @ledger, batch, finding.competed_for)
+    is_rival_for(@rivals, @ledger, batch, finding.competed_for)
   }
 
   require rivals == @cautions(taker)
@@ -196,7 +177,7 @@ proof fn Reconciliation.cautions_of_the_deprived(self, books: Books, taker: Size
   } by {
     if taker != batch and entry.owner == taker and has_needed(books, @history, batch, record) {
       @remembers_the_loss(books, batch, record)
-      prove @findings[taker].rivals.has(batch)
+      prove @rivals[taker].has(batch)
     }
   }
 }
