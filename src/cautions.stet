@@ -2,9 +2,8 @@
 // batches are then rivals, and each is cautioned about the other if that one ends up troubled.
 part of reconcile
 
-// What a batch has competed for between two of its counts. That's the possible records that it
-// lost. But if its explanations went before they could be counted, it may have required any of the
-// rest.
+// Between two of its counts, a batch competes for the possible records that it loses. If its
+// explanations went before they could be counted, it may have required any of the rest as well.
 fn newly_competed_for(before: Outcome, after: Outcome, ledger: Ledger, batch: Size) -> List<Size> {
   possible = before.possible_records()
   if before is :too_large(_, _) and after is :counted(found) and found.count.is_zero() {

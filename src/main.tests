@@ -729,7 +729,8 @@ fn write_unseen_conflict() {
   )
 }
 
-test "a batch is cautioned about one that was crowded out before it could be heard" with scenarios {
+test "a batch is cautioned about one that was crowded out before it could be counted"
+    with scenarios {
   with_tool(() => {
     write_unseen_conflict()
     ended = run_command("--memory 64M records batches")

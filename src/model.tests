@@ -197,13 +197,14 @@ pub data Fate {
   possible: List<Int>,            // the unanswered records that it isn't known to do without
   is_counted: Bool = false,
   first_count: Int? = none,
-  round: Int = 1,           // the one after it last lost a possible record
-  lost: List<Int> = [],     // the possible records that went to other batches
-  unheard: List<Int> = [],  // the records that it required in a round in which it wasn't counted
+  round: Int = 1,        // the one after it last lost a possible record
+  lost: List<Int> = [],  // the possible records that went to other batches
 
-  // The records that it still had, if it had no explanation when it was counted after being
-  // skipped.
-  stranded: List<Int> = [],
+  // Those, and all that it still had if it was skipped and then had no explanation when counted.
+  competed_for: List<Int> = [],
+
+  // The records that it required in a round in which it wasn't counted.
+  required_uncounted: List<Int> = [],
 }
 
 pub fn Fate.requires(self, record: Int) -> Bool {
@@ -262,13 +263,14 @@ pub fn Ending.cautions(self, batch: Int) -> List<Int> {
 }
 
 fn Ending.has_lost_to(self, loser: Int, winner: Int) -> Bool {
-  fate = @fates[loser]
-  loser != winner and (fate.lost + fate.stranded).any(record => @owners[record] == winner)
+  loser != winner and @fates[loser].competed_for.any(record => @owners[record] == winner)
 }
 
 // The other batches that received a record which this one required while it wasn't counted.
 pub fn Ending.unseen_conflicts(self, batch: Int) -> List<Int> {
-  @fates[batch].unheard.filter_map(record => @owners[record]).filter(owner => owner != batch)
+  @fates[batch].required_uncounted
+    .filter_map(record => @owners[record])
+    .filter(owner => owner != batch)
 }
 
 pub fn World.window(self, batch: Int) -> List<Int> {
@@ -329,11 +331,12 @@ pub fn World.ending(self, fits_budget: fn(Question) -> Bool) -> Ending {
       if lost.is_empty() { continue }
       fate.round = round + 1
       fate.lost.extend(lost)
+      fate.competed_for.extend(lost)
       fate.explanations.retain(set => not set.any(record => lost.has(record)))
       fate.possible.retain(record => not lost.has(record))
       fits = fits_budget(@narrowed_question(batch, fate.possible))
       if not fate.is_counted and fits and fate.explanations.is_empty() {
-        fate.stranded = fate.possible
+        fate.competed_for.extend(fate.possible)
       }
 
       fate.count_if(fits)
@@ -347,7 +350,7 @@ fn Ending.hand_out(edit self) {
   for batch, edit fate in @fates {
     for record, edit batches in @required_by {
       if not fate.requires(record) { continue }
-      if fate.is_counted { batches.add(batch) } else { fate.unheard.push_unique(record) }
+      if fate.is_counted { batches.add(batch) } else { fate.required_uncounted.push_unique(record) }
     }
   }
 

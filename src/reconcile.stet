@@ -152,18 +152,16 @@ pub fn reconcile(
     first_round_requires(books, result.history, result.ledger, result.findings)
   }
 
-  // A batch that takes a record is cautioned about every other that needed it in any round, which
+  // A batch that takes a record is cautioned about every other that required it in any round, which
   // can only be one that wasn't counted then.
   claim every taker in 0..books.batches.size {
     if result.cautions(taker) returns rivals {
       every rival in 0..books.batches.size {
-        if result.has_deprived(books, taker, rival) { rivals.has(rival) }
+        if result.took_required_record(books, taker, rival) { rivals.has(rival) }
       }
     }
   } by {
-    if result.cautions(taker) returns rivals {
-      result.cautions_of_the_deprived(books, taker, rivals)
-    }
+    if result.cautions(taker) returns rivals { result.cautions_the_taker(books, taker, rivals) }
   }
 
   // If the books are sound and the answers are true, then whichever way the records really were
@@ -214,14 +212,14 @@ pub fn reconcile(
     // Only the new counts can demand anything more.
     invariant are_heard_but(findings, ledger, just_counted)
 
-    // Nothing that a batch has needed is forgotten.
-    invariant are_needs_known(books, history, ledger, findings)
+    // A batch that isn't counted competes for all that it requires.
+    invariant compete_for_all_required(books, history, ledger, findings)
 
     spec this_round = Round { findings, ledger }
     ledger.settle(demands_of(findings, just_counted))
     proof after_round(books, history, this_round, just_counted, ledger)
     just_counted = recount(edit findings, ledger, round + 1, books, budget, forecast)
-    proof needs_stay_known(books, history, this_round, ledger, findings)
+    proof competing_after_round(books, history, this_round, ledger, findings)
     spec history = history + [this_round]
     if just_counted.is_empty() {
       rivals = rivals_of(findings, ledger)
@@ -339,12 +337,17 @@ fn recount(
     result.has(batch) or identical(finding.outcome, (old findings)[batch].outcome)
   }
 
-  claim keep_their_stakes(books, ledger, old findings, findings)
+  claim every batch, finding in findings {
+    finding.still_competes((old findings)[batch], remaining(books, ledger, batch))
+  }
 
   var recounted = List<Size>()
   for batch in 0..findings.size {
     invariant are_sound(books, ledger, findings)
-    invariant keep_their_stakes(books, ledger, old findings, findings)
+    invariant every other, finding in findings {
+      finding.still_competes((old findings)[other], remaining(books, ledger, other))
+    }
+
     invariant every other in batch..findings.size {
       identical(findings[other], (old findings)[other])
     }
@@ -364,7 +367,7 @@ fn recount(
     finding.competed_for.append(newly_competed_for(finding.outcome, outcome, ledger, batch))
     finding.outcome = outcome
     finding.round = round
-    proof stakes_are_kept(books, ledger, batch, before, findings[batch], pool)
+    proof recount_forgets_nothing(books, ledger, batch, before, findings[batch], pool)
     recounted.push(batch)
   }
 

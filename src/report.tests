@@ -197,7 +197,7 @@ test "a conflict with a batch that wasn't counted never passes without a caution
     world = random_world(edit rng, is_damaged: true, has_answers: has_answers)
     budget = random_budget(edit rng)
     ending = ending_of(world, budget)
-    if ending.fates.all(fate => fate.unheard.is_empty()) { continue }
+    if ending.fates.all(fate => fate.required_uncounted.is_empty()) { continue }
     given = books_of(world)
     sections = sections_of(render(given, reconcile.reconcile(given, budget)))
     for loser in 0..world.batches.size {
@@ -217,7 +217,7 @@ test "drawn worlds end in every way" {
     ending = ending_of(world, random_budget(edit rng))
     for batch, fate in ending.fates {
       seen.increment(ending.status(batch))
-      if not ending.unseen_conflicts(batch).is_empty() { seen.increment("unheard") }
+      if not ending.unseen_conflicts(batch).is_empty() { seen.increment("unseen conflict") }
       if fate.first_count is none and fate.is_counted { seen.increment("counted late") }
       for other in ending.cautions(batch) { seen.increment("cautioned of {ending.status(other)}") }
     }
@@ -228,15 +228,17 @@ test "drawn worlds end in every way" {
     expect (seen.get(way) else 0) >= 10
   }
 
-  expect (seen.get("counted late") else 0) >= 10 and (seen.get("unheard") else 0) >= 5
+  expect (seen.get("counted late") else 0) >= 10 and (seen.get("unseen conflict") else 0) >= 5
 }
 
-test "drawn worlds have records that are taken from a batch after it's crowded out unheard" {
+test "drawn worlds have records that are taken from a batch after it's crowded out uncounted" {
   var rng = random.new(1), seen = 0
   for _ in 0..6000 {
     world = model.random_world(edit rng, is_damaged: true)
     ending = ending_of(world, random_budget(edit rng))
-    seen += ending.fates.count(fate => fate.stranded.any(at => ending.owners[at] is not none))
+    seen += ending.fates.count(fate => {
+      fate.competed_for.any(at => not fate.lost.has(at) and ending.owners[at] is not none)
+    })
   }
 
   expect seen >= 5

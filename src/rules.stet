@@ -133,14 +133,19 @@ spec fn has_required(books: Books, rounds: [Round], batch: Size, record: Size) -
 
 // In one of these rounds, the record was in every explanation that the batch had left, whether or
 // not it was counted.
-spec fn has_needed(books: Books, rounds: [Round], batch: Size, record: Size) -> Bool {
+spec fn has_required_counted_or_not(
+  books: Books,
+  rounds: [Round],
+  batch: Size,
+  record: Size,
+) -> Bool {
   any round in rounds { is_in_all(remaining(books, round.ledger, batch), record) }
 }
 
-// The taker has received a record that the other batch needed.
-spec fn Reconciliation.has_deprived(self, books: Books, taker: Size, batch: Size) -> Bool {
+// The taker has received a record that the other batch required.
+spec fn Reconciliation.took_required_record(self, books: Books, taker: Size, batch: Size) -> Bool {
   taker != batch and any record, entry in @ledger.entries {
-    entry.owner == taker and has_needed(books, @history, batch, record)
+    entry.owner == taker and has_required_counted_or_not(books, @history, batch, record)
   }
 }
 

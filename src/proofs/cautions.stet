@@ -1,15 +1,16 @@
 // Why a batch that takes a record is cautioned about every other that required it.
 part of reconcile
 
-// The batch demands the record, has competed for it, or may yet do one of those.
-spec fn Finding.has_stake_in(self, record: Size) -> Bool {
+// The batch has competed for the record, demands it, or has it in a pool that's yet to be counted.
+spec fn Finding.competes_for(self, record: Size) -> Bool {
   @competed_for.has(record) or match @outcome {
     :counted(found) => found.uses.get(record) == found.count
     :too_large(_, pool) => pool.has(record)
   }
 }
 
-spec fn are_needs_known(
+// Whatever a batch has required, counted or not, is in the ledger or is competed for.
+spec fn compete_for_all_required(
   books: Books,
   rounds: [Round],
   ledger: Ledger,
@@ -21,34 +22,26 @@ spec fn are_needs_known(
 
   every batch, finding in findings {
     every record, entry in ledger.entries {
-      if has_needed(books, rounds, batch, record) {
-        entry.required_by.has(batch) or finding.has_stake_in(record)
+      if has_required_counted_or_not(books, rounds, batch, record) {
+        entry.required_by.has(batch) or finding.competes_for(record)
       }
     }
   }
 }
 
-// Counting again loses no stake, but for one that was heard or that an explanation does without.
-spec fn keeps_stakes(sets: [List<Size>], before: Finding, after: Finding) -> Bool {
+// Since `before`, the batch has only stopped competing for records that it had demanded, or that
+// some explanation does without.
+spec fn Finding.still_competes(self, before: Finding, sets: [List<Size>]) -> Bool {
   every record: Size {
-    is_unheard =
-      before.competed_for.has(record) or before.outcome is :too_large(_, pool) and pool.has(record)
-    if is_unheard and (every set in sets { set.has(record) }) { after.has_stake_in(record) }
+    was_in_pool = before.outcome is :too_large(_, pool) and pool.has(record)
+    is_in_every_set = every set in sets { set.has(record) }
+    if (before.competed_for.has(record) or was_in_pool) and is_in_every_set {
+      @competes_for(record)
+    }
   }
 }
 
-spec fn keep_their_stakes(
-  books: Books,
-  ledger: Ledger,
-  before: [Finding],
-  after: [Finding],
-) -> Bool {
-  before.size == after.size and every batch, finding in after {
-    keeps_stakes(remaining(books, ledger, batch), before[batch], finding)
-  }
-}
-
-proof fn stakes_are_kept(
+proof fn recount_forgets_nothing(
   books: Books,
   ledger: Ledger,
   batch: Size,
@@ -68,7 +61,7 @@ proof fn stakes_are_kept(
     }
   }
 
-  claim keeps_stakes(sets, before, after)
+  claim after.still_competes(before, sets)
 
   prove every record in pool {
     if after.outcome is :counted(found) and is_in_all(sets, record) {
@@ -82,21 +75,28 @@ proof fn stakes_are_kept(
   }
 }
 
-proof fn stays_needed(books: Books, history: [Round], ledger: Ledger, batch: Size, record: Size) {
-  require is_history_of(books, history, ledger), has_needed(books, history, batch, record)
+proof fn required_for_good(
+  books: Books,
+  history: [Round],
+  ledger: Ledger,
+  batch: Size,
+  record: Size,
+) {
+  require is_history_of(books, history, ledger),
+    has_required_counted_or_not(books, history, batch, record)
   claim every set in remaining(books, ledger, batch) { set.has(record) }
 }
 
-proof fn Round.knows_its_needs(self, books: Books, batch: Size, record: Size) {
+proof fn Round.competes_if_required(self, books: Books, batch: Size, record: Size) {
   require are_current(books, @ledger, @findings), batch < @findings.size
   require is_in_all(remaining(books, @ledger, batch), record)
-  claim is_confirmed(books, batch, record) or @findings[batch].has_stake_in(record)
+  claim is_confirmed(books, batch, record) or @findings[batch].competes_for(record)
 
   @demands_what_it_requires(books)
   prove remaining(books, @ledger, batch)[0].has(record)
 }
 
-proof fn needs_stay_known(
+proof fn competing_after_round(
   books: Books,
   history: [Round],
   round: Round,
@@ -106,27 +106,30 @@ proof fn needs_stay_known(
   spec longer = history + [round]
 
   require are_current(books, round.ledger, round.findings)
-  require are_needs_known(books, history, round.ledger, round.findings)
+  require compete_for_all_required(books, history, round.ledger, round.findings)
   require is_history_of(books, longer, after), are_heard_but(round.findings, after, [])
-  require keep_their_stakes(books, after, round.findings, findings)
+  require findings.size == round.findings.size,
+    every batch, finding in findings {
+      finding.still_competes(round.findings[batch], remaining(books, after, batch))
+    }
 
-  claim are_needs_known(books, longer, after, findings)
+  claim compete_for_all_required(books, longer, after, findings)
 
   prove follows_from(books, longer, after) and follows_from(books, history, round.ledger)
   prove every batch, finding in findings {
     every record, entry in after.entries {
-      if has_needed(books, longer, batch, record) {
-        entry.required_by.has(batch) or finding.has_stake_in(record)
+      if has_required_counted_or_not(books, longer, batch, record) {
+        entry.required_by.has(batch) or finding.competes_for(record)
       }
     }
   } by {
-    if has_needed(books, longer, batch, record) {
-      stays_needed(books, longer, after, batch, record)
-      if not has_needed(books, history, batch, record) {
-        round.knows_its_needs(books, batch, record)
+    if has_required_counted_or_not(books, longer, batch, record) {
+      required_for_good(books, longer, after, batch, record)
+      if not has_required_counted_or_not(books, history, batch, record) {
+        round.competes_if_required(books, batch, record)
       }
 
-      prove entry.required_by.has(batch) or round.findings[batch].has_stake_in(record)
+      prove entry.required_by.has(batch) or round.findings[batch].competes_for(record)
     }
   }
 }
@@ -140,43 +143,47 @@ spec fn is_rival_for(rivals: [Set<Size>], ledger: Ledger, batch: Size, records: 
   }
 }
 
-// A batch that has lost a record which it needed has no explanation left, so it's troubled.
-proof fn Reconciliation.remembers_the_loss(self, books: Books, batch: Size, record: Size) {
+// A batch that has lost a record which it required has no explanation left, so it's troubled.
+proof fn Reconciliation.loser_is_troubled(self, books: Books, batch: Size, record: Size) {
   require are_current(books, @ledger, @findings), is_history_of(books, @history, @ledger)
-  require are_needs_known(books, @history, @ledger, @findings), batch < books.batches.size
+  require compete_for_all_required(books, @history, @ledger, @findings), batch < books.batches.size
   require record < @ledger.entries.size, not is_open(@ledger, batch, record)
-  require has_needed(books, @history, batch, record)
+  require has_required_counted_or_not(books, @history, batch, record)
   claim @findings[batch].competed_for.has(record) and @status(batch).is_troubled
 
   sets = remaining(books, @ledger, batch)
-  stays_needed(books, @history, @ledger, batch, record)
+  required_for_good(books, @history, @ledger, batch, record)
   current_findings(books, @ledger, @findings)
   prove sets.is_empty()
 
-  prove @findings[batch].has_stake_in(record)
+  prove @findings[batch].competes_for(record)
 }
 
-proof fn Reconciliation.cautions_of_the_deprived(self, books: Books, taker: Size, rivals: [Size]) {
+proof fn Reconciliation.cautions_the_taker(self, books: Books, taker: Size, rivals: [Size]) {
   require are_current(books, @ledger, @findings), is_history_of(books, @history, @ledger)
-  require are_needs_known(books, @history, @ledger, @findings), taker < books.batches.size
+  require compete_for_all_required(books, @history, @ledger, @findings), taker < books.batches.size
   require every batch, finding in @findings {
     is_rival_for(@rivals, @ledger, batch, finding.competed_for)
   }
 
   require rivals == @cautions(taker)
   claim every batch in 0..books.batches.size {
-    if @has_deprived(books, taker, batch) { rivals.has(batch) }
+    if @took_required_record(books, taker, batch) { rivals.has(batch) }
   }
 
   prove every batch in 0..books.batches.size {
     every record, entry in @ledger.entries {
-      if taker != batch and entry.owner == taker and has_needed(books, @history, batch, record) {
+      if taker != batch
+          and entry.owner == taker
+          and has_required_counted_or_not(books, @history, batch, record) {
         rivals.has(batch)
       }
     }
   } by {
-    if taker != batch and entry.owner == taker and has_needed(books, @history, batch, record) {
-      @remembers_the_loss(books, batch, record)
+    if taker != batch
+        and entry.owner == taker
+        and has_required_counted_or_not(books, @history, batch, record) {
+      @loser_is_troubled(books, batch, record)
       prove @rivals[taker].has(batch)
     }
   }
