@@ -1,0 +1,53 @@
+// Books and headers that several of the command's tests share.
+import server/scenarios { write_file }
+
+pub const sheet_header = "batch,record,date,amount,if_yes,if_no,belongs\n"
+
+pub const links_header = "batch,record,date,amount,basis\n"
+
+pub fn write_round_amounts() {
+  write_file(
+    "records",
+    """
+      id,date,amount
+      R9,2026-03-09,8500.00
+      R10,2026-03-09,8500.00
+      R11,2026-03-10,312.75
+      R12,2026-03-10,-200.00
+      R13,2026-03-16,100.00
+      R14,2026-03-16,200.00
+      R15,2026-03-16,300.00
+      R16,2026-03-16,300.00
+      R17,2026-03-16,400.00
+      """,
+  )
+  write_file(
+    "batches",
+    """
+      id,total,from,to,items
+      "Rabat, 3",600.00,2026-03-16,2026-03-16,
+      B2,8300.00,2026-03-09,2026-03-10,2
+      B1,8812.75,2026-03-09,2026-03-10,2
+      """,
+  )
+}
+
+pub fn write_contested_transfer() {
+  write_file(
+    "records",
+    """
+      id,date,amount
+      R1,2026-03-16,15000.00
+      R2,2026-03-17,64.10
+      R3,2026-03-17,500.00
+      """,
+  )
+  write_file(
+    "batches",
+    """
+      id,total,from,to,items
+      B4,15000.00,2026-03-16,2026-03-16,
+      B5,15064.10,2026-03-16,2026-03-17,
+      """,
+  )
+}
