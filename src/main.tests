@@ -3,7 +3,7 @@
 import server/scenarios { CommandResult, run_command, start_command, write_file }
 
 const example_records: [u8] = embed "../examples/records.csv"
-const example_batches: [u8] = embed "../examples/batches.csv"
+pub const example_batches: [u8] = embed "../examples/batches.csv"
 pub const example_answers: [u8] = embed "../examples/answers.csv"
 const example_report: [u8] = embed "../examples/report.txt"
 
@@ -47,6 +47,15 @@ test "a budget that can't be read is refused" with scenarios {
   with_tool(() => {
     option = each("--memory lots", "--memory -1", "--time-limit soon", "--time-limit -1s")
     expect run_command("records batches {option}").exit_code == 2
+  })
+}
+
+test "--links with --questions is refused, whatever the files" with scenarios {
+  with_tool(() => {
+    options = each("--links --questions", "--questions --links")
+    ended = run_command("{options} records {each("batches", "missing")}")
+    expect ended.exit_code == 2 and ended.stdout == ""
+    expect ended.stderr.contains("--links can't be used with --questions")
   })
 }
 

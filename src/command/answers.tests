@@ -1,7 +1,7 @@
 // What --answers does to the report, and which answers it refuses.
 import server/scenarios { CommandResult, run_command, write_file }
 import ../main { example_answers, with_tool }
-import ./samples { links_header, sheet_header, write_contested_transfer, write_round_amounts }
+import ./samples { links_header, sheet_header, write_contested_transfer, write_ambiguous_batches }
 
 test "the example's answers are its sheet filled in, and resolve the batch" with scenarios {
   with_tool(() => {
@@ -14,7 +14,7 @@ test "the example's answers are its sheet filled in, and resolve the batch" with
 
 test "one answer settles its batch, and that one the next" with scenarios {
   with_tool(() => {
-    write_round_amounts()
+    write_ambiguous_batches()
     write_file(
       "sheet",
       """
@@ -182,7 +182,8 @@ test "a bad answer is refused with its file and line, and no report" with scenar
   })
 }
 
-fn write_this_month() {
+// B has one record from each pair, so it takes an answer about each pair to resolve it.
+fn write_books_to_check_sheets_against() {
   write_file(
     "records",
     """
@@ -198,7 +199,7 @@ fn write_this_month() {
 
 test "last month's sheet is refused, with the record's own date and amount" with scenarios {
   with_tool(() => {
-    write_this_month()
+    write_books_to_check_sheets_against()
     rows = "B,R3,2026-02-10,75.00,1,1,\nB,R1,2026-02-09,8500.00,1,1,yes\n"
     write_file("sheet", sheet_header + rows)
     expect run_command("--links --answers sheet records batches") == CommandResult {
@@ -210,7 +211,7 @@ test "last month's sheet is refused, with the record's own date and amount" with
 
 test "a sheet whose cells a spreadsheet has rewritten is accepted" with scenarios {
   with_tool(() => {
-    write_this_month()
+    write_books_to_check_sheets_against()
     write_file(
       "sheet",
       """

@@ -5,39 +5,23 @@ import server/scenarios { CommandResult, run_command, write_file }
 import ../books { Books }
 import ../main { with_tool }
 import ../worlds
-import ./samples { links_header, write_contested_transfer }
+import ./samples { contested_batches, links_header, write_contested_transfer }
 
-test "--links says which batches are in conflict" with scenarios {
-  with_tool(() => {
-    write_file(
-      "records",
-      "id,date,amount\nR1,2026-03-16,15000.00\nR2,2026-03-17,64.10\nR3,2026-03-20,500.00\n",
-    )
-    write_file(
-      "batches",
-      """
-        id,total,from,to,items
-        B4,15000.00,2026-03-16,2026-03-16,
-        B5,15064.10,2026-03-16,2026-03-17,
-        B6,500.00,2026-03-20,2026-03-20,1
-        """,
-    )
-    expect run_command("--links records batches") == CommandResult {
-      stdout: links_header + "B6,R3,2026-03-20,500.00,deduced\n",
-      stderr: "totals: batch B4 is in conflict\ntotals: batch B5 is in conflict\n",
-    }
-
-    expect run_command("records batches{each("", " --questions")}").stderr == ""
-  })
-}
-
-test "batches in conflict have no links until an answer ends it" with scenarios {
+test "--links warns of a conflict, and links only the other batches until an answer ends it"
+    with scenarios {
   with_tool(() => {
     write_contested_transfer()
-    expect run_command("--links records batches") == CommandResult {
-      stdout: links_header,
-      stderr: "totals: batch B4 is in conflict\ntotals: batch B5 is in conflict\n",
+    warnings = "totals: batch B4 is in conflict\ntotals: batch B5 is in conflict\n"
+    expect run_command("--links records batches")
+      == CommandResult { stdout: links_header, stderr: warnings }
+
+    write_file("more", contested_batches + "B6,500.00,2026-03-17,2026-03-17,1\n")
+    expect run_command("--links records more") == CommandResult {
+      stdout: links_header + "B6,R3,2026-03-17,500.00,deduced\n",
+      stderr: warnings,
     }
+
+    expect run_command("records more{each("", " --questions")}").stderr == ""
 
     write_file("found", "batch,record,belongs\nB5,R1,yes\n")
     rows = "B5,R1,2026-03-16,15000.00,confirmed\nB5,R2,2026-03-17,64.10,deduced\n"

@@ -1,34 +1,12 @@
 // The file that --links prints.
 import server/scenarios { CommandResult, run_command, write_file }
-import ../main { with_tool }
+import ../main { example_batches, with_tool }
 import ./samples { links_header }
 
 test "resolved and ambiguous batches are linked to what must belong, on its basis" with scenarios {
   with_tool(() => {
-    write_file(
-      "records",
-      """
-        id,date,amount
-        R01,2026-03-02,1200.00
-        R02,2026-03-02,450.50
-        R03,2026-03-03,749.50
-        R04,2026-03-03,3100.25
-        R05,2026-03-04,-200.00
-        R06,2026-03-04,980.00
-        R07,2026-03-09,8500.00
-        R08,2026-03-09,8500.00
-        R09,2026-03-10,312.75
-        """,
-    )
-    write_file(
-      "batches",
-      """
-        id,total,from,to,items
-        B1,450.50,2026-03-02,2026-03-02,1
-        B2,4100.25,2026-03-02,2026-03-04,
-        B3,8812.75,2026-03-09,2026-03-10,2
-        """,
-    )
+    // The example's other two batches are in conflict.
+    write_file("batches", example_batches.utf8_lossy().lines()[..4].join("\n"))
     expect run_command("--links records batches") == CommandResult {
       stdout: """
         batch,record,date,amount,basis
@@ -121,15 +99,5 @@ test "a batch with nothing to link has no row, but an unexplained one has what's
     write_file("found", "batch,record,belongs\nB2,R3,yes\n")
     expect run_command("--links --answers found records batches")
       == CommandResult { stdout: links_header + "B2,R3,2026-03-03,70.00,confirmed\n" }
-  })
-}
-
-test "--links with --questions is refused, whatever the files" with scenarios {
-  with_tool(() => {
-    write_undecided_batches()
-    options = each("--links --questions", "--questions --links")
-    ended = run_command("{options} records {each("batches", "missing")}")
-    expect ended.exit_code == 2 and ended.stdout == ""
-    expect ended.stderr.contains("--links can't be used with --questions")
   })
 }

@@ -5,7 +5,8 @@ pub const sheet_header = "batch,record,date,amount,if_yes,if_no,belongs\n"
 
 pub const links_header = "batch,record,date,amount,basis\n"
 
-pub fn write_round_amounts() {
+// Every batch is ambiguous. B1 and B2 each have one of two equal salaries, R9 and R10.
+pub fn write_ambiguous_batches() {
   write_file(
     "records",
     """
@@ -32,6 +33,14 @@ pub fn write_round_amounts() {
   )
 }
 
+pub const contested_batches = """
+  id,total,from,to,items
+  B4,15000.00,2026-03-16,2026-03-16,
+  B5,15064.10,2026-03-16,2026-03-17,
+
+  """
+
+// B4 and B5 both require R1, and neither can use R3.
 pub fn write_contested_transfer() {
   write_file(
     "records",
@@ -42,12 +51,5 @@ pub fn write_contested_transfer() {
       R3,2026-03-17,500.00
       """,
   )
-  write_file(
-    "batches",
-    """
-      id,total,from,to,items
-      B4,15000.00,2026-03-16,2026-03-16,
-      B5,15064.10,2026-03-16,2026-03-17,
-      """,
-  )
+  write_file("batches", contested_batches)
 }
