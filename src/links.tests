@@ -1,28 +1,18 @@
 import random
-import ./cost
 import ./model { World }
+import ./outputs { links_header, output_of }
 import ./worlds { books_of, ending_of, random_budget, random_world, rename }
 
-const header = "batch,record,date,amount,basis\n"
-
-fn links_of(records: Str, batches: Str) -> Text {
-  given = Books {
-    records: books.read_records("id,date,amount\n{records}"),
-    batches: books.read_batches("id,total,from,to,items\n{batches}"),
-  }
-
-  render(given, reconcile.reconcile(given, cost.unlimited))
-}
-
 test "with nothing to link, there's still a header" {
-  expect links_of("", "") == header
-  expect links_of("a,2026-03-01,1", each("", "A,0,,,", "A,2,,,", "A,1,,,\nB,1,,,")) == header
+  expect output_of(render, "", "") == links_header
+  expect output_of(render, "a,2026-03-01,1", each("", "A,0,,,", "A,2,,,", "A,1,,,\nB,1,,,"))
+    == links_header
 }
 
 test "ids are written as they are, and only quoted for a comma, a quote or a line break" {
   cell = each("\"a,b\"", "\"a\"\"b\"", "\"a\nb\"", "\"a\rb\"", "a;b", "a b", "=1", "007")
-  expect links_of("{cell},2026-03-01,-1250.5", "{cell},-1250.5,,,")
-    == "{header}{cell},{cell},2026-03-01,-1250.50,deduced\n"
+  expect output_of(render, "{cell},2026-03-01,-1250.5", "{cell},-1250.5,,,")
+    == "{links_header}{cell},{cell},2026-03-01,-1250.50,deduced\n"
 }
 
 test "every row of the links says what the model does" (seed: u64) {
@@ -35,7 +25,7 @@ test "every row of the links says what the model does" (seed: u64) {
     ending = ending_of(world, budget)
     var given = books_of(world)
     rename(edit given, edit rng)
-    var expected: List<List<Text>> = [["batch", "record", "date", "amount", "basis"]]
+    var expected = csv.rows(links_header, ',')
     for at, batch in given.batches {
       for position in ending.links(at) {
         record = given.records[position]

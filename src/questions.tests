@@ -1,36 +1,25 @@
 import random
-
-import ./cost
 import ./model { Ending }
+import ./outputs { sheet_header, output_of }
 import ./worlds { books_of, ending_of, random_budget, random_world, rename }
 
-const header = "batch,record,date,amount,if_yes,if_no,belongs\n"
-
-fn sheet_of(records: Str, batches: Str) -> Text {
-  given = Books {
-    records: books.read_records("id,date,amount\n{records}"),
-    batches: books.read_batches("id,total,from,to,items\n{batches}"),
-  }
-
-  render(given, reconcile.reconcile(given, cost.unlimited))
-}
-
 test "with nothing to ask, there's still a header" {
-  expect sheet_of("", "") == header
-  expect sheet_of("a,2026-03-01,1", each("A,1,,,", "A,2,,,", "A,1,,,\nB,1,,,")) == header
+  expect output_of(render, "", "") == sheet_header
+  expect output_of(render, "a,2026-03-01,1", each("A,1,,,", "A,2,,,", "A,1,,,\nB,1,,,"))
+    == sheet_header
 }
 
 test "ties go by code point, and not by case, number or UTF-16" {
   (first, second) = each(("Z", "a"), ("R10", "R9"), ("z", "é"), ("\u{ff5e}", "\u{10000}"))
   records = "{second},2026-03-01,-1250.5\n{first},2026-03-01,-1250.5"
-  expect sheet_of(records, "{second},-1250.5,,,\n{first},-1250.5,,,")
-    == "{header}{first},{first},2026-03-01,-1250.50,1,1,\n"
+  expect output_of(render, records, "{second},-1250.5,,,\n{first},-1250.5,,,")
+    == "{sheet_header}{first},{first},2026-03-01,-1250.50,1,1,\n"
 }
 
 test "only an id with a comma, a quote or a line break is quoted" {
   cell = each("\"a,b\"", "\"a\"\"b\"", "\"a\nb\"", "\"a\rb\"", "a;b", "a b", "=1", "007")
-  expect sheet_of("{cell},2026-03-01,0", "{cell},0,,,")
-    == "{header}{cell},{cell},2026-03-01,0.00,1,1,\n"
+  expect output_of(render, "{cell},2026-03-01,0", "{cell},0,,,")
+    == "{sheet_header}{cell},{cell},2026-03-01,0.00,1,1,\n"
 }
 
 // Each of a, b and c is in two thirds of the explanations, and each zero is in half.
@@ -38,10 +27,11 @@ test "counts of many digits are compared and written exactly" {
   zeros = List.filled_by(80, at => "z{at},2026-03-01,0").join("\n")
   records = "a,2026-03-01,1\nb,2026-03-01,1\nc,2026-03-01,1\n{zeros}"
   half = "1813388729421943762059264"  // 3 * 2^79
-  expect sheet_of(records, "A,2,,,") == "{header}A,z0,2026-03-01,0.00,{half},{half},\n"
+  expect output_of(render, records, "A,2,,,")
+    == "{sheet_header}A,z0,2026-03-01,0.00,{half},{half},\n"
 }
 
-// The batch, the record and the two counts of each row, from the ticket's words.
+// The batch, the record and the two counts of each row, as README.md's "Asking and answering" says.
 fn expected_rows(ending: Ending, given: Books) -> List<(Int, Int, Text, Text)> {
   var picks = List<(Int, Int, Text, Text)>()
   for batch, fate in ending.fates {
@@ -110,7 +100,7 @@ test "however sheet after sheet is filled in, each is accepted, until nothing is
     loop {
       found = reconcile.reconcile(given, budget)
       sheet = render(given, found)
-      if sheet == header {
+      if sheet == sheet_header {
         expect List
           .filled_by(given.batches.size, at => found.status(at))
           .all(status => status is not :ambiguous)

@@ -1,20 +1,12 @@
 import random
 import ./cost
 import ./model { Ending, World }
+import ./outputs { output_of }
 import ./worlds { books_of, date, ending_of, random_budget, random_world }
-
-fn report_of(records: Str, batches: Str) -> Text {
-  given = Books {
-    records: books.read_records("id,date,amount\n{records}"),
-    batches: books.read_batches("id,total,from,to,items\n{batches}"),
-  }
-
-  render(given, reconcile.reconcile(given, cost.unlimited))
-}
 
 test "a crowded-out batch says where its records went, and casts doubt on their batches" {
   records = "a,2026-03-01,1\nb,2026-03-02,100\nc,2026-03-03,10\nd,2026-03-04,91"
-  expect report_of(records, "A,1,,2026-03-01,\nB,10,2026-03-03,,1\nC,101,,,") == """
+  expect output_of(render, records, "A,1,,2026-03-01,\nB,10,2026-03-03,,1\nC,101,,,") == """
     Batch A: resolved
       Total 1.00, up to 2026-03-01
       1 candidate, 1 explanation
@@ -46,18 +38,18 @@ test "a crowded-out batch says where its records went, and casts doubt on their 
 
 test "a total of zero may be an empty batch, so a reversed payment isn't a certain match" {
   records = "a,2026-03-01,50\nb,2026-03-01,-50"
-  expect report_of(records, "A,0,,,").starts_with("Batch A: ambiguous")
-  expect report_of(records, "A,0,,,2").starts_with("Batch A: resolved")
+  expect output_of(render, records, "A,0,,,").starts_with("Batch A: ambiguous")
+  expect output_of(render, records, "A,0,,,2").starts_with("Batch A: resolved")
 }
 
 test "an id can't add a line to the report" {
-  report = report_of("\"a\nb\",2026-03-01,1", "\"A\nBatch B\",1,,,\nC,1,,,")
+  report = output_of(render, "\"a\nb\",2026-03-01,1", "\"A\nBatch B\",1,,,\nC,1,,,")
   expect report.lines().count(line => line.starts_with("Batch")) == 2
   expect not report.contains("a\nb")
 }
 
 test "empty books have a summary" {
-  expect report_of("", "") == "0 batches after 1 round\n0 of 0 records placed\n"
+  expect output_of(render, "", "") == "0 batches after 1 round\n0 of 0 records placed\n"
 }
 
 test "a share is never rounded to a certainty" {

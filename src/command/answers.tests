@@ -1,7 +1,8 @@
 // What --answers does to the report, and which answers it refuses.
 import server/scenarios { CommandResult, run_command, write_file }
 import ../main { example_answers, with_tool }
-import ./samples { links_header, sheet_header, write_contested_transfer, write_ambiguous_batches }
+import ../outputs { links_header, sheet_header }
+import ./samples { write_contested_transfer, write_ambiguous_batches }
 
 test "the example's answers are its sheet filled in, and resolve the batch" with scenarios {
   with_tool(() => {

@@ -4,8 +4,9 @@ import random
 import server/scenarios { CommandResult, run_command, write_file }
 import ../books { Books }
 import ../main { with_tool }
+import ../outputs { links_header }
 import ../worlds
-import ./samples { contested_batches, links_header, write_contested_transfer }
+import ./samples { contested_batches, write_contested_transfer }
 
 test "--links warns of a conflict, and links only the other batches until an answer ends it"
     with scenarios {

@@ -3,7 +3,7 @@ import random
 import server/scenarios { CommandResult, run_command, write_file }
 import ../books { Dirhams }
 import ../main { with_tool }
-import ./samples { links_header, sheet_header }
+import ../outputs { links_header, sheet_header }
 
 test "a batch that's over the budget is reported as not counted, and the rest go on"
     with scenarios {

@@ -1,7 +1,7 @@
 // The file that --links prints.
 import server/scenarios { CommandResult, run_command, write_file }
 import ../main { example_batches, with_tool }
-import ./samples { links_header }
+import ../outputs { links_header }
 
 test "resolved and ambiguous batches are linked to what must belong, on its basis" with scenarios {
   with_tool(() => {

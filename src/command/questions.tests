@@ -1,7 +1,8 @@
 // The sheet that --questions prints.
 import server/scenarios { CommandResult, run_command, write_file }
 import ../main { with_tool }
-import ./samples { sheet_header, write_ambiguous_batches }
+import ../outputs { sheet_header }
+import ./samples { write_ambiguous_batches }
 
 test "a record that two batches pick is asked about once" with scenarios {
   with_tool(() => {

@@ -1,9 +1,5 @@
-// Books and headers that several of the command's tests share.
+// Books that several of the command's tests share.
 import server/scenarios { write_file }
-
-pub const sheet_header = "batch,record,date,amount,if_yes,if_no,belongs\n"
-
-pub const links_header = "batch,record,date,amount,basis\n"
 
 // Every batch is ambiguous. B1 and B2 each have one of two equal salaries, R9 and R10.
 pub fn write_ambiguous_batches() {
