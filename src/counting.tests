@@ -1,33 +1,33 @@
 import random
 import tasks
-import ./model { Question }
+import ./model { Puzzle }
 import ./modular { nat }
 
-fn expect_agrees_with_listing(question: Question) {
-  sets = question.explanations()
-  found = count(question.amounts, question.total, question.item_count, cost.unlimited)
+fn expect_agrees_with_listing(puzzle: Puzzle) {
+  sets = puzzle.explanations()
+  found = count(puzzle.amounts, puzzle.total, puzzle.item_count, cost.unlimited)
   expect found.explanations == nat(sets.size)
   for position, times in found.uses { expect times == nat(sets.count(set => set.has(position))) }
 }
 
 test "the counts agree with listing every set" (seed: u64) {
   var rng = random.new(seed)
-  expect_agrees_with_listing(model.random_question(edit rng, each(3, 20, 1000, 1_000_000_000_000)))
+  expect_agrees_with_listing(model.random_puzzle(edit rng, each(3, 20, 1000, 1_000_000_000_000)))
 }
 
-pub fn expect_agrees_with_table(question: Question, positions: [Int]) {
-  found = count(question.amounts, question.total, question.item_count, cost.unlimited)
-  expect found.explanations.to_integer().to_i128() == question.count()
+pub fn expect_agrees_with_table(puzzle: Puzzle, positions: [Int]) {
+  found = count(puzzle.amounts, puzzle.total, puzzle.item_count, cost.unlimited)
+  expect found.explanations.to_integer().to_i128() == puzzle.count()
   for position in positions {
-    expect found.uses[position].to_integer().to_i128() == question.count_with(position)
+    expect found.uses[position].to_integer().to_i128() == puzzle.count_with(position)
   }
 }
 
 test "past 10 amounts, the counts agree with a plain table of the amounts as given" (seed: u64) {
   var rng = random.new(seed)
   (scale, size) = each((4, 80), (12, 30), (1_000_000_000_000, 13))
-  question = model.random_question_of(edit rng, scale, size - rng.below(size / 4))
-  expect_agrees_with_table(question, List.filled_by(2, _ => rng.below(question.amounts.size)))
+  puzzle = model.random_puzzle_of(edit rng, scale, size - rng.below(size / 4))
+  expect_agrees_with_table(puzzle, List.filled_by(2, _ => rng.below(puzzle.amounts.size)))
 }
 
 // No table could hold these sums, so they're met in the middle, once for each modulus.
@@ -36,8 +36,8 @@ test "a few large amounts, repeated, agree with a plain table" (seed: u64) {
   values = List.filled_by(3, _ => rng.below(1 << 50) - (1 << 48))
   amounts = List.filled(75, values[0]) + List.filled_by(8, _ => values[1 + rng.below(2)])
   chosen = amounts.filter(_ => rng.below(2) == 0)
-  question = Question { amounts, total: chosen.sum(), item_count: each(none, chosen.size) }
-  expect_agrees_with_table(question, [0, 75 + rng.below(8)])
+  puzzle = Puzzle { amounts, total: chosen.sum(), item_count: each(none, chosen.size) }
+  expect_agrees_with_table(puzzle, [0, 75 + rng.below(8)])
 }
 
 test "every small case agrees with listing every set" {
@@ -45,7 +45,7 @@ test "every small case agrees with listing every set" {
     amounts: List<Int> = [code % 5 - 2, code / 5 % 5 - 2, code / 25 % 5 - 1, code / 125 - 1]
     for total in -3..=4 {
       for item_count in [none, some(1), some(2), some(3)] {
-        expect_agrees_with_listing(Question { amounts, total, item_count })
+        expect_agrees_with_listing(Puzzle { amounts, total, item_count })
       }
     }
   }
@@ -53,7 +53,7 @@ test "every small case agrees with listing every set" {
 
 test "amounts at the ends of the range don't overflow" {
   most = Int.max_value()
-  expect_agrees_with_listing(Question {
+  expect_agrees_with_listing(Puzzle {
     amounts: [most, most, -most, Int.min_value(), most - 1, 1, -1, 0],
     total: each(0, most, Int.min_value()),
     item_count: each(none, 3, 5, most),
@@ -61,7 +61,7 @@ test "amounts at the ends of the range don't overflow" {
 }
 
 test "no amounts explain only a total of zero" {
-  expect_agrees_with_listing(Question {
+  expect_agrees_with_listing(Puzzle {
     amounts: [],
     total: each(0, 1),
     item_count: each(none, 0, 1),
@@ -75,7 +75,7 @@ test "a total may be larger than any amount can be" {
 }
 
 test "no set has fewer items than none" {
-  expect_agrees_with_listing(Question {
+  expect_agrees_with_listing(Puzzle {
     amounts: [-5, 0, 5],
     total: each(-5, 0, 5),
     item_count: each(-1, -4),
@@ -123,7 +123,7 @@ test "the counts themselves have to fit in the memory allowed" {
 }
 
 // Up to 16,000 amounts, in a few runs that are each zeros, equal, close together or far apart.
-fn random_wide_question(edit rng: random.Rng) -> Question {
+fn random_wide_puzzle(edit rng: random.Rng) -> Puzzle {
   var amounts = List<Int>()
   for _ in 0..1 + rng.below(2) {
     lowest = [0, 0, 500, -500][rng.below(4)]
@@ -134,7 +134,7 @@ fn random_wide_question(edit rng: random.Rng) -> Question {
   rng.shuffle(edit amounts)
   size = [2, 10, amounts.size / 2, amounts.size - 2][rng.below(4)]
   item_count = if rng.below(2) == 0 { some(size) } else { none }
-  Question { amounts, total: amounts[..size].sum(), item_count }
+  Puzzle { amounts, total: amounts[..size].sum(), item_count }
 }
 
 // This goes by what the runtime hands out, and not by the program's estimates. The test fails if
@@ -143,12 +143,12 @@ test "a count keeps to the memory allowed, apart from a little for each amount" 
   set_time_limit(120s)
   var rng = random.new(seed)
   for _ in 0..8 {
-    question = random_wide_question(edit rng)
+    puzzle = random_wide_puzzle(edit rng)
     bytes = 1 << (16 + rng.below(6))
     budget = Cost { bytes, steps: cost.steps_in(100ms) }
-    limits = tasks.Limits { memory: 2 * bytes + 300 * question.amounts.size + (1 << 18) }
+    limits = tasks.Limits { memory: 2 * bytes + 300 * puzzle.amounts.size + (1 << 18) }
     _ = tasks.isolated(limits: limits, () => {
-      count(question.amounts, question.total, question.item_count, budget).uses.size catch _ { 0 }
+      count(puzzle.amounts, puzzle.total, puzzle.item_count, budget).uses.size catch _ { 0 }
     })
   }
 }

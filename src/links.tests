@@ -1,7 +1,7 @@
 import random
-import ./model { World }
+import ./model { World, random_world }
 import ./outputs { links_header, output_of }
-import ./worlds { books_of, ending_of, random_budget, random_world, rename }
+import ./worlds { books_of, ending_of, random_budget, rename }
 
 test "with nothing to link, there's still a header" {
   expect output_of(render, "", "") == links_header

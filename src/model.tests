@@ -1,11 +1,12 @@
-// The slow and obvious way to find explanations, and questions to try it on. It calls nothing of
+// The slow and obvious way to find explanations, and puzzles to try it on. It calls nothing of
 // the program's.
 import random
 
-pub data Question { amounts: List<Int>, total: Int, item_count: Int? }
+// A total whose explanations are to be counted.
+pub data Puzzle { amounts: List<Int>, total: Int, item_count: Int? }
 
 // Lists every explanation, as the positions of its amounts.
-pub fn Question.explanations(self) -> List<List<Int>> {
+pub fn Puzzle.explanations(self) -> List<List<Int>> {
   var found = List<List<Int>>()
   for mask in 0..1 << @amounts.size {
     var positions = List<Int>(), sum: i128 = 0
@@ -24,8 +25,8 @@ pub fn Question.explanations(self) -> List<List<Int>> {
   found
 }
 
-// Counts the explanations of a question that's too large to list, by the size and sum of every set.
-pub fn Question.count(self) -> i128 {
+// Counts the explanations of a puzzle that's too large to list, by the size and sum of every set.
+pub fn Puzzle.count(self) -> i128 {
   var ways = Map<(Int, Int), i128>()
   ways[(0, 0)] = 1
   size_step = if @item_count is none { 0 } else { 1 }
@@ -40,20 +41,20 @@ pub fn Question.count(self) -> i128 {
 }
 
 // The explanations that have an amount are all but those that do without it.
-pub fn Question.count_with(self, position: Int) -> i128 {
+pub fn Puzzle.count_with(self, position: Int) -> i128 {
   var others = copy self
   others.amounts.remove(position)
   @count() - others.count()
 }
 
-// Makes a question with up to 10 amounts, of at most `scale` times a small factor. Most totals are
+// Makes a puzzle with up to 10 amounts, of at most `scale` times a small factor. Most totals are
 // a real subset's, and zeros, reversals and equal amounts are common.
-pub fn random_question(edit rng: random.Rng, scale: Int) -> Question {
+pub fn random_puzzle(edit rng: random.Rng, scale: Int) -> Puzzle {
   size = rng.below(11)
-  random_question_of(edit rng, scale, size)
+  random_puzzle_of(edit rng, scale, size)
 }
 
-pub fn random_question_of(edit rng: random.Rng, scale: Int, size: Int) -> Question {
+pub fn random_puzzle_of(edit rng: random.Rng, scale: Int, size: Int) -> Puzzle {
   factor = [1, 1, 1, 5][rng.below(4)]
   lowest = [0, 1, scale / 2, -scale / 4, -scale][rng.below(5)]
   var amounts = List<Int>(), total = 0, item_count = 0
@@ -74,14 +75,14 @@ pub fn random_question_of(edit rng: random.Rng, scale: Int, size: Int) -> Questi
 
   if rng.below(6) == 0 { total += rng.below(5) - 2 }
   if rng.below(6) == 0 { item_count = rng.below(12) }
-  Question { amounts, total, item_count: if rng.below(2) == 0 { item_count } else { none } }
+  Puzzle { amounts, total, item_count: if rng.below(2) == 0 { item_count } else { none } }
 }
 
 // Lists the sets of `weights` that reach `target`. Returns how many there are, and how many have
 // each weight, both modulo `modulus`.
 pub fn residues(weights: [i128], target: i128, picks: Int?, modulus: Int) -> (Int, List<Int>) {
-  question = Question { amounts: weights.map(w => Int(w)), total: Int(target), item_count: picks }
-  sets = question.explanations()
+  puzzle = Puzzle { amounts: weights.map(w => Int(w)), total: Int(target), item_count: picks }
+  sets = puzzle.explanations()
   (
     sets.size % modulus,
     List.filled_by(weights.size, at => sets.count(set => set.has(at)) % modulus),
@@ -104,7 +105,7 @@ pub data World {
 // Makes up to 9 records and deals most of them to up to 5 batches. If `is_damaged`, some totals are
 // then taken from any records, so that the batches may contradict each other, and a few are
 // off by a centime.
-pub fn random_world(edit rng: random.Rng, is_damaged: Bool) -> World {
+pub fn random_world(edit rng: random.Rng, is_damaged: Bool, has_answers: Bool) -> World {
   scale = [4, 12, 40][rng.below(3)]
   var world = World { records: [], batches: [], truth: [] }
   for _ in 0..rng.below(10) {
@@ -132,11 +133,12 @@ pub fn random_world(edit rng: random.Rng, is_damaged: Bool) -> World {
     world.batches.push(PlainBatch { total, first_day, last_day, item_count })
   }
 
+  if has_answers { world.look_up_some(edit rng, is_damaged) }
   world
 }
 
 // Adds up to 8 answers that are to be accepted. If `is_damaged`, some of them are false.
-pub fn World.look_up_some(edit self, edit rng: random.Rng, is_damaged: Bool) {
+fn World.look_up_some(edit self, edit rng: random.Rng, is_damaged: Bool) {
   if @records.is_empty() or @batches.is_empty() { return }
   if rng.below(2) == 0 {
     @add_confirmed_record(rng.below(@batches.size), rng.below(12) - 3)
@@ -280,8 +282,8 @@ pub fn World.window(self, batch: Int) -> List<Int> {
     .filter(record => terms.first_day <= @records[record].day <= terms.last_day)
 }
 
-fn World.question(self, batch: Int, pool: [Int]) -> Question {
-  Question {
+fn World.puzzle(self, batch: Int, pool: [Int]) -> Puzzle {
+  Puzzle {
     amounts: pool.map(record => @records[record].amount),
     total: @batches[batch].total,
     item_count: @batches[batch].item_count,
@@ -289,14 +291,14 @@ fn World.question(self, batch: Int, pool: [Int]) -> Question {
 }
 
 // What's left to count, once the batch's confirmed records are taken off its total and its items.
-fn World.narrowed_question(self, batch: Int, pool: [Int]) -> Question {
-  var question = @question(batch, pool)
+fn World.narrowed_puzzle(self, batch: Int, pool: [Int]) -> Puzzle {
+  var puzzle = @puzzle(batch, pool)
   for record in @window(batch).filter(record => @confirmed_to(record) == batch) {
-    question.total -= @records[record].amount
-    question.item_count = question.item_count.map(size => size - 1)
+    puzzle.total -= @records[record].amount
+    puzzle.item_count = puzzle.item_count.map(size => size - 1)
   }
 
-  question
+  puzzle
 }
 
 fn Fate.count_if(edit self, fits_budget: Bool) {
@@ -305,18 +307,18 @@ fn Fate.count_if(edit self, fits_budget: Bool) {
 }
 
 // Lists every batch's explanations once, and then crosses them out round by round. A batch only has
-// a say while its question fits the budget.
-pub fn World.ending(self, fits_budget: fn(Question) -> Bool) -> Ending {
+// a say while its puzzle fits the budget.
+pub fn World.ending(self, fits_budget: fn(Puzzle) -> Bool) -> Ending {
   var ending = Ending {
     world: self,
     fates: List.filled_by(@batches.size, batch => {
       window = @window(batch)
-      sets = @question(batch, window).explanations().map(set => set.map(at => window[at]))
+      sets = @puzzle(batch, window).explanations().map(set => set.map(at => window[at]))
       explanations = sets.filter(set => @agrees_with(batch, set))
       possible =
         window.filter(record => @confirmed_to(record) is none and not @rules_out(batch, record))
       var fate = Fate { explanations, possible }
-      fate.count_if(fits_budget(@narrowed_question(batch, fate.possible)))
+      fate.count_if(fits_budget(@narrowed_puzzle(batch, fate.possible)))
       if fate.is_counted { fate.first_count = explanations.size }
       fate
     }),
@@ -334,7 +336,7 @@ pub fn World.ending(self, fits_budget: fn(Question) -> Bool) -> Ending {
       fate.competed_for.extend(lost)
       fate.explanations.retain(set => not set.any(record => lost.has(record)))
       fate.possible.retain(record => not lost.has(record))
-      fits = fits_budget(@narrowed_question(batch, fate.possible))
+      fits = fits_budget(@narrowed_puzzle(batch, fate.possible))
       if not fate.is_counted and fits and fate.explanations.is_empty() {
         fate.competed_for.extend(fate.possible)
       }

@@ -1,9 +1,9 @@
 import random
-import ./model { Question, random_question }
+import ./model { Puzzle, random_puzzle }
 
 // Solves the problem by listing, and maps its sets back to positions among the original amounts.
 fn Problem.listed_explanations(self) -> List<List<Int>> {
-  restated = Question {
+  restated = Puzzle {
     amounts: (@items + @optional).map(item => Int(item.weight)),
     total: Int(@target),
     item_count: @picks,
@@ -21,9 +21,9 @@ fn Problem.listed_explanations(self) -> List<List<Int>> {
 
 test "a restated problem has the same explanations" (seed: u64) {
   var rng = random.new(seed)
-  question = random_question(edit rng, each(3, 20, 1000))
-  expected = question.explanations()
-  if Problem.of(question.amounts, question.total, question.item_count) is some(problem) {
+  puzzle = random_puzzle(edit rng, each(3, 20, 1000))
+  expected = puzzle.explanations()
+  if Problem.of(puzzle.amounts, puzzle.total, puzzle.item_count) is some(problem) {
     expect problem.listed_explanations().sorted() == expected.sorted()
     expect problem.items.all(item => 0 <= item.weight <= problem.target)
     expect problem.items.map(item => item.weight).is_sorted()

@@ -1,7 +1,7 @@
 import random
-import ./model { Ending }
+import ./model { Ending, random_world }
 import ./outputs { sheet_header, output_of }
-import ./worlds { books_of, ending_of, random_budget, random_world, rename }
+import ./worlds { books_of, ending_of, random_budget, rename }
 
 test "with nothing to ask, there's still a header" {
   expect output_of(render, "", "") == sheet_header

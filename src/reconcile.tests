@@ -1,6 +1,6 @@
 import random
-import ./model { World }
-import ./worlds { answers_file, books_of, date, ending_of, random_budget, random_world }
+import ./model { World, random_world }
+import ./worlds { answers_file, books_of, date, ending_of, random_budget }
 
 // Every record is a candidate for every batch.
 fn open_books(amounts: [Int], totals: [Int]) -> Books {
@@ -114,7 +114,7 @@ fn findings_by_id(given: Books, budget: Cost) -> Set<Text> {
 test "the order of the rows doesn't change who receives what" (seed: u64) {
   var rng = random.new(seed)
   for _ in 0..10 {
-    var given = books_of(model.random_world(edit rng, is_damaged: true))
+    var given = books_of(random_world(edit rng, is_damaged: true, has_answers: false))
     budget = random_budget(edit rng)
     expected = findings_by_id(given, budget)
     given.records.reverse()

@@ -1,8 +1,8 @@
 import random
 import ./cost
-import ./model { Ending, World }
+import ./model { Ending, World, random_world }
 import ./outputs { output_of }
-import ./worlds { books_of, date, ending_of, random_budget, random_world }
+import ./worlds { books_of, date, ending_of, random_budget }
 
 test "a crowded-out batch says where its records went, and casts doubt on their batches" {
   records = "a,2026-03-01,1\nb,2026-03-02,100\nc,2026-03-03,10\nd,2026-03-04,91"
@@ -205,7 +205,7 @@ test "a conflict with a batch that wasn't counted never passes without a caution
 test "drawn worlds end in every way" {
   var rng = random.new(1), seen = Map<Text, Int>()
   for _ in 0..1500 {
-    world = model.random_world(edit rng, is_damaged: true)
+    world = random_world(edit rng, is_damaged: true, has_answers: false)
     ending = ending_of(world, random_budget(edit rng))
     for batch, fate in ending.fates {
       seen.increment(ending.status(batch))
@@ -226,7 +226,7 @@ test "drawn worlds end in every way" {
 test "drawn worlds have records that are taken from a batch after it's crowded out uncounted" {
   var rng = random.new(1), seen = 0
   for _ in 0..6000 {
-    world = model.random_world(edit rng, is_damaged: true)
+    world = random_world(edit rng, is_damaged: true, has_answers: false)
     ending = ending_of(world, random_budget(edit rng))
     seen += ending.fates.count(fate => {
       fate.competed_for.any(at => not fate.lost.has(at) and ending.owners[at] is not none)

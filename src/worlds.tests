@@ -50,12 +50,6 @@ pub fn answers_file(rows: [model.PlainAnswer]) -> Text {
   "batch,record,belongs\n{lines.join("")}"
 }
 
-pub fn random_world(edit rng: random.Rng, is_damaged: Bool, has_answers: Bool) -> World {
-  var world = model.random_world(edit rng, is_damaged)
-  if has_answers { world.look_up_some(edit rng, is_damaged) }
-  world
-}
-
 // Either no budget, or one that only some of a small world's batches fit.
 pub fn random_budget(edit rng: random.Rng) -> Cost {
   match rng.below(3) {
@@ -65,10 +59,10 @@ pub fn random_budget(edit rng: random.Rng) -> Cost {
   }
 }
 
-// The model's ending. All that it learns from the program is which questions fit the budget.
+// The model's ending. All that it learns from the program is which puzzles fit the budget.
 pub fn ending_of(world: World, budget: Cost) -> Ending {
-  world.ending(question => {
-    _ = counting.count(question.amounts, question.total, question.item_count, budget) catch _ {
+  world.ending(puzzle => {
+    _ = counting.count(puzzle.amounts, puzzle.total, puzzle.item_count, budget) catch _ {
       return false
     }
 

@@ -4,6 +4,7 @@ import random
 import server/scenarios { CommandResult, run_command, write_file }
 import ../books { Books }
 import ../main { with_tool }
+import ../model { random_world }
 import ../outputs { links_header }
 import ../worlds
 import ./samples { contested_batches, write_contested_transfer }
@@ -162,8 +163,7 @@ test "--links warns of all that the report does, and ends the same way" (seed: u
   var rng = random.new(seed)
   with_tool(() => {
     for _ in 0..5 {
-      var given =
-        worlds.books_of(worlds.random_world(edit rng, is_damaged: true, has_answers: false))
+      var given = worlds.books_of(random_world(edit rng, is_damaged: true, has_answers: false))
       worlds.rename(edit given, edit rng)
       for edit batch in given.batches { batch.id += "\u{200f}x".repeat([0, 400][rng.below(2)]) }
       write_books(given)
