@@ -19,6 +19,65 @@ test "the example prints its report" with scenarios {
   })
 }
 
+test "a spreadsheet's file is read as it is, and a batch of 0.00 may be empty" with scenarios {
+  with_tool(() => {
+    rows = [
+      "\u{feff} Amount \tnom, ville, pays\tID\tDate",
+      "+50\tAlami, Fes\t P1 \t2026-03-02",
+      "\t\t\t",
+      "-50,0\t\tV1\t2026-03-02",
+      "",
+      "1250,5\t\"a\tb\"\tT1\t2026-03-05",
+      "7.00\t\tT2\t2026-03-06",
+    ]
+
+    write_file("records", rows.join("\r\n") + "\r\n")
+    write_file(
+      "batches",
+      """
+        id,total,from,to,items
+        Z,0.00,2026-03-02,2026-03-02,
+        E,0.00,2026-03-20,2026-03-21,
+        L,1250.50,2026-03-03,,1
+        """,
+    )
+    expect run_command("records batches") == CommandResult {
+      stdout: """
+        Batch Z: ambiguous
+          Total 0.00, from 2026-03-02 to 2026-03-02
+          2 candidates, 2 explanations
+            may belong  P1  2026-03-02   50.00  in 1 of 2
+            may belong  V1  2026-03-02  -50.00  in 1 of 2
+
+        Batch E: resolved
+          Total 0.00, from 2026-03-20 to 2026-03-21
+          0 candidates, 1 explanation
+
+        Batch L: resolved
+          Total 1,250.50 in 1 item, from 2026-03-03 on
+          2 candidates, 1 explanation
+            must belong    T1  2026-03-05  1,250.50  received
+            cannot belong  T2  2026-03-06      7.00
+
+        3 batches after 1 round
+          2 resolved
+          1 ambiguous
+        1 of 4 records placed
+
+        """,
+    }
+  })
+}
+
+test "a blank line counts toward a bad row's line number" with scenarios {
+  with_tool(() => {
+    write_file("records", "id,date,amount\nR1,2026-03-02,30.00\n\nR2,2026-03-02,1.500\n")
+    ended = run_command("records batches")
+    expect ended.exit_code == 2 and ended.stdout == ""
+    expect ended.stderr.starts_with(`totals: records: line 4: amount: "1.500"`)
+  })
+}
+
 test "bad input is refused with its file and line, and no report" with scenarios {
   with_tool(() => {
     expect run_command("records x")

@@ -210,6 +210,17 @@ test "last month's sheet is refused, with the record's own date and amount" with
   })
 }
 
+test "a sheet with two date columns is refused" with scenarios {
+  with_tool(() => {
+    write_books_to_check_sheets_against()
+    write_file("sheet", "batch,record,date,Date,belongs\nB,R1,2026-03-02,2026-02-09,yes\n")
+    expect run_command("--answers sheet records batches") == CommandResult {
+      exit_code: 2,
+      stderr: "totals: sheet: line 1: two columns have the same name\n",
+    }
+  })
+}
+
 test "a sheet whose cells a spreadsheet has rewritten is accepted" with scenarios {
   with_tool(() => {
     write_books_to_check_sheets_against()

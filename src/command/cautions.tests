@@ -74,6 +74,95 @@ test "--links gives each caution" with scenarios {
   })
 }
 
+// Once A has taken R1, the other three all require R3.
+fn write_late_conflict() {
+  write_file(
+    "records",
+    """
+      id,date,amount
+      R1,2026-03-02,1.00
+      R2,2026-03-02,10.00
+      R3,2026-03-02,11.00
+      R4,2026-03-03,500.00
+      """,
+  )
+  write_file(
+    "batches",
+    """
+      id,total,from,to,items
+      A,1.00,,,
+      B,11.00,,,
+      C,511.00,,,
+      D,11.00,,2026-03-02,
+      """,
+  )
+}
+
+test "the batch that brings on a conflict is cautioned about each batch in it" with scenarios {
+  with_tool(() => {
+    write_late_conflict()
+    expect run_command("records batches") == CommandResult {
+      stdout: """
+        Batch A: resolved
+          Total 1.00, on any date
+          4 candidates, 1 explanation
+          Caution: it competed for records with B, which is in conflict
+          Caution: it competed for records with C, which is in conflict
+          Caution: it competed for records with D, which is in conflict
+            must belong    R1  2026-03-02    1.00  received
+            cannot belong  R2  2026-03-02   10.00
+            cannot belong  R3  2026-03-02   11.00
+            cannot belong  R4  2026-03-03  500.00  went to C
+
+        Batch B: in conflict
+          Total 11.00, on any date
+          4 candidates, 1 explanation in round 2 (2 in round 1)
+            must belong    R3  2026-03-02   11.00  contested
+            cannot belong  R1  2026-03-02    1.00  went to A
+            cannot belong  R2  2026-03-02   10.00
+            cannot belong  R4  2026-03-03  500.00  went to C
+
+        Batch C: in conflict
+          Total 511.00, on any date
+          4 candidates, 1 explanation in round 2 (2 in round 1)
+            must belong    R3  2026-03-02   11.00  contested
+            must belong    R4  2026-03-03  500.00  received
+            cannot belong  R1  2026-03-02    1.00  went to A
+            cannot belong  R2  2026-03-02   10.00
+
+        Batch D: in conflict
+          Total 11.00, up to 2026-03-02
+          3 candidates, 1 explanation in round 2 (2 in round 1)
+            must belong    R3  2026-03-02  11.00  contested
+            cannot belong  R1  2026-03-02   1.00  went to A
+            cannot belong  R2  2026-03-02  10.00
+
+        Conflicts
+          R3 is required by B and C and D, so no batch receives it
+
+        4 batches after 2 rounds
+          1 resolved
+          3 in conflict
+        2 of 4 records placed
+
+        """,
+    }
+
+    expect run_command("--links records batches") == CommandResult {
+      stdout: links_header + "A,R1,2026-03-02,1.00,deduced\nC,R4,2026-03-03,500.00,deduced\n",
+      stderr: """
+        totals: batch A competed for records with B, which is in conflict
+        totals: batch A competed for records with C, which is in conflict
+        totals: batch A competed for records with D, which is in conflict
+        totals: batch B is in conflict
+        totals: batch C is in conflict
+        totals: batch D is in conflict
+
+        """,
+    }
+  })
+}
+
 // X is the only odd number of centimes, so A and B both require it. C takes all the other records.
 fn write_unseen_conflict() {
   var rows = List<Text>(), draw = 1, all = 0, half = 0

@@ -20,6 +20,46 @@ test "a batch that's over the budget is reported as not counted, and the rest go
   })
 }
 
+test "a batch that's never counted lists its candidates as unknown, but for one that's taken"
+    with scenarios {
+  with_tool(() => {
+    var records = "id,date,amount\n", unknown = List<Text>(), amount = 1
+    for at in 1..=70 {
+      amount = amount * 48_271 % 99_999_999_977
+      records.add("T{at},2026-03-02,{dirhams(amount)}\n")
+      shown = dirhams(amount).with_commas().pad_start(14)
+      unknown.push("unknown        {"T{at}".pad_end(3)}  2026-03-02  {shown}")
+    }
+
+    write_file("records", records + "X,2026-03-03,64.10\n")
+    write_file(
+      "batches",
+      "id,total,from,to,items\nBIG,16175110512.67,,,\nONE,64.10,2026-03-03,2026-03-03,1\n",
+    )
+    ended = run_command("--time-limit 10ms records batches")
+    expect ended.exit_code == 1 and ended.stderr.starts_with("totals: 1 batch couldn't be counted")
+    expect ended.stdout == """
+      Batch BIG: not counted
+        Total 16,175,110,512.67, on any date
+        71 candidates, too large to count in the time allowed in round 2 (not counted in round 1)
+          {unknown.join("\n    ")}
+          cannot belong  X    2026-03-03           64.10  went to ONE
+
+      Batch ONE: resolved
+        Total 64.10 in 1 item, from 2026-03-03 to 2026-03-03
+        1 candidate, 1 explanation
+        Caution: it competed for records with BIG, which is not counted
+          must belong  X  2026-03-03  64.10  received
+
+      2 batches after 2 rounds
+        1 resolved
+        1 not counted
+      1 of 71 records placed
+
+      """
+  })
+}
+
 // Centimes that are too far apart for a table, and have too many sums to meet in the middle.
 fn unrelated_amounts(size: Size, largest: Int) -> List<Int> {
   var rng = random.new(1)
