@@ -6,12 +6,10 @@ import random
 import resource
 import subprocess
 
+from harness import dirhams, run_tests
+
 # There's memory to spare, so that only the time limit can stop a count.
 LIMITS = ["--time-limit", "200ms", "--memory", "1T"]
-
-
-def dirhams(centimes):
-    return "%s%d.%02d" % ("-" if centimes < 0 else "", *divmod(abs(centimes), 100))
 
 
 def write_records(amounts):
@@ -20,7 +18,7 @@ def write_records(amounts):
         out.writelines(f"R{at},2026-03-01,{dirhams(amount)}\n" for at, amount in enumerate(amounts))
 
 
-def run(total, items):
+def timed_run(total, items):
     """Returns whether the one batch was counted, and the seconds that the run took."""
     with open("batches.csv", "w") as out:
         out.write(f"id,total,from,to,items\nB,{dirhams(total)},,,{items}\n")
@@ -35,7 +33,7 @@ def run(total, items):
 def seconds_in_limit():
     """Times a plain table that's estimated at nearly the whole limit."""
     write_records([20_000 + 3 * at * at for at in range(100)])
-    is_counted, seconds = run(1_200_000, "")
+    is_counted, seconds = timed_run(1_200_000, "")
     assert is_counted
     return max(seconds, 0.2)
 
@@ -43,8 +41,8 @@ def seconds_in_limit():
 def check(amounts, total, items):
     """Returns whether the batch was counted. The limit doesn't cover reading and printing."""
     write_records(amounts)
-    _, overhead = run(1, 0)
-    is_counted, seconds = run(total, items)
+    _, overhead = timed_run(1, 0)
+    is_counted, seconds = timed_run(total, items)
     allowed = 3 * (one_limit + overhead)
     assert seconds <= allowed, f"{seconds:.1f} s for {len(amounts)} records and items={items!r}"
     return is_counted
@@ -109,7 +107,4 @@ def test_drawn_batches_are_counted_or_skipped_in_time():
 
 
 one_limit = seconds_in_limit()
-for name, test in list(globals().items()):
-    if name.startswith("test_"):
-        random.seed(1)
-        test()
+run_tests(globals())
