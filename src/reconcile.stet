@@ -343,15 +343,20 @@ fn recount(
 
   var recounted = List<Size>()
   for batch in 0..findings.size {
+    // Every finding stays true, whether or not its turn has come.
     invariant are_sound(books, ledger, findings)
+
+    // No batch drops a record that it may have required.
     invariant every other, finding in findings {
       finding.still_competes((old findings)[other], remaining(books, ledger, other))
     }
 
+    // A turn only changes its own batch.
     invariant every other in batch..findings.size {
       identical(findings[other], (old findings)[other])
     }
 
+    // Each new outcome is listed.
     invariant every other, finding in findings {
       recounted.has(other) or identical(finding.outcome, (old findings)[other].outcome)
     }
